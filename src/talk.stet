@@ -1,0 +1,141 @@
+// Handles one connection. Each reply ends with an empty line, and a change gets its reply only once
+// it's on disk.
+import codec
+import error
+import net
+import server/listener
+import server/rate
+import server/rules
+import ./households
+import ./names { capitalized, Surname }
+import ./protocol
+import ./refusal { Refusal }
+import ./state { database }
+
+const max_line_size = 256
+
+// A household is never removed, so one stranger mustn't be able to take every cottage at once.
+const joins = rate.Rate { name: "joins", n: 10, per: 24h }
+
+pub const options: listener.Options = listener.Options {
+  idle_timeout: 30m,
+  shutdown_timeout: 4s,
+  files_per_connection: 0,
+  memory_per_connection: 256 << 10,
+}
+
+const how_to_begin =
+  "Type `join SURNAME` to found a household, or `enter SURNAME KEY` to come back."
+
+const greeting = """
+  THE COUSINS' COATS
+  The children keep growing, winter keeps coming, and there are too few coats.
+  {how_to_begin}
+  """
+
+pub fn handle_connection(edit connection: listener.Connection) {
+  reply(edit connection, greeting)
+  _ = admit(edit connection) else return
+  loop {
+    connection.mark_idle()
+    line = connection.read_line(max_line_size).utf8_lossy()
+    if line.is_blank() { continue }
+    answer = respond(line) catch refusal { refused(refusal) }
+    reply(edit connection, answer else return reply(edit connection, "Goodbye."))
+  }
+}
+
+fn reply(edit connection: listener.Connection, text: Str) { connection.send("{text}\n\n") }
+
+fn refused(refusal: Refusal) -> Text { "No: {refusal.explain()}" }
+
+fn unsaved(failure: error.Error) -> Text {
+  Log.line("can't save a change: {failure}")
+  if failure.had_no_effect() { return "No: the server couldn't save that. Try again later." }
+  "Sorry: the server can't tell whether that was saved. Look before you try again."
+}
+
+// What comes of a line from someone who hasn't said who they are.
+type Knock = admitted(Surname, Text) | answered(Text) | sent_away(Text)
+
+// Returns the player's household, or none if the connection should close.
+fn admit(edit connection: listener.Connection) -> Surname? {
+  loop {
+    connection.mark_idle()
+    line = connection.read_line(max_line_size).utf8_lossy()
+    if line.is_blank() { continue }
+    outcome = knock(connection, line) catch e {
+      match e {
+        Refusal(refusal) => Knock.answered(refused(refusal))
+        error.Error(failure) => Knock.answered(unsaved(failure))
+      }
+    }
+
+    match outcome {
+      :answered(text) => reply(edit connection, text)
+      :admitted(name, text) => {
+        reply(edit connection, text)
+        return name
+      }
+      :sent_away(text) => {
+        reply(edit connection, text)
+        return none
+      }
+    }
+  }
+}
+
+fn knock(connection: listener.Connection, line: Str) -> Knock {
+  // The client may be speaking another protocol, so its later lines mustn't run as commands.
+  request = protocol.parse(line) else return :sent_away("No: that isn't a command. Goodbye.")
+  match request {
+    :help => :answered(protocol.help())
+    :quit => :sent_away("Goodbye.")
+    :join(name) => {
+      if not may_join(connection) {
+        return :answered("No: too many joins from your address today.")
+      }
+
+      key = codec.hex(Random.bytes(16))
+      database.change(rules.no_caller(), (state, _) => households.found(edit state, name, key))
+      :admitted(
+        name,
+        "Welcome, {capitalized(name)}. Keep this line, to come back: enter {name} {key}",
+      )
+    }
+    :enter(name, key) => {
+      if not households.is_key_to(database.state(), name, key) {
+        return :sent_away("No: that key doesn't open that door. Goodbye.")
+      }
+
+      :admitted(name, "Welcome back, {capitalized(name)}.")
+    }
+  }
+}
+
+// Only Internet addresses are limited, since a local one may be a whole classroom's.
+fn may_join(connection: listener.Connection) -> Bool {
+  connection.address()?.scope() != :public or rate.spend(joins, "{connection.source()}", 1)
+}
+
+// Returns none if the player is leaving.
+fn respond(line: Str) -> Text? {
+  request = protocol.parse(line) else return "No: that isn't a command. Try `help`."
+  match request {
+    :help => protocol.help()
+    :quit => none
+    :join(_) | :enter(_, _) => "No: you already have a household."
+  }
+}
+
+pub fn send_goodbye(socket: net.Conn, reason: listener.EndReason) {
+  farewell = match reason {
+    :full => "The village is too crowded just now."
+    :draining => "The village is closing for a while."
+    :idle => "You've dozed off by the fire."
+    :too_long => "No: that line is too long."
+    :stopped(_) | :closed | :aborted => return
+  }
+
+  _ = Net.write(socket, "{farewell} Goodbye.\n\n")
+}
