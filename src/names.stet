@@ -1,5 +1,18 @@
 // The names by which players refer to things.
 
+// Players write these as c4 and s17. None is ever used twice.
+pub type CoatId = distinct Int
+pub type ClothId = distinct Int
+
+pub type ChildId = distinct Int
+
+pub table Part | title: Str {
+  front        | "front"
+  back         | "back"
+  left         | "left sleeve"
+  right        | "right sleeve"
+}
+
 pub type Surname = Text where is_surname(it)
 
 fn is_surname(text: Str) -> Bool { 2 <= text.size <= 16 and text.bytes.all(c => c is 'a'..='z') }

@@ -1,0 +1,142 @@
+// A rectangle of cloth, and all that has happened to it. A coat's panel, a patch and a loose scrap
+// are each one of these. Other modules can't write its fields.
+import server/store
+import ./calendar { Date }
+import ./names { ChildId, ClothId, CoatId, Part }
+
+pub const patch_side = 8
+pub const worn_through = 100
+
+// What unpicking its stitches costs a piece. It also keeps a story from growing without end.
+const fraying = 5
+
+pub type Cm = Int where 1 <= it <= 400
+pub type Wear = Int where 0 <= it <= worn_through
+
+pub type Condition = sound | worn | threadbare | holed
+
+pub table condition(wear: Wear) -> Condition {
+  0..=39  => :sound
+  40..=69 => :worn
+  70..=99 => :threadbare
+  else    => :holed
+}
+
+pub data Wearer { child: ChildId, name: Text }
+
+pub type Event =
+  | woven(CoatId, Part)
+  | worn(Wearer)
+  | turned
+  | unpicked(CoatId)
+  | cut_from(ClothId)
+  | sewn_in(CoatId, Part)
+  | patched_onto(CoatId, Part)
+
+pub data Chapter { date: Date, event: Event }
+
+pub type Cloth {
+  pub readonly id: ClothId,
+  pub readonly fabric: Text,
+  pub readonly length: Cm,
+  pub readonly width: Cm,
+  pub readonly wear: Wear,
+  pub readonly is_turned: Bool = false,
+  pub readonly story: List<Chapter>,
+}
+  // Whatever is done to a piece, it keeps its size and the whole of its story.
+  claim every method { is_same_piece(self, old self) }
+
+pub Cloth is store.Row
+
+// The story of `later` begins with all of the story of `earlier`, and so with all of its wearers.
+pub spec fn remembers(later: Cloth, earlier: Cloth) -> Bool {
+  earlier.story.size <= later.story.size and later.story[..earlier.story.size] == earlier.story
+}
+
+pub spec fn is_same_piece(later: Cloth, earlier: Cloth) -> Bool {
+  later.id == earlier.id
+    and later.length == earlier.length
+    and later.width == earlier.width
+    and remembers(later, earlier)
+}
+
+// This is the only source of new cloth.
+pub fn weave(id: ClothId, fabric: Str, length: Cm, width: Cm, coat: CoatId, part: Part) -> Cloth {
+  story: List<Chapter> = [Chapter { date: calendar.long_ago, event: :woven(coat, part) }]
+  Cloth { id, fabric, length, width, wear: 0, story }
+}
+
+// In square centimetres.
+pub fn Cloth.area(self) -> Int { @length * @width }
+
+pub fn Cloth.is_holed(self) -> Bool { @wear == worn_through }
+
+pub fn Cloth.can_give_patch(self) -> Bool {
+  @length >= patch_side and @width >= patch_side and not @is_holed()
+}
+
+// Earliest first.
+pub fn Cloth.wearers(self) -> List<Wearer> {
+  @story.filter_map(chapter => if chapter.event is :worn(wearer) { some(wearer) } else { none })
+}
+
+pub fn Cloth.was_worn_by(self, wearer: Wearer) -> Bool {
+  @story.any(chapter => chapter.event == :worn(wearer))
+}
+
+pub fn Cloth.record(edit self, date: Date, take event: Event) {
+  @story.push(Chapter { date, event })
+}
+
+// A child is listed once, however often the coat comes off and goes on again.
+pub fn Cloth.meet(edit self, wearer: Wearer, date: Date) {
+  claim @was_worn_by(wearer)
+
+  if not @was_worn_by(wearer) { @record(date, :worn(wearer)) }
+}
+
+// Cloth can't get any worse than holed.
+pub fn Cloth.rub(edit self, amount: Wear) { @wear = min(@wear + amount, worn_through) }
+
+pub fn Cloth.unpick(edit self, coat: CoatId, date: Date) {
+  @rub(fraying)
+  @record(date, :unpicked(coat))
+}
+
+// Puts the sheltered side outward, which has had a third of the wear.
+pub fn Cloth.turn(edit self, date: Date) {
+  require not @is_turned
+
+  @wear /= 3
+  @is_turned = true
+  @record(date, :turned)
+}
+
+pub data Cutting { patch: Cloth, offcuts: List<Cloth> }
+
+// Cuts a strip from the end of a scrap, and a patch from the end of the strip. What's left of the
+// scrap keeps its id.
+pub fn cut_patch(take scrap: Cloth, patch_id: ClothId, strip_id: ClothId, date: Date) -> Cutting {
+  require scrap.can_give_patch()
+  claim result.patch.length == patch_side and result.patch.width == patch_side
+  claim result.patch.area() + result.offcuts.sum(offcut => offcut.area()) == (old scrap).area()
+  claim remembers(result.patch, old scrap)
+  claim every offcut in result.offcuts { remembers(offcut, old scrap) }
+
+  spare_length = scrap.length - patch_side
+  spare_width = scrap.width - patch_side
+  if spare_length == 0 and spare_width == 0 { return Cutting { patch: scrap, offcuts: [] } }
+
+  story = scrap.story + [Chapter { date, event: :cut_from(scrap.id) }]
+  patch = Cloth { ..scrap, id: patch_id, length: patch_side, width: patch_side, story }
+  if spare_length == 0 {
+    return Cutting { patch, offcuts: [Cloth { ..scrap, width: spare_width }] }
+  }
+
+  rest = Cloth { ..scrap, length: spare_length }
+  if spare_width == 0 { return Cutting { patch, offcuts: [rest] } }
+
+  strip = Cloth { ..patch, id: strip_id, width: spare_width }
+  Cutting { patch, offcuts: [rest, strip] }
+}
