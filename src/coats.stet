@@ -4,7 +4,7 @@
 // sewn to, so moving a seam has no way to add cloth.
 import server/store
 import ./calendar { Date }
-import ./cloth { Cloth, Cm, Wearer }
+import ./cloth { Cloth, Cm, Wear, Wearer }
 import ./measures { Measures, Seam }
 import ./names { CoatId, Part }
 import ./refusal { Refusal }
@@ -88,6 +88,11 @@ pub fn Coat.alter(edit self, seam: Seam, cm: Int) {
 }
 
 // ## Wearing
+
+// Only the top layer takes any wear, so it decides a panel's condition.
+pub fn Panel.wear(self) -> Wear { @patches.last()?.wear else @cloth.wear }
+
+pub fn Coat.holes(self) -> Size { @panels.count(panel => panel.wear() == cloth.worn_through) }
 
 // The panel's own cloth, and then its patches from the bottom up.
 pub fn Panel.pieces(self) -> List<Cloth> { [@cloth] + @patches }

@@ -1,11 +1,41 @@
 // The saved village, and the rules that every change to it has to follow.
 import server/saved_state
 import server/store
-import ./names { Surname }
+import ./calendar { Date }
+import ./children { Child }
+import ./coats { Coat }
+import ./names { ChildId, ClothId, CoatId, Surname }
+import ./refusal { Refusal }
 
-pub data Household { key_hash: [u8; 32] }
+pub data Household {
+  key_hash: [u8; 32],
+  children: List<Child>,  // eldest first
+}
 
-pub type State { pub households: store.Table<Surname, Household> = store.Table() }
+pub data Kept { owner: Surname, coat: Coat }
+
+data CoatIndexes {
+  owner: store.Index<Text>,
+  wearer: store.Index<ChildId>,
+  cloth: store.Index<ClothId>,
+}
+
+CoatIndexes is store.Indexes<CoatId, Kept> {
+  fn add_keys(edit self, _id: CoatId, kept: Kept) {
+    @owner.add(kept.owner)
+    if kept.coat.wearer is some(wearer) { @wearer.add_unique(wearer.child) }
+    for piece in kept.coat.pieces() { @cloth.add_unique(piece.id) }
+  }
+}
+
+pub type State {
+  pub today: Date = calendar.first_autumn,
+  pub households: store.Table<Surname, Household> = store.Table(),
+  pub coats: store.Table<CoatId, Kept, store.InMemory, CoatIndexes> = store.Table(),
+  last_child_id: Int = 0,
+  last_coat_id: Int = 0,
+  last_cloth_id: Int = 0,
+}
 
 pub State is store.Tables
 
@@ -15,4 +45,45 @@ pub fn State.new() -> State { State {} }
 
 pub State is saved_state.Stored {
   fn rules(_before: State, _after: State, edit _tx: saved_state.Tx) {}
+}
+
+// ## Ids
+
+pub fn State.new_child_id(edit self) -> ChildId {
+  @last_child_id += 1
+  ChildId(@last_child_id)
+}
+
+pub fn State.new_coat_id(edit self) -> CoatId {
+  @last_coat_id += 1
+  CoatId(@last_coat_id)
+}
+
+pub fn State.new_cloth_id(edit self) -> ClothId {
+  @last_cloth_id += 1
+  ClothId(@last_cloth_id)
+}
+
+// ## Households
+
+// For a name that the server already knows, such as a player's or a coat's owner's.
+pub fn State.household(self, name: Surname) -> Household {
+  @households.get(name) else panic("a household is never removed")
+}
+
+// ## Coats
+
+pub fn State.bring_coat(edit self, owner: Surname, take coat: Coat) {
+  @coats.insert(coat.id, Kept { owner, coat })
+}
+
+pub fn State.kept(self, id: CoatId) -> Kept { @coats.get(id) else fail Refusal.no_such_coat(id) }
+
+pub fn State.coats_of(self, owner: Surname) -> List<Coat> {
+  @coats.all_with_key(it => it.owner, owner).values().map(kept => kept.coat)
+}
+
+pub fn State.coat_on(self, child: Child) -> Coat? {
+  (_, kept) = try @coats.find(it => it.wearer, child.id)
+  kept.coat
 }

@@ -3,14 +3,16 @@
 import codec
 import error
 import net
+import random { Rng }
 import server/listener
 import server/rate
 import server/rules
+import ./commands
 import ./households
 import ./names { capitalized, Surname }
 import ./protocol
 import ./refusal { Refusal }
-import ./state { database }
+import ./state { database, State }
 
 const max_line_size = 256
 
@@ -35,12 +37,12 @@ const greeting = """
 
 pub fn handle_connection(edit connection: listener.Connection) {
   reply(edit connection, greeting)
-  _ = admit(edit connection) else return
+  player = admit(edit connection) else return
   loop {
     connection.mark_idle()
     line = connection.read_line(max_line_size).utf8_lossy()
     if line.is_blank() { continue }
-    answer = respond(line) catch refusal { refused(refusal) }
+    answer = respond(player, line) catch refusal { refused(refusal) }
     reply(edit connection, answer else return reply(edit connection, "Goodbye."))
   }
 }
@@ -91,13 +93,14 @@ fn knock(connection: listener.Connection, line: Str) -> Knock {
   match request {
     :help => :answered(protocol.help())
     :quit => :sent_away("Goodbye.")
+    :query(_) => :answered("No: you have no household yet. {how_to_begin}")
     :join(name) => {
       if not may_join(connection) {
         return :answered("No: too many joins from your address today.")
       }
 
       key = codec.hex(Random.bytes(16))
-      database.change(rules.no_caller(), (state, _) => households.found(edit state, name, key))
+      change((state, rng) => households.found(edit state, name, key, edit rng))
       :admitted(
         name,
         "Welcome, {capitalized(name)}. Keep this line, to come back: enter {name} {key}",
@@ -119,13 +122,25 @@ fn may_join(connection: listener.Connection) -> Bool {
 }
 
 // Returns none if the player is leaving.
-fn respond(line: Str) -> Text? {
+fn respond(player: Surname, line: Str) -> Text? {
   request = protocol.parse(line) else return "No: that isn't a command. Try `help`."
   match request {
     :help => protocol.help()
     :quit => none
+    :query(query) => commands.answer(database.state(), player, query)
     :join(_) | :enter(_, _) => "No: you already have a household."
   }
+}
+
+// Runs `apply` on a draft of the village, and waits until its edits are on disk. If it fails,
+// they're discarded.
+fn change<T: Copy + Owned>(
+  apply: pure fn(edit State, edit Rng) -> T fails Refusal uses nothing,
+) -> T {
+  database.change(rules.no_caller(), (state, _) => {
+    var rng = random.new(Random.bytes(8).load_le64(0))
+    apply(edit state, edit rng)
+  })
 }
 
 pub fn send_goodbye(socket: net.Conn, reason: listener.EndReason) {

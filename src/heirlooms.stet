@@ -1,0 +1,77 @@
+// The coats that come into the village from outside. They've all been worn before.
+import arrays
+import random { Rng }
+import ./calendar
+import ./children { Child }
+import ./cloth { Wear, Wearer }
+import ./coats { Coat, Panel }
+import ./measures { Measures, Seam }
+import ./names { capitalized, CoatId, Part, Surname }
+import ./state { State }
+
+const colours = ["russet", "moss", "slate", "plum", "mustard", "indigo", "oatmeal", "scarlet"]
+const weaves = ["wool", "tweed", "felt", "corduroy", "serge", "twill"]
+const elders = ["Aunt", "Uncle", "Granny", "Grandad", "Great-aunt", "Old"]
+const elders_names = ["Alder", "Bobbin", "Clem", "Frankie", "Hilary", "Jess", "Merle", "Sid"]
+
+fn pick(words: [Str], edit rng: Rng) -> Str { words[rng.below(words.size)] }
+
+// `wear` is dealt out to the panels in any order. Each seam has at least half of its most folded
+// in.
+fn bring(
+  edit state: State,
+  owner: Surname,
+  size: Measures,
+  take wear: [Wear; 4],
+  edit rng: Rng,
+) -> CoatId {
+  id = state.new_coat_id()
+  fabric = "{pick(colours, edit rng)} {pick(weaves, edit rng)}"
+  var cut_size = size
+  for seam in Seam.all {
+    fold = rng.between(seam.max_fold / 2, seam.max_fold)
+    cut_size = cut_size.changed(seam, size.at(seam) + fold)
+  }
+
+  rng.shuffle(edit wear)
+  panels = arrays.map([Part.front, Part.back, Part.left, Part.right], part => {
+    (length, width) = coats.cloth_needed(cut_size, part)
+    var piece = cloth.weave(state.new_cloth_id(), fabric, length, width, id, part)
+    piece.rub(wear[Int(part)])
+    Panel { cloth: piece }
+  })
+
+  var coat = Coat(id, fabric, size, panels)
+  name = "{pick(elders, edit rng)} {pick(elders_names, edit rng)} {capitalized(owner)}"
+  coat.put_on(Wearer { child: state.new_child_id(), name }, calendar.long_ago)
+  coat.take_off()
+  state.bring_coat(owner, coat)
+  id
+}
+
+// A new household's three coats teach the game. The eldest's needs letting down and turning, the
+// middle child's has a hole, and the third is nearly past saving.
+pub fn unpack(edit state: State, owner: Surname, eldest: Child, middle: Child, edit rng: Rng) {
+  outgrown = Measures {
+    length: eldest.size.length - 3,
+    chest: eldest.size.chest + 1,
+    sleeve: eldest.size.sleeve + 1,
+  }
+
+  roomy = Measures {
+    length: middle.size.length + 3,
+    chest: middle.size.chest + 2,
+    sleeve: middle.size.sleeve + 2,
+  }
+
+  any_size = children.size_at(rng.between(children.youngest, children.grown_up), edit rng)
+
+  first = bring(edit state, owner, outgrown, [85, 35, 25, 15], edit rng)
+  second = bring(edit state, owner, roomy, [100, 45, 30, 20], edit rng)
+  _ = bring(edit state, owner, any_size, [100, 100, 100, 20], edit rng)
+  for (id, child) in [(first, eldest), (second, middle)] {
+    var kept = state.coats.get(id) else panic("the coat was just brought")
+    kept.coat.put_on(child.as_wearer(owner), state.today)
+    state.coats.put(id, kept)
+  }
+}

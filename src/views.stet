@@ -1,0 +1,97 @@
+// What a player sees of households and coats.
+import unicode
+import ./calendar
+import ./children { Child }
+import ./cloth
+import ./coats { Coat }
+import ./measures { Seam }
+import ./names { capitalized, CoatId, Part, Surname }
+import ./refusal { Refusal }
+import ./state { State }
+
+pub fn columns(rows: [List<Text>]) -> Text { unicode.format_table(rows, []).trim_end() }
+
+pub fn coat_title(coat: Coat) -> Text { "c{coat.id} ({coat.fabric})" }
+
+// Says what's wrong with a coat on this child, or else that it's snug.
+pub fn how_it_sits(coat: Coat, child: Child) -> Text {
+  var faults = List<Text>()
+  for seam in Seam.all {
+    if measures.fits_at(coat.size, child.size, seam) { continue }
+    spare = coat.size.at(seam) - child.size.at(seam)
+    faults.push(
+      if spare < 0 {
+        "{seam.name} {-spare} cm too small"
+      } else {
+        "{seam.name} {spare - seam.room} cm too big"
+      }
+    )
+  }
+
+  if coat.holes() > 0 { faults.push(coat.holes().with_noun("hole", "holes")) }
+  if faults.is_empty() { "snug" } else { faults.join(", ") }
+}
+
+// Lists the panels that will need attention soon.
+fn weak_panels(coat: Coat) -> Text {
+  weak = Part.all.filter_map(part => match cloth.condition(coat.panel(part).wear()) {
+    :sound | :worn => none
+    :threadbare => some("{part.name} threadbare")
+    :holed => some("{part.name} holed")
+  })
+
+  weak.join(", ")
+}
+
+pub fn household(state: State, name: Surname) -> Text {
+  home = state.households.get(name) else fail Refusal.no_such_household(name)
+  var child_rows: List<List<Text>> = [
+    ["Child", "Age", "Length", "Chest", "Sleeve", "Habit", "Coat"],
+  ]
+  for child in home.children {
+    wearing = state.coat_on(child).map(coat => "c{coat.id}: {how_it_sits(coat, child)}") else "none"
+    sizes = Seam.all.map(seam => "{child.size.at(seam)}")
+    child_rows.push([child.title(), "{child.age / 4}"] + sizes + [child.habit.phrase, wearing])
+  }
+
+  var coat_rows: List<List<Text>> = [["Coat", "Hem+fold", "Sides", "Cuffs", "Weak panels"]]
+  for coat in state.coats_of(name) {
+    sizes = Seam.all.map(seam => "{coat.size.at(seam)}+{coat.folded(seam)}")
+    coat_rows.push([coat_title(coat)] + sizes + [weak_panels(coat)])
+  }
+
+  """
+    The {capitalized(name)} household, in the {calendar.describe(state.today)}.
+    {columns(child_rows)}
+    {if coat_rows.size > 1 { columns(coat_rows) } else { "There isn't a coat in the house." }}
+    """
+}
+
+pub fn coat(state: State, id: CoatId) -> Text {
+  kept = state.kept(id)
+  wearing = kept.coat.wearer.map(wearer => "{wearer.name} wears it") else "Nobody is wearing it"
+  var seam_rows: List<List<Text>> = [["Seam", "Sets", "Now", "Can let out", "Can take in"]]
+  for seam in Seam.all {
+    amounts = [Int(kept.coat.size.at(seam)), kept.coat.folded(seam), kept.coat.foldable(seam)]
+    seam_rows.push([seam.name, seam.measure] + amounts.map(cm => "{cm} cm"))
+  }
+
+  var cloth_rows: List<List<Text>> = [["Panel", "Scrap", "Cloth", "Size", "Wear"]]
+  for part in Part.all {
+    for layer, piece in kept.coat.panel(part).pieces() {
+      cloth_rows.push([if layer == 0 { part.name } else { "  patch" }] + cloth_cells(piece))
+    }
+  }
+
+  """
+    Coat {coat_title(kept.coat)} is the {capitalized(kept.owner)} household's. {wearing}.
+    {columns(seam_rows)}
+    {columns(cloth_rows)}
+    """
+}
+
+fn cloth_cells(piece: cloth.Cloth) -> List<Text> {
+  turned = if piece.is_turned { ", turned" } else { "" }
+  wear = "{piece.wear}% {cloth.condition(piece.wear).name}{turned}"
+  ["s{piece.id}", piece.fabric, "{piece.length} x {piece.width} cm", wear]
+}
