@@ -1,12 +1,23 @@
 // Carries out what a player asks, and returns the reply. Nothing here waits or uses a port.
 import ./names { Surname }
-import ./protocol { Query }
+import ./protocol { Action, Query }
+import ./sewing
 import ./state { State }
 import ./views
+import ./wardrobe
 
 pub fn answer(state: State, player: Surname, query: Query) -> Text {
   match query {
     :look(name) => views.household(state, name else player)
     :coat(id) => views.coat(state, id)
+  }
+}
+
+// `state` is a draft that's discarded on a refusal, so an action needn't undo its earlier edits.
+pub fn act(edit state: State, player: Surname, action: Action) -> Text {
+  match action {
+    :dress(child, coat) => wardrobe.dress(edit state, player, child, coat)
+    :undress(child) => wardrobe.undress(edit state, player, child)
+    :sew(coat, job) => sewing.work(edit state, player, coat, job)
   }
 }

@@ -72,6 +72,6 @@ pub fn unpack(edit state: State, owner: Surname, eldest: Child, middle: Child, e
   for (id, child) in [(first, eldest), (second, middle)] {
     var kept = state.coats.get(id) else panic("the coat was just brought")
     kept.coat.put_on(child.as_wearer(owner), state.today)
-    state.coats.put(id, kept)
+    state.put_coat(owner, kept.coat)
   }
 }

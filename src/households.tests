@@ -20,7 +20,7 @@ test "every new household has one coat to let down, one to patch and one child w
 test "anyone can look at a household or a coat" {
   var game = playing.new(1, ["bramble", "thistle"])
   expect game.play("thistle", "look bramble") == """
-    The Bramble household, in the autumn of year 1.
+    The Bramble household, in the autumn of year 1. 6 evenings left.
     Child   Age  Length  Chest  Sleeve  Habit                   Coat
     Lottie  10   66      42     50      slides down banks       c1: hem 3 cm too small
     Ida     6    54      35     42      reads under the stairs  c2: 1 hole

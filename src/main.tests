@@ -48,7 +48,7 @@ test "a stranger's bad line closes the connection, and a player's doesn't" {
     expect reply.bytes().ends_with("No: that isn't a command. Goodbye.\n\n")
     expect reply.is_closed()
 
-    expect send("bramble", "join b4").ends_with("No: it goes like this: join SURNAME")
+    expect send("bramble", "join b4").contains("No: type `join SURNAME` to found")
     _ = join("bramble")
     expect send("bramble", "dance") == "No: that isn't a command. Try `help`."
     expect send("bramble", "join again") == "No: you already have a household."

@@ -40,3 +40,10 @@ pub fn fits(coat: Measures, child: Measures) -> Bool {
 
   fits_at(coat, child, :hem) and fits_at(coat, child, :sides) and fits_at(coat, child, :cuffs)
 }
+
+// A child can squeeze into a coat that's up to this much too small.
+const max_squeeze = 10
+
+pub fn can_get_into(coat: Measures, child: Measures) -> Bool {
+  Seam.all.all(seam => child.at(seam) - coat.at(seam) <= max_squeeze)
+}

@@ -1,9 +1,11 @@
 // Helpers for tests that play the game on a plain State, with no server.
 import random { Rng }
+import server/saved_state
 import ./commands
 import ./households
 import ./names { Surname }
 import ./protocol
+import ./refusal { Refusal }
 import ./state { State }
 
 pub data Game { state: State, rng: Rng }
@@ -28,6 +30,18 @@ pub fn Game.play(edit self, player: Str, line: Str) -> Text {
 fn Game.try_line(edit self, player: Surname, line: Str) -> Text {
   match protocol.parse(line) else panic("not a command: {line}") {
     :query(query) => commands.answer(@state, player, query)
+    :action(action) => @change((state, _) => commands.act(edit state, player, action))
     else => panic("this needs a connection: {line}")
   }
+}
+
+// As in the server, a refused change is discarded, and any other has to follow the store's rules.
+pub fn Game.change(edit self, apply: fn(edit State, edit Rng) -> Text fails Refusal) -> Text {
+  var after = copy @state, tx = saved_state.fake_tx("", Moment.epoch())
+  reply = apply(edit after, edit @rng)
+  saved_state.run_rules(@state, after, edit tx)
+  if tx.broken_rule is some(rule) { panic("broke a rule: {rule}") }
+  if not after.coats.is_index_valid() { panic("a child or a piece is in two coats") }
+  @state = after
+  reply
 }

@@ -1,18 +1,34 @@
 // Turns a player's line into a request.
+import ./cloth { Cm }
+import ./measures { Seam }
 import ./names { CoatId, Surname }
 import ./refusal { Refusal }
+import ./sewing { Job }
 
 // A query only reads the village.
 pub type Query = look(Surname?) | coat(CoatId)
 
-pub type Request = help | quit | join(Surname) | enter(Surname, key: Text) | query(Query)
+// An action changes it.
+pub type Action = dress(child: Text, CoatId) | undress(child: Text) | sew(CoatId, Job)
+
+pub type Request =
+  | help
+  | quit
+  | join(Surname)
+  | enter(Surname, key: Text)
+  | query(Query)
+  | action(Action)
 
 pub table Verb | form: Str           | purpose: Str {
   join         | "join SURNAME"      | "found a household, with a name of 2 to 16 letters"
   enter        | "enter SURNAME KEY" | "come back to your household"
-  look         | "look [SURNAME]"    | "a household's children and coats"
-  coat         | "coat c1"           | "a coat's seams, panels and patches"
-  help         | "help"              | "this list"
+  look         | "look [SURNAME]"    | "see a household's children and coats"
+  coat         | "coat c1"           | "see a coat's seams, panels and patches"
+  dress        | "dress CHILD c1"    | "put a coat on a child"
+  undress      | "undress CHILD"     | "hang a child's coat up"
+  letout       | "letout c1 SEAM CM" | "let out the hem, sides or cuffs (1 evening)"
+  takein       | "takein c1 SEAM CM" | "take in the hem, sides or cuffs (1 evening)"
+  help         | "help"              | "list the commands"
   quit         | "quit"              | "leave for now"
 }
 
@@ -21,7 +37,8 @@ pub fn parse(line: Str) -> Request? fails Refusal {
   lowered = line.lower_ascii()
   words = lowered.words().list()
   verb = try Verb.from_name(try words.first())
-  request = parse_arguments(verb, words[1..]) else fail Refusal.usage(verb.form)
+  request =
+    parse_arguments(verb, words[1..]) else fail Refusal.usage("`{verb.form}` to {verb.purpose}")
   request
 }
 
@@ -34,6 +51,17 @@ fn parse_arguments(verb: Verb, words: [Str]) -> Request? {
     (:look, []) => :query(:look(none))
     (:look, [name]) => :query(:look(try Surname.of(name)))
     (:coat, [coat]) => :query(:coat(try parse_coat(coat)))
+    (:dress, [child, coat]) => :action(:dress(child, try parse_coat(coat)))
+    (:undress, [child]) => :action(:undress(child))
+    (_, [coat, ..]) => :action(:sew(try parse_coat(coat), try parse_job(verb, words[1..])))
+    else => none
+  }
+}
+
+fn parse_job(verb: Verb, words: [Str]) -> Job? {
+  match (verb, words) {
+    (:letout, [seam, cm]) => :let_out(try Seam.from_name(seam), try Cm.of(try parse_number(cm)))
+    (:takein, [seam, cm]) => :take_in(try Seam.from_name(seam), try Cm.of(try parse_number(cm)))
     else => none
   }
 }

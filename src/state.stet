@@ -7,9 +7,12 @@ import ./coats { Coat }
 import ./names { ChildId, ClothId, CoatId, Surname }
 import ./refusal { Refusal }
 
+pub const evenings_per_season = 6
+
 pub data Household {
   key_hash: [u8; 32],
-  children: List<Child>,  // eldest first
+  children: List<Child>,                 // eldest first
+  evenings: Size = evenings_per_season,  // left for sewing this season
 }
 
 pub data Kept { owner: Surname, coat: Coat }
@@ -71,6 +74,11 @@ pub fn State.household(self, name: Surname) -> Household {
   @households.get(name) else panic("a household is never removed")
 }
 
+pub fn State.child(self, player: Surname, name: Str) -> Child {
+  @household(player).children.first_where(child => child.name == name)
+    else fail Refusal.no_such_child
+}
+
 // ## Coats
 
 pub fn State.bring_coat(edit self, owner: Surname, take coat: Coat) {
@@ -78,6 +86,16 @@ pub fn State.bring_coat(edit self, owner: Surname, take coat: Coat) {
 }
 
 pub fn State.kept(self, id: CoatId) -> Kept { @coats.get(id) else fail Refusal.no_such_coat(id) }
+
+pub fn State.own_coat(self, player: Surname, id: CoatId) -> Coat {
+  kept = @kept(id)
+  if kept.owner != player { fail Refusal.not_your_coat(id) }
+  kept.coat
+}
+
+pub fn State.put_coat(edit self, owner: Surname, take coat: Coat) {
+  @coats.put(coat.id, Kept { owner, coat })
+}
 
 pub fn State.coats_of(self, owner: Surname) -> List<Coat> {
   @coats.all_with_key(it => it.owner, owner).values().map(kept => kept.coat)

@@ -42,7 +42,13 @@ pub fn handle_connection(edit connection: listener.Connection) {
     connection.mark_idle()
     line = connection.read_line(max_line_size).utf8_lossy()
     if line.is_blank() { continue }
-    answer = respond(player, line) catch refusal { refused(refusal) }
+    answer = respond(player, line) catch e {
+      match e {
+        Refusal(refusal) => refused(refusal)
+        error.Error(failure) => unsaved(failure)
+      }
+    }
+
     reply(edit connection, answer else return reply(edit connection, "Goodbye."))
   }
 }
@@ -93,7 +99,7 @@ fn knock(connection: listener.Connection, line: Str) -> Knock {
   match request {
     :help => :answered(protocol.help())
     :quit => :sent_away("Goodbye.")
-    :query(_) => :answered("No: you have no household yet. {how_to_begin}")
+    :query(_) | :action(_) => :answered("No: you have no household yet. {how_to_begin}")
     :join(name) => {
       if not may_join(connection) {
         return :answered("No: too many joins from your address today.")
@@ -128,6 +134,7 @@ fn respond(player: Surname, line: Str) -> Text? {
     :help => protocol.help()
     :quit => none
     :query(query) => commands.answer(database.state(), player, query)
+    :action(action) => change((state, _) => commands.act(edit state, player, action))
     :join(_) | :enter(_, _) => "No: you already have a household."
   }
 }

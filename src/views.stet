@@ -7,7 +7,7 @@ import ./coats { Coat }
 import ./measures { Seam }
 import ./names { capitalized, CoatId, Part, Surname }
 import ./refusal { Refusal }
-import ./state { State }
+import ./state { Household, State }
 
 pub fn columns(rows: [List<Text>]) -> Text { unicode.format_table(rows, []).trim_end() }
 
@@ -43,6 +43,10 @@ fn weak_panels(coat: Coat) -> Text {
   weak.join(", ")
 }
 
+pub fn evenings_left(home: Household) -> Text {
+  "{home.evenings.with_noun("evening", "evenings")} left."
+}
+
 pub fn household(state: State, name: Surname) -> Text {
   home = state.households.get(name) else fail Refusal.no_such_household(name)
   var child_rows: List<List<Text>> = [
@@ -61,7 +65,7 @@ pub fn household(state: State, name: Surname) -> Text {
   }
 
   """
-    The {capitalized(name)} household, in the {calendar.describe(state.today)}.
+    The {capitalized(name)} household, in the {calendar.describe(state.today)}. {evenings_left(home)}
     {columns(child_rows)}
     {if coat_rows.size > 1 { columns(coat_rows) } else { "There isn't a coat in the house." }}
     """

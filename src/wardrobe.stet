@@ -1,0 +1,36 @@
+// Who wears which coat.
+import ./measures
+import ./names { CoatId, Surname }
+import ./refusal { Refusal }
+import ./state { State }
+import ./views
+
+// A coat needn't fit to be worn, since a poor one is better than none.
+pub fn dress(edit state: State, player: Surname, name: Str, id: CoatId) -> Text {
+  child = state.child(player, name)
+  var coat = state.own_coat(player, id)
+  if not measures.can_get_into(coat.size, child.size) { fail Refusal.far_too_small(child.name) }
+
+  if state.coat_on(child) is some(previous) { take_off(edit state, player, previous.id) }
+  displaced = match coat.wearer {
+    some(wearer) if wearer.child != child.id => " {wearer.name} has no coat now."
+    else => ""
+  }
+
+  coat.put_on(child.as_wearer(player), state.today)
+  state.put_coat(player, coat)
+  "{child.title()} is wearing c{id}: {views.how_it_sits(coat, child)}.{displaced}"
+}
+
+pub fn undress(edit state: State, player: Surname, name: Str) -> Text {
+  child = state.child(player, name)
+  coat = state.coat_on(child) else fail Refusal.has_no_coat(child.name)
+  take_off(edit state, player, coat.id)
+  "{child.title()} hangs up c{coat.id}."
+}
+
+fn take_off(edit state: State, player: Surname, id: CoatId) {
+  var coat = state.own_coat(player, id)
+  coat.take_off()
+  state.put_coat(player, coat)
+}
