@@ -2,15 +2,19 @@
 //
 // A fold isn't stored. It's the difference between a panel's cloth and the size that the coat is
 // sewn to, so moving a seam has no way to add cloth.
+import arrays
 import server/store
 import ./calendar { Date }
 import ./cloth { Cloth, Cm, Wear, Wearer }
 import ./measures { Measures, Seam }
-import ./names { CoatId, Part }
+import ./names { ClothId, CoatId, Part }
 import ./refusal { Refusal }
 
 // Every sleeve needs this much cloth to go round an arm.
 pub const sleeve_width = 24
+
+// A third would have nothing sound to be stitched to.
+const max_patches = 2
 
 pub data Panel { cloth: Cloth, patches: List<Cloth> = [] }
 
@@ -126,3 +130,114 @@ pub fn Coat.put_on(edit self, wearer: Wearer, date: Date) {
 }
 
 pub fn Coat.take_off(edit self) { @wearer = none }
+
+// ## Mending
+
+pub spec fn area_of(pieces: [Cloth]) -> Int { pieces.sum(piece => piece.area()) }
+
+spec fn Panel.area(self) -> Int { @cloth.area() + area_of(@patches) }
+
+pub spec fn Coat.area(self) -> Int {
+  @panels[0].area() + @panels[1].area() + @panels[2].area() + @panels[3].area()
+}
+
+spec fn Coat.differs_only_at(self, earlier: Coat, part: Part) -> Bool {
+  @size == earlier.size
+    and every other: Part { other == part or @panel(other) == earlier.panel(other) }
+}
+
+pub fn Coat.turn(edit self, part: Part, date: Date) {
+  claim @area() == (old self).area()
+  claim @differs_only_at(old self, part) and @panel(part).remembers((old self).panel(part))
+
+  edit panel = @panels[Int(part)]
+  if not panel.patches.is_empty() { fail Refusal.patched_over(part) }
+  if panel.cloth.is_holed() { fail Refusal.holed_through(part) }
+  if panel.cloth.is_turned { fail Refusal.turned_before(part) }
+  panel.cloth.turn(date)
+}
+
+// Cuts a patch from `scrap` and sews it over a panel's worst place. Returns the offcuts.
+pub fn Coat.patch(
+  edit self,
+  part: Part,
+  take scrap: Cloth,
+  new_ids: (ClothId, ClothId),
+  date: Date,
+) -> List<Cloth> {
+  claim if succeeds {
+    @area() + area_of(result) == (old self).area() + (old scrap).area()
+  }
+
+  claim if succeeds {
+    @panel(part).patches.last() is some(patch)
+      and cloth.remembers(patch, old scrap)
+      and @panel(part).patches == (old self).panel(part).patches + [patch]
+  }
+
+  claim if succeeds {
+    every offcut in result { cloth.remembers(offcut, old scrap) }
+  }
+
+  claim @differs_only_at(old self, part) and @panel(part).cloth == (old self).panel(part).cloth
+
+  if @panel(part).patches.size >= max_patches { fail Refusal.too_many_patches(part) }
+  if not scrap.can_give_patch() { fail Refusal.useless_scrap(scrap.id) }
+  if scrap.wear >= @panel(part).wear() { fail Refusal.no_sounder(scrap.id, part) }
+
+  cloth.Cutting { patch, offcuts } = cloth.cut_patch(scrap, new_ids.0, new_ids.1, date)
+  @panels[Int(part)].patches.push(sewn(patch, :patched_onto(@id, part), @wearer, date))
+  offcuts
+}
+
+// Sews a whole scrap in as a panel, with its excess folded into the seams. Returns the pieces of
+// the panel that came out.
+pub fn Coat.replace_panel(edit self, part: Part, take scrap: Cloth, date: Date) -> List<Cloth> {
+  claim if succeeds {
+    @area() + area_of(result) == (old self).area() + (old scrap).area()
+  }
+
+  claim if succeeds { cloth.is_same_piece(@panel(part).cloth, old scrap) }
+  claim if succeeds { are_pieces_of(result, (old self).panel(part)) }
+  claim @differs_only_at(old self, part)
+
+  if scrap.is_holed() { fail Refusal.useless_scrap(scrap.id) }
+  if not covers(scrap, @size, part) {
+    fail Refusal.scrap_too_small(part, cloth_needed(@size, part))
+  }
+
+  panel = Panel { cloth: sewn(scrap, :sewn_in(@id, part), @wearer, date) }
+  replace(edit @panels[Int(part)], panel).unpicked(@id, date)
+}
+
+// Returns the pieces of each part.
+pub fn Coat.cut_up(self, date: Date) -> [List<Cloth>; 4] {
+  claim area_of(result[0]) + area_of(result[1]) + area_of(result[2]) + area_of(result[3]) == @area()
+  claim every i in 0..4 { are_pieces_of(result[i], @panels[i]) }
+
+  arrays.map(@panels, panel => panel.unpicked(@id, date))
+}
+
+// A piece that joins a coat on a child's back is worn from then on.
+fn sewn(take piece: Cloth, take event: cloth.Event, wearer: Wearer?, date: Date) -> Cloth {
+  claim cloth.is_same_piece(result, old piece)
+  claim if wearer is some(child) { result.was_worn_by(child) }
+
+  piece.record(date, event)
+  if wearer is some(child) { piece.meet(child, date) }
+  piece
+}
+
+spec fn are_pieces_of(pieces: [Cloth], panel: Panel) -> Bool {
+  pieces.size == panel.patches.size + 1
+    and cloth.is_same_piece(pieces[0], panel.cloth)
+    and every i in 0..panel.patches.size { cloth.is_same_piece(pieces[i + 1], panel.patches[i]) }
+}
+
+fn Panel.unpicked(self, coat: CoatId, date: Date) -> List<Cloth> {
+  claim are_pieces_of(result, self) and area_of(result) == @area()
+
+  var pieces = @pieces()
+  for edit piece in pieces { piece.unpick(coat, date) }
+  pieces
+}

@@ -1,6 +1,6 @@
 // Why a command was refused. A refused command changes nothing.
 import ./measures { Seam }
-import ./names { capitalized, CoatId, Surname }
+import ./names { capitalized, ClothId, CoatId, Part, Surname }
 
 pub type Refusal =
   | usage(Text)
@@ -15,6 +15,13 @@ pub type Refusal =
   | out_of_evenings(needed: Int, left: Int)
   | too_little_folded(Seam, cm: Int)
   | too_bulky(Seam, cm: Int)
+  | patched_over(Part)
+  | holed_through(Part)
+  | turned_before(Part)
+  | too_many_patches(Part)
+  | useless_scrap(ClothId)
+  | no_sounder(ClothId, Part)
+  | scrap_too_small(Part, needed: (Int, Int))
 
 pub fn Refusal.explain(self) -> Text {
   match self {
@@ -33,5 +40,13 @@ pub fn Refusal.explain(self) -> Text {
     :too_little_folded(seam, cm) => "there's only {cm} cm folded into the {seam.name}."
     :too_bulky(seam, 0) => "the {seam.name} can't be taken in any further."
     :too_bulky(seam, cm) => "the {seam.name} can be taken in by only {cm} cm."
+    :patched_over(part) => "the {part.title} is patched, so it can't be turned."
+    :holed_through(part) => "a hole shows from both sides. The {part.title} needs a patch."
+    :turned_before(part) => "the {part.title} has been turned once already."
+    :too_many_patches(part) => "the {part.title} won't hold another patch. Replace it."
+    :useless_scrap(id) => "s{id} is too small or too far gone to use."
+    :no_sounder(id, part) => "s{id} is no sounder than the {part.title}."
+    :scrap_too_small(part, (length, width)) =>
+      "that {part.title} needs {length} x {width} cm of cloth."
   }
 }
