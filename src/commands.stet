@@ -1,6 +1,7 @@
 // Carries out what a player asks, and returns the reply. Nothing here waits or uses a port.
 import ./names { Surname }
 import ./protocol { Action, Query }
+import ./rags
 import ./sewing
 import ./state { State }
 import ./views
@@ -10,6 +11,8 @@ pub fn answer(state: State, player: Surname, query: Query) -> Text {
   match query {
     :look(name) => views.household(state, name else player)
     :coat(id) => views.coat(state, id)
+    :bag => views.bag(state, player)
+    :basket => views.basket(state)
   }
 }
 
@@ -19,5 +22,8 @@ pub fn act(edit state: State, player: Surname, action: Action) -> Text {
     :dress(child, coat) => wardrobe.dress(edit state, player, child, coat)
     :undress(child) => wardrobe.undress(edit state, player, child)
     :sew(coat, job) => sewing.work(edit state, player, coat, job)
+    :cut_up(coat) => sewing.cut_up(edit state, player, coat)
+    :donate(scrap) => rags.donate(edit state, player, scrap)
+    :pick(scrap) => rags.pick(edit state, player, scrap)
   }
 }

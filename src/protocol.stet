@@ -1,15 +1,21 @@
 // Turns a player's line into a request.
 import ./cloth { Cm }
 import ./measures { Seam }
-import ./names { CoatId, Surname }
+import ./names { ClothId, CoatId, Part, Surname }
 import ./refusal { Refusal }
 import ./sewing { Job }
 
 // A query only reads the village.
-pub type Query = look(Surname?) | coat(CoatId)
+pub type Query = look(Surname?) | coat(CoatId) | bag | basket
 
 // An action changes it.
-pub type Action = dress(child: Text, CoatId) | undress(child: Text) | sew(CoatId, Job)
+pub type Action =
+  | dress(child: Text, CoatId)
+  | undress(child: Text)
+  | sew(CoatId, Job)
+  | cut_up(CoatId)
+  | donate(ClothId)
+  | pick(ClothId)
 
 pub type Request =
   | help
@@ -19,17 +25,25 @@ pub type Request =
   | query(Query)
   | action(Action)
 
-pub table Verb | form: Str           | purpose: Str {
-  join         | "join SURNAME"      | "found a household, with a name of 2 to 16 letters"
-  enter        | "enter SURNAME KEY" | "come back to your household"
-  look         | "look [SURNAME]"    | "see a household's children and coats"
-  coat         | "coat c1"           | "see a coat's seams, panels and patches"
-  dress        | "dress CHILD c1"    | "put a coat on a child"
-  undress      | "undress CHILD"     | "hang a child's coat up"
-  letout       | "letout c1 SEAM CM" | "let out the hem, sides or cuffs (1 evening)"
-  takein       | "takein c1 SEAM CM" | "take in the hem, sides or cuffs (1 evening)"
-  help         | "help"              | "list the commands"
-  quit         | "quit"              | "leave for now"
+pub table Verb | form: Str             | purpose: Str {
+  join         | "join SURNAME"        | "found a household, with a name of 2 to 16 letters"
+  enter        | "enter SURNAME KEY"   | "come back to your household"
+  look         | "look [SURNAME]"      | "see a household's children and coats"
+  coat         | "coat c1"             | "see a coat's seams, panels and patches"
+  dress        | "dress CHILD c1"      | "put a coat on a child"
+  undress      | "undress CHILD"       | "hang a child's coat up"
+  letout       | "letout c1 SEAM CM"   | "let out the hem, sides or cuffs (1 evening)"
+  takein       | "takein c1 SEAM CM"   | "take in the hem, sides or cuffs (1 evening)"
+  turn         | "turn c1 PANEL"       | "turn a worn front, back, left or right (1 evening)"
+  patch        | "patch c1 PANEL s1"   | "cut a patch from a scrap and sew it on (1 evening)"
+  replace      | "replace c1 PANEL s1" | "sew a whole scrap in as a panel (2 evenings)"
+  cutup        | "cutup c1"            | "unpick a hopeless coat into scraps (1 evening)"
+  bag          | "bag"                 | "see your scraps"
+  basket       | "basket"              | "see the scraps that anyone may have"
+  donate       | "donate s1"           | "put a scrap in the village basket"
+  pick         | "pick s1"             | "take a scrap from the village basket"
+  help         | "help"                | "list the commands"
+  quit         | "quit"                | "leave for now"
 }
 
 // Returns none if the line doesn't begin with a command's name.
@@ -53,6 +67,11 @@ fn parse_arguments(verb: Verb, words: [Str]) -> Request? {
     (:coat, [coat]) => :query(:coat(try parse_coat(coat)))
     (:dress, [child, coat]) => :action(:dress(child, try parse_coat(coat)))
     (:undress, [child]) => :action(:undress(child))
+    (:cutup, [coat]) => :action(:cut_up(try parse_coat(coat)))
+    (:bag, []) => :query(:bag)
+    (:basket, []) => :query(:basket)
+    (:donate, [scrap]) => :action(:donate(try parse_scrap(scrap)))
+    (:pick, [scrap]) => :action(:pick(try parse_scrap(scrap)))
     (_, [coat, ..]) => :action(:sew(try parse_coat(coat), try parse_job(verb, words[1..])))
     else => none
   }
@@ -62,6 +81,9 @@ fn parse_job(verb: Verb, words: [Str]) -> Job? {
   match (verb, words) {
     (:letout, [seam, cm]) => :let_out(try Seam.from_name(seam), try Cm.of(try parse_number(cm)))
     (:takein, [seam, cm]) => :take_in(try Seam.from_name(seam), try Cm.of(try parse_number(cm)))
+    (:turn, [part]) => :turn(try Part.from_name(part))
+    (:patch, [part, scrap]) => :patch(try Part.from_name(part), try parse_scrap(scrap))
+    (:replace, [part, scrap]) => :replace(try Part.from_name(part), try parse_scrap(scrap))
     else => none
   }
 }
@@ -69,6 +91,8 @@ fn parse_job(verb: Verb, words: [Str]) -> Job? {
 fn parse_number(word: Str) -> Int? { Int.of(try word.to_u64()) }
 
 fn parse_coat(word: Str) -> CoatId? { CoatId(try parse_number(try word.strip_prefix("c"))) }
+
+fn parse_scrap(word: Str) -> ClothId? { ClothId(try parse_number(try word.strip_prefix("s"))) }
 
 pub fn help() -> Text {
   Verb.all.map(verb => "{verb.form.pad_end(22)}{verb.purpose}").join("\n")

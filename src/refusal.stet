@@ -22,6 +22,10 @@ pub type Refusal =
   | useless_scrap(ClothId)
   | no_sounder(ClothId, Part)
   | scrap_too_small(Part, needed: (Int, Int))
+  | being_worn(by: Text)
+  | not_in_bag(ClothId)
+  | not_in_basket(ClothId)
+  | bag_full
 
 pub fn Refusal.explain(self) -> Text {
   match self {
@@ -48,5 +52,9 @@ pub fn Refusal.explain(self) -> Text {
     :no_sounder(id, part) => "s{id} is no sounder than the {part.title}."
     :scrap_too_small(part, (length, width)) =>
       "that {part.title} needs {length} x {width} cm of cloth."
+    :being_worn(by) => "{by} is still in it."
+    :not_in_bag(id) => "s{id} isn't in your bag."
+    :not_in_basket(id) => "s{id} isn't in the village basket."
+    :bag_full => "your bag is full. Donate something first."
   }
 }

@@ -2,22 +2,63 @@
 import ./cloth { Cm }
 import ./coats { Coat }
 import ./measures { Seam }
-import ./names { CoatId, Surname }
+import ./names { ClothId, CoatId, Part, Surname }
+import ./rags
 import ./refusal { Refusal }
 import ./state { State }
 import ./views
 
-pub type Job = let_out(Seam, Cm) | take_in(Seam, Cm)
+pub type Job =
+  | let_out(Seam, Cm)
+  | take_in(Seam, Cm)
+  | turn(Part)
+  | patch(Part, ClothId)
+  | replace(Part, ClothId)
+
+fn Job.evenings(self) -> Size {
+  match self {
+    :let_out(_, _) | :take_in(_, _) | :turn(_) | :patch(_, _) => 1
+    :replace(_, _) => 2
+  }
+}
 
 pub fn work(edit state: State, player: Surname, id: CoatId, job: Job) -> Text {
   var coat = state.own_coat(player, id)
   done = match job {
     :let_out(seam, cm) => alter(edit coat, seam, cm)
     :take_in(seam, cm) => alter(edit coat, seam, -cm)
+    :turn(part) => {
+      coat.turn(part, state.today)
+      "You turn the {part.title} of c{id}, and it's {coat.panel(part).wear()}% worn."
+    }
+    :patch(part, scrap_id) => {
+      scrap = rags.take_from_bag(edit state, player, scrap_id)
+      new_ids = (state.new_cloth_id(), state.new_cloth_id())
+      offcuts = coat.patch(part, scrap, new_ids, state.today)
+      patch = coat.panel(part).patches.last() else panic("it was just sewn on")
+      "You patch the {part.title} of c{id} with s{patch.id}, in {patch.fabric}."
+        + rags.stow_all(edit state, player, offcuts)
+    }
+    :replace(part, scrap_id) => {
+      scrap = rags.take_from_bag(edit state, player, scrap_id)
+      unpicked = coat.replace_panel(part, scrap, state.today)
+      "You sew in s{scrap_id} as the {part.title} of c{id}."
+        + rags.stow_all(edit state, player, unpicked)
+    }
   }
 
   state.put_coat(player, coat)
-  "{done}{on_its_wearer(state, player, coat)} {spend_evenings(edit state, player, 1)}"
+  "{done}{on_its_wearer(state, player, coat)} {spend_evenings(edit state, player, job.evenings())}"
+}
+
+pub fn cut_up(edit state: State, player: Surname, id: CoatId) -> Text {
+  coat = state.own_coat(player, id)
+
+  // There's no undoing this, so a mistyped number mustn't take the coat off a child's back.
+  if coat.wearer is some(wearer) { fail Refusal.being_worn(wearer.name) }
+  state.coats.remove(id)
+  stowed = rags.stow_all(edit state, player, coat.cut_up(state.today).flat_map(pieces => pieces))
+  "You cut up {views.coat_title(coat)}.{stowed} {spend_evenings(edit state, player, 1)}"
 }
 
 fn alter(edit coat: Coat, seam: Seam, cm: Int) -> Text {

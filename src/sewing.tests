@@ -34,3 +34,34 @@ test "nobody can sew a neighbour's coat" {
   var game = new_game()
   expect game.play("thistle", "letout c1 hem 1") == "No: c1 isn't yours."
 }
+
+test "a hopeless coat is cut up to mend another" {
+  var game = new_game()
+  expect game.play("bramble", "cutup c2") == "No: Ida Bramble is still in it."
+  expect game.play("bramble", "cutup c3")
+    == "You cut up c3 (plum corduroy). To the village quilt: s9 s10 s12. To your bag: s11. 5 evenings left."
+  expect game.play("bramble", "patch c2 back s11")
+    == "You patch the back of c2 with s25, in plum corduroy. To your bag: s11 s26. On Ida: snug. 4 evenings left."
+  expect game.play("bramble", "bag") == """
+    Scrap  Cloth          Size        Wear
+    s11    plum corduroy  31 x 24 cm  25% sound
+    s26    plum corduroy  8 x 16 cm   25% sound
+    """
+  expect game.play("bramble", "turn c1 front")
+    == "You turn the front of c1, and it's 28% worn. On Lottie: hem 3 cm too small. 3 evenings left."
+}
+
+test "a scrap stays in the bag if its job is refused" {
+  var game = new_game()
+  _ = game.play("bramble", "cutup c3")
+  bag = game.play("bramble", "bag")
+  expect game.play("bramble", "replace c2 back s11") == "No: that back needs 57 x 37 cm of cloth."
+  expect game.play("bramble", "bag") == bag
+}
+
+test "a bigger coat's panel replaces a holed one" {
+  var game = new_game()
+  for line in ["undress lottie", "cutup c1"] { _ = game.play("bramble", line) }
+  expect game.play("bramble", "replace c2 back s2")
+    == "You sew in s2 as the back of c2. To the village quilt: s6. On Ida: snug. 3 evenings left."
+}

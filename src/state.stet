@@ -3,6 +3,7 @@ import server/saved_state
 import server/store
 import ./calendar { Date }
 import ./children { Child }
+import ./cloth { Cloth }
 import ./coats { Coat }
 import ./names { ChildId, ClothId, CoatId, Surname }
 import ./refusal { Refusal }
@@ -31,10 +32,27 @@ CoatIndexes is store.Indexes<CoatId, Kept> {
   }
 }
 
+pub type Place = bag(Surname) | basket | quilt
+
+pub data Scrap { place: Place, cloth: Cloth }
+
+pub data ScrapIndexes { bag: store.Index<Text>, basket: store.Index<ClothId> }
+
+pub ScrapIndexes is store.Indexes<ClothId, Scrap> {
+  fn add_keys(edit self, id: ClothId, scrap: Scrap) {
+    match scrap.place {
+      :bag(owner) => @bag.add(owner)
+      :basket => @basket.add(id)
+      :quilt => {}
+    }
+  }
+}
+
 pub type State {
   pub today: Date = calendar.first_autumn,
   pub households: store.Table<Surname, Household> = store.Table(),
   pub coats: store.Table<CoatId, Kept, store.InMemory, CoatIndexes> = store.Table(),
+  pub scraps: store.Table<ClothId, Scrap, store.InMemory, ScrapIndexes> = store.Table(),
   last_child_id: Int = 0,
   last_coat_id: Int = 0,
   last_cloth_id: Int = 0,

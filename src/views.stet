@@ -7,7 +7,9 @@ import ./coats { Coat }
 import ./measures { Seam }
 import ./names { capitalized, CoatId, Part, Surname }
 import ./refusal { Refusal }
-import ./state { Household, State }
+import ./state { Household, Scrap, State }
+
+const max_basket_rows = 40
 
 pub fn columns(rows: [List<Text>]) -> Text { unicode.format_table(rows, []).trim_end() }
 
@@ -92,6 +94,23 @@ pub fn coat(state: State, id: CoatId) -> Text {
     {columns(seam_rows)}
     {columns(cloth_rows)}
     """
+}
+
+pub fn bag(state: State, player: Surname) -> Text {
+  scraps = state.scraps.all_with_key(it => it.bag, player).values()
+  if scraps.is_empty() { "Your rag bag is empty." } else { scrap_table(scraps) }
+}
+
+pub fn basket(state: State) -> Text {
+  scraps = state.scraps.all_by(it => it.basket).reversed().limit(max_basket_rows).values()
+  if scraps.is_empty() { return "The village basket is empty." }
+  hidden = state.scraps.all_by(it => it.basket).count() - scraps.size
+  scrap_table(scraps) + if hidden > 0 { "\nThere are {hidden} more underneath." } else { "" }
+}
+
+fn scrap_table(scraps: [Scrap]) -> Text {
+  heading: List<Text> = ["Scrap", "Cloth", "Size", "Wear"]
+  columns([heading] + scraps.map(scrap => cloth_cells(scrap.cloth)))
 }
 
 fn cloth_cells(piece: cloth.Cloth) -> List<Text> {

@@ -1,0 +1,28 @@
+import ./names { CoatId }
+import ./playing
+
+test "a scrap passes between households only through the basket" {
+  var game = playing.new(1, ["bramble", "thistle"])
+  _ = game.play("bramble", "cutup c3")
+  expect game.play("thistle", "pick s11") == "No: s11 isn't in the village basket."
+  expect game.play("thistle", "donate s11") == "No: s11 isn't in your bag."
+  expect game.play("thistle", "patch c5 back s11") == "No: s11 isn't in your bag."
+
+  _ = game.play("bramble", "donate s11")
+  expect game.play("bramble", "bag") == "Your rag bag is empty."
+  expect game.play("thistle", "basket") == """
+    Scrap  Cloth          Size        Wear
+    s11    plum corduroy  39 x 24 cm  25% sound
+    """
+  expect game.play("thistle", "pick s11") == "s11 is in your bag."
+  expect game.play("bramble", "pick s11") == "No: s11 isn't in the village basket."
+}
+
+test "a full bag spills into the basket" {
+  var game = playing.new(1, ["bramble"])
+  pieces =
+    List.filled_by(bag_size + 1, i => cloth.weave(ClothId(100 + i), "felt", 9, 9, CoatId(1), :back))
+  told = stow_all(edit game.state, "bramble", pieces)
+  expect told.ends_with("s139. To the village basket, as your bag is full: s140.")
+  expect game.play("bramble", "pick s140") == "No: your bag is full. Donate something first."
+}
