@@ -1,6 +1,7 @@
 // The saved village, and the rules that every change to it has to follow.
 import server/saved_state
 import server/store
+import ./audit
 import ./calendar { Date }
 import ./children { Child }
 import ./cloth { Cloth }
@@ -53,6 +54,8 @@ pub type State {
   pub households: store.Table<Surname, Household> = store.Table(),
   pub coats: store.Table<CoatId, Kept, store.InMemory, CoatIndexes> = store.Table(),
   pub scraps: store.Table<ClothId, Scrap, store.InMemory, ScrapIndexes> = store.Table(),
+  // The area of all the coats that ever came into the village, in square centimetres.
+  pub readonly cloth_brought: Int = 0,
   last_child_id: Int = 0,
   last_coat_id: Int = 0,
   last_cloth_id: Int = 0,
@@ -65,7 +68,11 @@ pub const database = saved_state.Database<State>.new()
 pub fn State.new() -> State { State {} }
 
 pub State is saved_state.Stored {
-  fn rules(_before: State, _after: State, edit _tx: saved_state.Tx) {}
+  // This runs after every change, and nothing is saved if a rule is broken.
+  fn rules(before: State, after: State, edit tx: saved_state.Tx) {
+    tx.guard_rule("sewing neither makes nor loses cloth", audit.cloth_adds_up(before, after))
+    tx.guard_rule("every piece keeps its whole story", audit.stories_are_kept(before, after))
+  }
 }
 
 // ## Ids
@@ -99,7 +106,9 @@ pub fn State.child(self, player: Surname, name: Str) -> Child {
 
 // ## Coats
 
+// This is the only way for cloth to enter the village.
 pub fn State.bring_coat(edit self, owner: Surname, take coat: Coat) {
+  @cloth_brought += coat.pieces().sum(piece => piece.area())
   @coats.insert(coat.id, Kept { owner, coat })
 }
 
@@ -122,4 +131,14 @@ pub fn State.coats_of(self, owner: Surname) -> List<Coat> {
 pub fn State.coat_on(self, child: Child) -> Coat? {
   (_, kept) = try @coats.find(it => it.wearer, child.id)
   kept.coat
+}
+
+// ## Cloth
+
+pub fn State.coat_with(self, id: ClothId) -> Kept? { (try @coats.find(it => it.cloth, id)).1 }
+
+// Finds a piece whether it's loose or in a coat.
+pub fn State.piece(self, id: ClothId) -> Cloth? {
+  if @scraps.get(id) is some(scrap) { return scrap.cloth }
+  (try @coat_with(id)).coat.pieces().first_where(piece => piece.id == id)
 }

@@ -1,0 +1,49 @@
+// Tests of a whole change to the village, whichever command made it. They read only the rows that
+// changed, and don't rely on the code that does the sewing.
+import ./cloth { Cloth }
+import ./state { Kept, State }
+
+pub fn cloth_adds_up(before: State, after: State) -> Bool {
+  in_coats = after.coats.total_change(before.coats, kept => kept.coat.pieces().sum(area))
+  loose = after.scraps.total_change(before.scraps, scrap => area(scrap.cloth))
+  in_coats + loose == i128(after.cloth_brought) - before.cloth_brought
+}
+
+fn area(piece: Cloth) -> Int { piece.length * piece.width }
+
+pub fn stories_are_kept(before: State, after: State) -> Bool {
+  in_coats = after.coats.all_changes(before.coats, (_, was, now) => {
+    pieces_in(was).all(piece => lives_on(piece, after))
+      and pieces_in(now).all(piece => has_its_past(piece, before, after))
+  })
+
+  loose = after.scraps.all_changes(before.scraps, (_, was, now) => {
+    (was.map(scrap => lives_on(scrap.cloth, after)) else true)
+      and (now.map(scrap => has_its_past(scrap.cloth, before, after)) else true)
+  })
+
+  in_coats and loose
+}
+
+fn pieces_in(row: Kept?) -> List<Cloth> { row.map(kept => kept.coat.pieces()) else [] }
+
+fn lives_on(piece: Cloth, after: State) -> Bool {
+  after.piece(piece.id) is some(later) and continues(later, piece)
+}
+
+// A piece that's new has either arrived in a new coat, or carries the story of what it was cut
+// from.
+fn has_its_past(piece: Cloth, before: State, after: State) -> Bool {
+  if before.piece(piece.id) is not none { return true }
+  latest_cut = piece.story.last_where(chapter => chapter.event is :cut_from(_))
+  match latest_cut?.event {
+    some(:cut_from(id)) => before.piece(id) is some(source) and continues(piece, source)
+    else => piece.story.first()?.event is some(:woven(coat, _))
+      and after.coats.has(coat)
+      and not before.coats.has(coat)
+  }
+}
+
+fn continues(later: Cloth, earlier: Cloth) -> Bool {
+  later.story.first_items(earlier.story.size) == earlier.story
+}
