@@ -1,4 +1,5 @@
 // Carries out what a player asks, and returns the reply. Nothing here waits or uses a port.
+import ./history
 import ./names { Surname }
 import ./protocol { Action, Query }
 import ./rags
@@ -13,6 +14,7 @@ pub fn answer(state: State, player: Surname, query: Query) -> Text {
     :coat(id) => views.coat(state, id)
     :bag => views.bag(state, player)
     :basket => views.basket(state)
+    :history(id) => history.tell(state, id)
   }
 }
 

@@ -6,7 +6,7 @@ import ./refusal { Refusal }
 import ./sewing { Job }
 
 // A query only reads the village.
-pub type Query = look(Surname?) | coat(CoatId) | bag | basket
+pub type Query = look(Surname?) | coat(CoatId) | bag | basket | history(ClothId)
 
 // An action changes it.
 pub type Action =
@@ -42,6 +42,7 @@ pub table Verb | form: Str             | purpose: Str {
   basket       | "basket"              | "see the scraps that anyone may have"
   donate       | "donate s1"           | "put a scrap in the village basket"
   pick         | "pick s1"             | "take a scrap from the village basket"
+  history      | "history s1"          | "hear the story of any panel, patch or scrap"
   help         | "help"                | "list the commands"
   quit         | "quit"                | "leave for now"
 }
@@ -72,6 +73,7 @@ fn parse_arguments(verb: Verb, words: [Str]) -> Request? {
     (:basket, []) => :query(:basket)
     (:donate, [scrap]) => :action(:donate(try parse_scrap(scrap)))
     (:pick, [scrap]) => :action(:pick(try parse_scrap(scrap)))
+    (:history, [scrap]) => :query(:history(try parse_scrap(scrap)))
     (_, [coat, ..]) => :action(:sew(try parse_coat(coat), try parse_job(verb, words[1..])))
     else => none
   }

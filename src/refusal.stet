@@ -8,6 +8,7 @@ pub type Refusal =
   | village_full
   | no_such_household(Surname)
   | no_such_coat(CoatId)
+  | no_such_scrap(ClothId)
   | no_such_child
   | not_your_coat(CoatId)
   | has_no_coat(child: Text)
@@ -34,6 +35,7 @@ pub fn Refusal.explain(self) -> Text {
     :village_full => "every cottage in the village is taken."
     :no_such_household(name) => "there's no {capitalized(name)} household."
     :no_such_coat(id) => "there's no coat c{id}."
+    :no_such_scrap(id) => "there's no scrap s{id}."
     :no_such_child => "none of your children has that name."
     :not_your_coat(id) => "c{id} isn't yours."
     :has_no_coat(child) => "{capitalized(child)} isn't wearing a coat."
