@@ -1,7 +1,7 @@
 // A child: how big they are, how they grow and what they do to a coat.
 import random { Rng }
 import ./cloth { Cm, Wear, Wearer }
-import ./measures { Measures }
+import ./measures { Measures, Seam }
 import ./names { capitalized, ChildId, Surname }
 
 // In seasons. A child comes to stay at three, and leaves at fourteen.
@@ -51,4 +51,22 @@ pub fn Child.title(self) -> Text { capitalized(@name) }
 
 pub fn Child.as_wearer(self, household: Surname) -> Wearer {
   Wearer { child: @id, name: "{@title()} {capitalized(household)}" }
+}
+
+// Adds a season. About one in four brings a spurt, and this returns whether it did.
+pub fn Child.grow(edit self, edit rng: Rng) -> Bool {
+  require @age < grown_up
+
+  @age += 1
+  roll = rng.below(4)
+  if roll == 0 {
+    @size.length += rng.between(2, 4)
+    @size.chest += rng.between(1, 2)
+    @size.sleeve += rng.between(1, 3)
+  } else if roll == 1 {
+    seam = Seam.all[rng.below(Seam.all.size)]
+    @size = @size.changed(seam, @size.at(seam) + 1)
+  }
+
+  roll == 0
 }

@@ -129,6 +129,21 @@ pub fn Coat.put_on(edit self, wearer: Wearer, date: Date) {
   @wearer = wearer
 }
 
+pub fn Coat.is_snug_on(self, child: Measures) -> Bool {
+  measures.fits(@size, child) and @holes() == 0
+}
+
+// A patch wears half as fast again as a panel, since it stands proud.
+pub fn Coat.rub(edit self, part: Part, amount: Wear) {
+  claim @differs_only_at(old self, part) and @panel(part).remembers((old self).panel(part))
+
+  edit panel = @panels[Int(part)]
+  if panel.patches.is_empty() { return panel.cloth.rub(amount) }
+  edit top = panel.patches[panel.patches.size - 1]
+  top.rub(amount)
+  top.rub(amount / 2)
+}
+
 pub fn Coat.take_off(edit self) { @wearer = none }
 
 // ## Mending

@@ -1,10 +1,11 @@
 // Carries out what a player asks, and returns the reply. Nothing here waits or uses a port.
 import ./history
 import ./names { Surname }
+import ./news
 import ./protocol { Action, Query }
 import ./rags
 import ./sewing
-import ./state { State }
+import ./state { Household, State }
 import ./views
 import ./wardrobe
 
@@ -15,11 +16,14 @@ pub fn answer(state: State, player: Surname, query: Query) -> Text {
     :bag => views.bag(state, player)
     :basket => views.basket(state)
     :history(id) => history.tell(state, id)
+    :village => views.village(state)
+    :news => news.recent(state, player)
   }
 }
 
 // `state` is a draft that's discarded on a refusal, so an action needn't undo its earlier edits.
 pub fn act(edit state: State, player: Surname, action: Action) -> Text {
+  state.households.put(player, Household { ..state.household(player), last_active: state.today })
   match action {
     :dress(child, coat) => wardrobe.dress(edit state, player, child, coat)
     :undress(child) => wardrobe.undress(edit state, player, child)

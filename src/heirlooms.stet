@@ -49,6 +49,16 @@ fn bring(
   id
 }
 
+fn any_size(edit rng: Rng) -> Measures {
+  children.size_at(rng.between(children.youngest, children.grown_up), edit rng)
+}
+
+// The pedlar doesn't ask anyone's size, which is why neighbours swap.
+pub fn from_pedlar(edit state: State, owner: Surname, edit rng: Rng) -> Coat {
+  id = bring(edit state, owner, any_size(edit rng), [60, 40, 25, 10], edit rng)
+  state.coats.get(id)?.coat else panic("the coat was just brought")
+}
+
 // A new household's three coats teach the game. The eldest's needs letting down and turning, the
 // middle child's has a hole, and the third is nearly past saving.
 pub fn unpack(edit state: State, owner: Surname, eldest: Child, middle: Child, edit rng: Rng) {
@@ -64,11 +74,11 @@ pub fn unpack(edit state: State, owner: Surname, eldest: Child, middle: Child, e
     sleeve: middle.size.sleeve + 2,
   }
 
-  any_size = children.size_at(rng.between(children.youngest, children.grown_up), edit rng)
+  odd_size = any_size(edit rng)
 
   first = bring(edit state, owner, outgrown, [85, 35, 25, 15], edit rng)
   second = bring(edit state, owner, roomy, [100, 45, 30, 20], edit rng)
-  _ = bring(edit state, owner, any_size, [100, 100, 100, 20], edit rng)
+  _ = bring(edit state, owner, odd_size, [100, 100, 100, 20], edit rng)
   for (id, child) in [(first, eldest), (second, middle)] {
     var kept = state.coats.get(id) else panic("the coat was just brought")
     kept.coat.put_on(child.as_wearer(owner), state.today)

@@ -8,6 +8,7 @@ import ./refusal { Refusal }
 import ./state { Household, State }
 
 pub const max_households = 200
+pub const evenings_per_season = 6
 
 // The key is random, so a plain hash is enough to keep it out of the saved files.
 pub fn found(edit state: State, name: Surname, key: Str, edit rng: Rng) {
@@ -21,7 +22,12 @@ pub fn found(edit state: State, name: Surname, key: Str, edit rng: Rng) {
   }
 
   heirlooms.unpack(edit state, name, family[0], family[1], edit rng)
-  state.households.insert(name, Household { key_hash: sha256.sha256(key), children: family })
+  state.households.insert(name, Household {
+    key_hash: sha256.sha256(key),
+    children: family,
+    evenings: evenings_per_season,
+    last_active: state.today,
+  })
 }
 
 pub fn new_cousin(edit state: State, family: [Child], age: Age, edit rng: Rng) -> Child {

@@ -6,6 +6,7 @@ import ./households
 import ./names { Surname }
 import ./protocol
 import ./refusal { Refusal }
+import ./seasons
 import ./state { State }
 
 pub data Game { state: State, rng: Rng }
@@ -32,6 +33,15 @@ fn Game.try_line(edit self, player: Surname, line: Str) -> Text {
     :query(query) => commands.answer(@state, player, query)
     :action(action) => @change((state, _) => commands.act(edit state, player, action))
     else => panic("this needs a connection: {line}")
+  }
+}
+
+pub fn Game.end_season(edit self, present: [Str]) {
+  _ = @change((state, rng) => {
+    seasons.end(edit state, state.today, present.map(name => Surname(name)), edit rng)
+    ""
+  }) catch _ {
+    panic("a season's end is never refused")
   }
 }
 

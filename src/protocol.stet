@@ -6,7 +6,7 @@ import ./refusal { Refusal }
 import ./sewing { Job }
 
 // A query only reads the village.
-pub type Query = look(Surname?) | coat(CoatId) | bag | basket | history(ClothId)
+pub type Query = look(Surname?) | coat(CoatId) | bag | basket | history(ClothId) | village | news
 
 // An action changes it.
 pub type Action =
@@ -43,6 +43,8 @@ pub table Verb | form: Str             | purpose: Str {
   donate       | "donate s1"           | "put a scrap in the village basket"
   pick         | "pick s1"             | "take a scrap from the village basket"
   history      | "history s1"          | "hear the story of any panel, patch or scrap"
+  village      | "village"             | "see how warm each household has kept"
+  news         | "news"                | "hear your latest news again"
   help         | "help"                | "list the commands"
   quit         | "quit"                | "leave for now"
 }
@@ -74,6 +76,8 @@ fn parse_arguments(verb: Verb, words: [Str]) -> Request? {
     (:donate, [scrap]) => :action(:donate(try parse_scrap(scrap)))
     (:pick, [scrap]) => :action(:pick(try parse_scrap(scrap)))
     (:history, [scrap]) => :query(:history(try parse_scrap(scrap)))
+    (:village, []) => :query(:village)
+    (:news, []) => :query(:news)
     (_, [coat, ..]) => :action(:sew(try parse_coat(coat), try parse_job(verb, words[1..])))
     else => none
   }

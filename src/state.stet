@@ -9,23 +9,24 @@ import ./coats { Coat }
 import ./names { ChildId, ClothId, CoatId, Surname }
 import ./refusal { Refusal }
 
-pub const evenings_per_season = 6
-
 pub data Household {
   key_hash: [u8; 32],
-  children: List<Child>,                 // eldest first
-  evenings: Size = evenings_per_season,  // left for sewing this season
+  children: List<Child>,  // eldest first
+  evenings: Size,         // left for sewing this season
+  last_active: Date,
+  winters: Size = 0,  // one for each child in each winter
+  snug_winters: Size = 0,
 }
 
 pub data Kept { owner: Surname, coat: Coat }
 
-data CoatIndexes {
+pub data CoatIndexes {
   owner: store.Index<Text>,
   wearer: store.Index<ChildId>,
   cloth: store.Index<ClothId>,
 }
 
-CoatIndexes is store.Indexes<CoatId, Kept> {
+pub CoatIndexes is store.Indexes<CoatId, Kept> {
   fn add_keys(edit self, _id: CoatId, kept: Kept) {
     @owner.add(kept.owner)
     if kept.coat.wearer is some(wearer) { @wearer.add_unique(wearer.child) }
@@ -54,6 +55,7 @@ pub type State {
   pub households: store.Table<Surname, Household> = store.Table(),
   pub coats: store.Table<CoatId, Kept, store.InMemory, CoatIndexes> = store.Table(),
   pub scraps: store.Table<ClothId, Scrap, store.InMemory, ScrapIndexes> = store.Table(),
+  pub news: store.Table<(Surname, Int), Text> = store.Table(),
   // The area of all the coats that ever came into the village, in square centimetres.
   pub readonly cloth_brought: Int = 0,
   last_child_id: Int = 0,

@@ -73,6 +73,24 @@ pub fn household(state: State, name: Surname) -> Text {
     """
 }
 
+// Lists the warmest households first.
+pub fn village(state: State) -> Text {
+  var rows: List<List<Text>> = [["Household", "Coats", "Snug now", "Snug winters"]]
+  for (name, home) in state.households.all()
+      .to_list()
+      .sorted_by(((_, home)) => -home.snug_winters) {
+    snug = home.children.count(child => state.coat_on(child)?.is_snug_on(child.size) else false)
+    rows.push([
+      capitalized(name),
+      "{state.coats.count_by(it => it.owner, name)}",
+      "{snug} of {home.children.size}",
+      "{home.snug_winters} of {home.winters}",
+    ])
+  }
+
+  "The village, in the {calendar.describe(state.today)}.\n{columns(rows)}"
+}
+
 pub fn coat(state: State, id: CoatId) -> Text {
   kept = state.kept(id)
   wearing = kept.coat.wearer.map(wearer => "{wearer.name} wears it") else "Nobody is wearing it"
