@@ -1,4 +1,4 @@
-// coats --listen HOST:PORT [--data DIR]
+// coats --listen HOST:PORT [--data DIR] [--season DURATION]
 //
 // The server for The Cousins' Coats. README.md says how to play.
 import cli
@@ -7,12 +7,16 @@ import system
 import tasks
 import server/listener
 import server/saved_state
+import ./bell
 import ./state { database }
 import ./talk
 
+type SeasonLength = Duration where it >= 1s, "must be at least 1s"
+
 data Options is cli.Cli {
-  listen: net.Address,  // where players connect
-  data: cli.File?,      // the folder that holds the village (data by default)
+  listen: net.Address,         // where players connect
+  data: cli.File?,             // the folder that holds the village (data by default)
+  season: SeasonLength = 10m,  // the longest that a season lasts
 }
 
 fn run_listener(options: Options) {
@@ -23,6 +27,7 @@ fn run_listener(options: Options) {
     port => Console.line("listening on {options.listen.line_with_port(port)}"),
     connection => talk.handle_connection(edit connection),
     talk.send_goodbye,
+    background: bell.keep_time,
   )
   if not has_listened { tasks.quit(1) }
 }
@@ -31,7 +36,8 @@ fn main() {
   system.private_file_modes()
   options = cli.read<Options>("coats")
   folder: Path = options.data?.path() else "data"
-  with saved_state.Store = database.open_in(folder, saved_state.Options {}) {
+  with saved_state.Store = database.open_in(folder, saved_state.Options {}),
+      bell.Green = bell.new(options.season) {
     database.upkeep().run(() => run_listener(options))
   }
 }

@@ -1,6 +1,6 @@
 // These tests run the real main on a simulated network, disk and clock.
 import tasks
-import server/scenarios { power_loss, start, write_bytes }
+import server/scenarios { close, power_loss, start, wait, write_bytes }
 
 with scenarios
 
@@ -12,6 +12,8 @@ fn with_server(scenario: fn()) {
 fn send(connection: Str, line: Str) -> Text {
   write_bytes(connection, "{line}\n", 2s).bytes().utf8_lossy().trim_end()
 }
+
+fn receive(connection: Str) -> Text { write_bytes(connection, "", 2s).bytes().utf8_lossy() }
 
 // Founds a household on a connection of the same name, and returns the line that re-enters it.
 fn join(name: Str) -> Text {
@@ -53,5 +55,61 @@ test "a stranger's bad line closes the connection, and a player's doesn't" {
     expect send("bramble", "dance") == "No: that isn't a command. Try `help`."
     expect send("bramble", "join again") == "No: you already have a household."
     expect send("bramble", "quit\r") == "Goodbye."
+  })
+}
+
+test "a season ends when everyone is ready, and they all hear of it" {
+  with_server(() => {
+    for name in ["bramble", "thistle"] { _ = join(name) }
+    expect send("bramble", "ready")
+      == "You're ready. The autumn ends within 10 minutes, or when these households are ready: Thistle."
+    expect send("thistle", "ready")
+      .starts_with("You're ready. The autumn is ending.\n\n* Winter of year 1.")
+    expect receive("bramble").starts_with("* Winter of year 1.")
+    expect send("bramble", "time").ends_with("ready: Bramble, Thistle.")
+  })
+}
+
+test "players who are all ready at once end just one season" {
+  with_server(() => {
+    names = ["bramble", "thistle", "nettle"]
+    for name in names { _ = join(name) }
+    _ = simulate(only: [], () => tasks.map(names, name => send(name, "ready")))
+    wait(5s)
+    expect send("nettle", "look").contains("in the winter of year 1")
+  })
+}
+
+test "a household holds a season up until its last connection closes" {
+  with_server(() => {
+    _ = join("bramble")
+    _ = send("second", join("thistle"))
+    _ = send("bramble", "ready")
+    close("thistle")
+    expect receive("bramble") == ""
+    close("second")
+    expect receive("bramble").starts_with("* Winter of year 1.")
+  })
+}
+
+test "a season's clock runs only while someone is connected" {
+  with_server(() => {
+    way_back = join("bramble")
+    wait(6m)
+    close("bramble")
+    wait(9m)
+    _ = send("again", way_back)
+    wait(230s)
+    expect send("again", "time").starts_with("The autumn ends within 1 minute,")
+    wait(10s)
+    expect receive("again").starts_with("* Winter of year 1.")
+  })
+}
+
+test "a silent player is sent home, however much news there is" {
+  with_server(() => {
+    _ = join("bramble")
+    for _ in 0..4 { wait(8m) }
+    expect receive("bramble").ends_with("You've dozed off by the fire. Goodbye.\n\n")
   })
 }

@@ -14,11 +14,12 @@ pub fn tell(edit state: State, name: Surname, line: Str) {
   state.news.remove((name, number - kept_lines))
 }
 
-pub fn since(state: State, name: Surname, number: Int) -> List<Text> {
-  state.news.all().under(name).after((name, number)).values()
+// Returns the lines after number `last_sent`, and the latest one's number.
+pub fn unsent(state: State, name: Surname, last_sent: Int) -> (List<Text>, Int) {
+  (state.news.all().under(name).after((name, last_sent)).values(), latest_number(state, name))
 }
 
 pub fn recent(state: State, name: Surname) -> Text {
-  lines = since(state, name, 0)
+  lines = state.news.all().under(name).values()
   if lines.is_empty() { "There's no news yet." } else { lines.join("\n") }
 }

@@ -20,6 +20,8 @@ pub type Action =
 pub type Request =
   | help
   | quit
+  | ready
+  | time
   | join(Surname)
   | enter(Surname, key: Text)
   | query(Query)
@@ -45,6 +47,8 @@ pub table Verb | form: Str             | purpose: Str {
   history      | "history s1"          | "hear the story of any panel, patch or scrap"
   village      | "village"             | "see how warm each household has kept"
   news         | "news"                | "hear your latest news again"
+  time         | "time"                | "see when the season will end"
+  ready        | "ready"               | "agree to end the season early"
   help         | "help"                | "list the commands"
   quit         | "quit"                | "leave for now"
 }
@@ -63,6 +67,8 @@ fn parse_arguments(verb: Verb, words: [Str]) -> Request? {
   match (verb, words) {
     (:help, []) => :help
     (:quit, []) => :quit
+    (:ready, []) => :ready
+    (:time, []) => :time
     (:join, [name]) => :join(try Surname.of(name))
     (:enter, [name, key]) => :enter(try Surname.of(name), key)
     (:look, []) => :query(:look(none))

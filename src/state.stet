@@ -1,4 +1,6 @@
 // The saved village, and the rules that every change to it has to follow.
+import random { Rng }
+import server/rules
 import server/saved_state
 import server/store
 import ./audit
@@ -75,6 +77,17 @@ pub State is saved_state.Stored {
     tx.guard_rule("sewing neither makes nor loses cloth", audit.cloth_adds_up(before, after))
     tx.guard_rule("every piece keeps its whole story", audit.stories_are_kept(before, after))
   }
+}
+
+// Runs `apply` on a draft of the village, and waits until its edits are on disk. If it fails,
+// they're discarded.
+pub fn change<T: Copy + Owned, E: Copy + Owned>(
+  apply: pure fn(edit State, edit Rng) -> T fails E uses nothing,
+) -> T {
+  database.change(rules.no_caller(), (state, _) => {
+    var rng = random.new(Random.bytes(8).load_le64(0))
+    apply(edit state, edit rng)
+  })
 }
 
 // ## Ids

@@ -1,26 +1,27 @@
 // Handles one connection. Each reply ends with an empty line, and a change gets its reply only once
-// it's on disk.
+// it's on disk. News comes between replies, in lines that begin with a star.
 import codec
 import error
 import net
-import random { Rng }
 import server/listener
 import server/rate
-import server/rules
+import ./bell { Visit }
 import ./commands
 import ./households
 import ./names { capitalized, Surname }
+import ./news
 import ./protocol
 import ./refusal { Refusal }
-import ./state { database, State }
+import ./state { change, database }
 
 const max_line_size = 256
+const max_idle = 30m
 
 // A household is never removed, so one stranger mustn't be able to take every cottage at once.
 const joins = rate.Rate { name: "joins", n: 10, per: 24h }
 
 pub const options: listener.Options = listener.Options {
-  idle_timeout: 30m,
+  idle_timeout: max_idle,
   shutdown_timeout: 4s,
   files_per_connection: 0,
   memory_per_connection: 256 << 10,
@@ -38,11 +39,27 @@ const greeting = """
 pub fn handle_connection(edit connection: listener.Connection) {
   reply(edit connection, greeting)
   player = admit(edit connection) else return
+  play(edit connection, bell.arrive(player))
+}
+
+fn play(edit connection: listener.Connection, visit: Visit) {
+  player = visit.name
+  var last_sent = news.latest_number(database.state(), player), last_heard = Clock.monotonic()
   loop {
+    last_sent = send_news(edit connection, player, last_sent)
+    more_news = database.watch(state => news.latest_number(state, player) > last_sent) catch _ {
+      fail listener.EndReason.aborted
+    }
+
+    // News mustn't keep a player's seat warm, or an empty chair would hold up every season.
+    connection.idle_timeout = max(max_idle - (Clock.monotonic() - last_heard), 0s)
     connection.mark_idle()
-    line = connection.read_line(max_line_size).utf8_lossy()
+    bytes =
+      connection.read_line_or(max_line_size, more_news.key, () => more_news.is_due()) else continue
+    last_heard = Clock.monotonic()
+    line = bytes.utf8_lossy()
     if line.is_blank() { continue }
-    answer = respond(player, line) catch e {
+    answer = respond(visit, line) catch e {
       match e {
         Refusal(refusal) => refused(refusal)
         error.Error(failure) => unsaved(failure)
@@ -51,6 +68,13 @@ pub fn handle_connection(edit connection: listener.Connection) {
 
     reply(edit connection, answer else return reply(edit connection, "Goodbye."))
   }
+}
+
+// Sends the lines after number `last_sent`, and returns the latest one's number.
+fn send_news(edit connection: listener.Connection, player: Surname, last_sent: Int) -> Int {
+  (lines, latest) = news.unsent(database.state(), player, last_sent)
+  for line in lines { connection.send("* {line}\n") }
+  latest
 }
 
 fn reply(edit connection: listener.Connection, text: Str) { connection.send("{text}\n\n") }
@@ -99,7 +123,8 @@ fn knock(connection: listener.Connection, line: Str) -> Knock {
   match request {
     :help => :answered(protocol.help())
     :quit => :sent_away("Goodbye.")
-    :query(_) | :action(_) => :answered("No: you have no household yet. {how_to_begin}")
+    :ready | :time | :query(_) | :action(_) =>
+      :answered("No: you have no household yet. {how_to_begin}")
     :join(name) => {
       if not may_join(connection) {
         return :answered("No: too many joins from your address today.")
@@ -128,26 +153,18 @@ fn may_join(connection: listener.Connection) -> Bool {
 }
 
 // Returns none if the player is leaving.
-fn respond(player: Surname, line: Str) -> Text? {
+fn respond(visit: Visit, line: Str) -> Text? {
+  player = visit.name
   request = protocol.parse(line) else return "No: that isn't a command. Try `help`."
   match request {
     :help => protocol.help()
     :quit => none
+    :ready => bell.mark_ready(visit)
+    :time => bell.forecast()
     :query(query) => commands.answer(database.state(), player, query)
     :action(action) => change((state, _) => commands.act(edit state, player, action))
     :join(_) | :enter(_, _) => "No: you already have a household."
   }
-}
-
-// Runs `apply` on a draft of the village, and waits until its edits are on disk. If it fails,
-// they're discarded.
-fn change<T: Copy + Owned>(
-  apply: pure fn(edit State, edit Rng) -> T fails Refusal uses nothing,
-) -> T {
-  database.change(rules.no_caller(), (state, _) => {
-    var rng = random.new(Random.bytes(8).load_le64(0))
-    apply(edit state, edit rng)
-  })
 }
 
 pub fn send_goodbye(socket: net.Conn, reason: listener.EndReason) {

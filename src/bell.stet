@@ -1,0 +1,106 @@
+// Decides when a season ends: once everyone who's connected is ready, or its time has run out. Its
+// clock runs only while someone is connected. None of this is saved, so after a restart the season
+// has its whole time again.
+import shared_state { SharedState }
+import tasks
+import ./calendar { Date }
+import ./names { capitalized, Surname }
+import ./seasons
+import ./state { change, database }
+
+const tick = 1s
+
+pub shared port Green = SharedState<Gathering>
+
+data Attendance { connections: Int = 0, ready_for_end_of: Date? = none }
+
+pub type Gathering {
+  season_length: Duration,
+  present: Map<Surname, Attendance> = Map(),
+  timed_season: Date = calendar.long_ago,
+  time_spent: Duration = 0s,  // in timed_season
+}
+
+pub fn new(season_length: Duration) -> SharedState<Gathering> {
+  shared_state.new(Gathering { season_length })
+}
+
+fn Gathering.time_left(self, today: Date) -> Duration {
+  if @timed_season == today { @season_length - @time_spent } else { @season_length }
+}
+
+fn Gathering.unready(self, today: Date) -> List<Surname> {
+  @present.keys().filter(name => @present.get(name)?.ready_for_end_of != today)
+}
+
+fn Gathering.is_due(self, today: Date) -> Bool {
+  not @present.is_empty() and (@unready(today).is_empty() or @time_left(today) <= 0s)
+}
+
+fn Gathering.count_tick(edit self, today: Date) {
+  if @present.is_empty() { return }
+  @time_spent = if @timed_season == today { @time_spent + tick } else { tick }
+  @timed_season = today
+}
+
+// A household is present for as long as one of its connections holds a Visit.
+pub unique type Visit { pub readonly name: Surname } cleanup leave(name)
+
+pub fn arrive(name: Surname) -> Visit {
+  shared_state.change(Green, (green, _) => {
+    green.present.get_or_insert(name, Attendance {}).connections += 1
+  })
+
+  Visit { name }
+}
+
+fn leave(name: Surname) {
+  shared_state.change(Green, (green, _) => {
+    edit attendance = green.present.get(name) else panic("a Visit was counted when it began")
+    attendance.connections -= 1
+    if attendance.connections == 0 { _ = green.present.swap_remove(name) }
+  })
+}
+
+// Returns the reply.
+pub fn mark_ready(visit: Visit) -> Text {
+  today = database.state().today
+  name = visit.name
+  shared_state.change(Green, (green, _) => {
+    edit attendance = green.present.get(name) else panic("a Visit was counted when it began")
+    attendance.ready_for_end_of = today
+  })
+
+  reply = "You're ready. {forecast()}"
+  ring_if_due()
+  reply
+}
+
+pub fn forecast() -> Text {
+  today = database.state().today
+  season = calendar.season(today).name
+  shared_state.read(Green, green => {
+    if green.is_due(today) { return "The {season} is ending." }
+    minutes = green.time_left(today).seconds().ceil_div(60).with_noun("minute", "minutes")
+    awaited = green.unready(today).map(name => capitalized(name)).join(", ")
+    "The {season} ends within {minutes}, or when these households are ready: {awaited}."
+  })
+}
+
+// If the change can't be saved, the season stays due, and the next tick tries again.
+fn ring_if_due() {
+  today = database.state().today
+  (is_due, present) = shared_state.read(Green, green => (green.is_due(today), green.present.keys()))
+  if not is_due { return }
+  change((state, rng) => seasons.end(edit state, today, present, edit rng)) catch e {
+    Log.line("can't end the season: {e}")
+  }
+}
+
+pub fn keep_time() {
+  while tasks.sleep(tick) is :woke {
+    today = database.state().today
+    shared_state.change(Green, (green, _) => green.count_tick(today))
+    ring_if_due()
+  }
+}
