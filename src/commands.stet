@@ -6,6 +6,7 @@ import ./protocol { Action, Query }
 import ./rags
 import ./sewing
 import ./state { Household, State }
+import ./swaps
 import ./views
 import ./wardrobe
 
@@ -18,6 +19,7 @@ pub fn answer(state: State, player: Surname, query: Query) -> Text {
     :history(id) => history.tell(state, id)
     :village => views.village(state)
     :news => news.recent(state, player)
+    :offers => swaps.list(state, player)
   }
 }
 
@@ -31,5 +33,8 @@ pub fn act(edit state: State, player: Surname, action: Action) -> Text {
     :cut_up(coat) => sewing.cut_up(edit state, player, coat)
     :donate(scrap) => rags.donate(edit state, player, scrap)
     :pick(scrap) => rags.pick(edit state, player, scrap)
+    :propose(proposal) => swaps.propose(edit state, player, proposal)
+    :accept(offer) => swaps.accept(edit state, player, offer)
+    :decline(offer) => swaps.decline(edit state, player, offer)
   }
 }

@@ -113,3 +113,32 @@ test "a silent player is sent home, however much news there is" {
     expect receive("bramble").ends_with("You've dozed off by the fire. Goodbye.\n\n")
   })
 }
+
+test "a coat that's offered to two neighbours goes to just one, if both accept at once" {
+  with_server(() => {
+    for name in ["bramble", "thistle", "nettle"] { _ = join(name) }
+    takers = ["thistle", "nettle"]
+    for name in takers { _ = send("bramble", "give c3 {name}") }
+    expect receive("nettle").starts_with("* Offer 2: Bramble would give c3 to Nettle.")
+
+    replies = simulate(only: [], () => tasks.map_index(2, i => send(takers[i], "accept {i + 1}")))
+    expect replies.count(reply => reply.contains("is accepted.")) == 1
+    expect replies.count(reply => reply.contains("isn't open.")) == 1
+  })
+}
+
+// This runs many times, each with a different crash, power loss or disk fault.
+test "whatever fails, a swap happens whole or not at all, and a confirmed one is kept" {
+  with_server(() => {
+    way_back = join("bramble")
+    _ = join("thistle")
+    _ = send("bramble", "swap c3 c6")
+    reply = simulate(() => send("thistle", "accept 1"))
+
+    _ = send("again", way_back)
+    has = ["c3", "c6"].map(
+      coat => send("again", "coat {coat}").contains("is the Bramble household's")
+    )
+    expect has == [false, true] or (has == [true, false] and not reply.contains("is accepted."))
+  })
+}

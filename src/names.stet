@@ -5,6 +5,7 @@ pub type CoatId = distinct Int
 pub type ClothId = distinct Int
 
 pub type ChildId = distinct Int
+pub type OfferId = distinct Int
 
 pub table Part | title: Str {
   front        | "front"

@@ -1,12 +1,21 @@
 // Turns a player's line into a request.
 import ./cloth { Cm }
 import ./measures { Seam }
-import ./names { ClothId, CoatId, Part, Surname }
+import ./names { ClothId, CoatId, OfferId, Part, Surname }
 import ./refusal { Refusal }
 import ./sewing { Job }
+import ./swaps { Proposal }
 
 // A query only reads the village.
-pub type Query = look(Surname?) | coat(CoatId) | bag | basket | history(ClothId) | village | news
+pub type Query =
+  | look(Surname?)
+  | coat(CoatId)
+  | bag
+  | basket
+  | history(ClothId)
+  | village
+  | news
+  | offers
 
 // An action changes it.
 pub type Action =
@@ -16,6 +25,9 @@ pub type Action =
   | cut_up(CoatId)
   | donate(ClothId)
   | pick(ClothId)
+  | propose(Proposal)
+  | accept(OfferId)
+  | decline(OfferId)
 
 pub type Request =
   | help
@@ -45,6 +57,12 @@ pub table Verb | form: Str             | purpose: Str {
   donate       | "donate s1"           | "put a scrap in the village basket"
   pick         | "pick s1"             | "take a scrap from the village basket"
   history      | "history s1"          | "hear the story of any panel, patch or scrap"
+  give         | "give c1 SURNAME"     | "offer a coat to a neighbour"
+  ask          | "ask c1"              | "ask a neighbour for a coat"
+  swap         | "swap c1 c2"          | "offer a coat of yours for one of theirs"
+  offers       | "offers"              | "see the offers that are open"
+  accept       | "accept NUMBER"       | "accept an offer, in any season but winter"
+  decline      | "decline NUMBER"      | "call off an offer, whoever made it"
   village      | "village"             | "see how warm each household has kept"
   news         | "news"                | "hear your latest news again"
   time         | "time"                | "see when the season will end"
@@ -84,6 +102,13 @@ fn parse_arguments(verb: Verb, words: [Str]) -> Request? {
     (:history, [scrap]) => :query(:history(try parse_scrap(scrap)))
     (:village, []) => :query(:village)
     (:news, []) => :query(:news)
+    (:give, [coat, name]) => :action(:propose(:give(try parse_coat(coat), try Surname.of(name))))
+    (:ask, [coat]) => :action(:propose(:ask(try parse_coat(coat))))
+    (:swap, [mine, theirs]) =>
+      :action(:propose(:swap(try parse_coat(mine), try parse_coat(theirs))))
+    (:offers, []) => :query(:offers)
+    (:accept, [number]) => :action(:accept(OfferId(try parse_number(number))))
+    (:decline, [number]) => :action(:decline(OfferId(try parse_number(number))))
     (_, [coat, ..]) => :action(:sew(try parse_coat(coat), try parse_job(verb, words[1..])))
     else => none
   }

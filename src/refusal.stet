@@ -1,6 +1,6 @@
 // Why a command was refused. A refused command changes nothing.
 import ./measures { Seam }
-import ./names { capitalized, ClothId, CoatId, Part, Surname }
+import ./names { capitalized, ClothId, CoatId, OfferId, Part, Surname }
 
 pub type Refusal =
   | usage(Text)
@@ -27,6 +27,13 @@ pub type Refusal =
   | not_in_bag(ClothId)
   | not_in_basket(ClothId)
   | bag_full
+  | offer_to_self
+  | already_offered
+  | too_many_offers
+  | no_such_offer(OfferId)
+  | not_offered_to_you(OfferId)
+  | snowed_in
+  | no_free_peg(Surname)
 
 pub fn Refusal.explain(self) -> Text {
   match self {
@@ -58,5 +65,12 @@ pub fn Refusal.explain(self) -> Text {
     :not_in_bag(id) => "s{id} isn't in your bag."
     :not_in_basket(id) => "s{id} isn't in the village basket."
     :bag_full => "your bag is full. Donate something first."
+    :offer_to_self => "you can't trade with yourself."
+    :already_offered => "you've already made that offer."
+    :too_many_offers => "you have too many offers open. Call one off first."
+    :no_such_offer(id) => "offer {id} isn't open."
+    :not_offered_to_you(id) => "offer {id} wasn't made to you."
+    :snowed_in => "snow has closed the lanes until spring."
+    :no_free_peg(name) => "the {capitalized(name)} household has no peg for another coat."
   }
 }

@@ -6,6 +6,7 @@ import ./names { ClothId, CoatId, Part, Surname }
 import ./rags
 import ./refusal { Refusal }
 import ./state { State }
+import ./swaps
 import ./views
 
 pub type Job =
@@ -42,6 +43,7 @@ pub fn work(edit state: State, player: Surname, id: CoatId, job: Job) -> Text {
     :replace(part, scrap_id) => {
       scrap = rags.take_from_bag(edit state, player, scrap_id)
       unpicked = coat.replace_panel(part, scrap, state.today)
+      swaps.drop_offers_of(edit state, id, "has had a panel replaced")
       "You sew in s{scrap_id} as the {part.title} of c{id}."
         + rags.stow_all(edit state, player, unpicked)
     }
@@ -57,6 +59,7 @@ pub fn cut_up(edit state: State, player: Surname, id: CoatId) -> Text {
   // There's no undoing this, so a mistyped number mustn't take the coat off a child's back.
   if coat.wearer is some(wearer) { fail Refusal.being_worn(wearer.name) }
   state.coats.remove(id)
+  swaps.drop_offers_of(edit state, id, "has been cut up")
   stowed = rags.stow_all(edit state, player, coat.cut_up(state.today).flat_map(pieces => pieces))
   "You cut up {views.coat_title(coat)}.{stowed} {spend_evenings(edit state, player, 1)}"
 }

@@ -8,7 +8,7 @@ import ./calendar { Date }
 import ./children { Child }
 import ./cloth { Cloth }
 import ./coats { Coat }
-import ./names { ChildId, ClothId, CoatId, Surname }
+import ./names { ChildId, ClothId, CoatId, OfferId, Surname }
 import ./refusal { Refusal }
 
 pub data Household {
@@ -52,17 +52,33 @@ pub ScrapIndexes is store.Indexes<ClothId, Scrap> {
   }
 }
 
+pub data Offer { from: Surname, to: Surname, gives: CoatId?, wants: CoatId? }
+  where gives is not none or wants is not none
+
+pub data OfferIndexes { from: store.Index<Text>, to: store.Index<Text>, coat: store.Index<CoatId> }
+
+pub OfferIndexes is store.Indexes<OfferId, Offer> {
+  fn add_keys(edit self, _id: OfferId, offer: Offer) {
+    @from.add(offer.from)
+    @to.add(offer.to)
+    if offer.gives is some(coat) { @coat.add(coat) }
+    if offer.wants is some(coat) { @coat.add(coat) }
+  }
+}
+
 pub type State {
   pub today: Date = calendar.first_autumn,
   pub households: store.Table<Surname, Household> = store.Table(),
   pub coats: store.Table<CoatId, Kept, store.InMemory, CoatIndexes> = store.Table(),
   pub scraps: store.Table<ClothId, Scrap, store.InMemory, ScrapIndexes> = store.Table(),
+  pub offers: store.Table<OfferId, Offer, store.InMemory, OfferIndexes> = store.Table(),
   pub news: store.Table<(Surname, Int), Text> = store.Table(),
   // The area of all the coats that ever came into the village, in square centimetres.
   pub readonly cloth_brought: Int = 0,
   last_child_id: Int = 0,
   last_coat_id: Int = 0,
   last_cloth_id: Int = 0,
+  last_offer_id: Int = 0,
 }
 
 pub State is store.Tables
@@ -105,6 +121,11 @@ pub fn State.new_coat_id(edit self) -> CoatId {
 pub fn State.new_cloth_id(edit self) -> ClothId {
   @last_cloth_id += 1
   ClothId(@last_cloth_id)
+}
+
+pub fn State.new_offer_id(edit self) -> OfferId {
+  @last_offer_id += 1
+  OfferId(@last_offer_id)
 }
 
 // ## Households

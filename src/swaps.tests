@@ -1,0 +1,71 @@
+import ./playing { Game }
+
+fn new_game() -> Game { playing.new(1, ["bramble", "thistle", "nettle"]) }
+
+fn owner(game: Game, coat: Int) -> Text {
+  game.state.coats.get(CoatId(coat))?.owner else panic("no such coat")
+}
+
+test "a swap needs the other household's word, and then moves both coats" {
+  var game = new_game()
+  expect game.play("bramble", "swap c3 c4") == "Offer 1: Bramble would swap c3 for Thistle's c4."
+  expect game.play("thistle", "news").ends_with("Type `accept 1` or `decline 1`.")
+  for name in ["bramble", "nettle"] {
+    expect game.play(name, "accept 1") == "No: offer 1 wasn't made to you."
+  }
+
+  expect game.play("thistle", "accept 1")
+    == "Offer 1 is accepted. c3 goes to Thistle. c4 goes to Bramble, and Wat Thistle takes it off."
+  expect (owner(game, 3), owner(game, 4)) == ("thistle", "bramble")
+  expect game.play("thistle", "accept 1") == "No: offer 1 isn't open."
+}
+
+test "an offer has to be of your own coat, to a neighbour" {
+  var game = new_game()
+  expect game.play("bramble", "give c4 nettle") == "No: c4 isn't yours."
+  expect game.play("bramble", "swap c4 c7") == "No: c4 isn't yours."
+  expect game.play("bramble", "give c1 sorrel") == "No: there's no Sorrel household."
+  expect game.play("bramble", "swap c1 c2") == "No: you can't trade with yourself."
+  _ = game.play("bramble", "ask c4")
+  expect game.play("bramble", "ask c4") == "No: you've already made that offer."
+}
+
+test "either side can call an offer off, and nobody else" {
+  var game = new_game()
+  _ = game.play("bramble", "give c3 thistle")
+  expect game.play("nettle", "decline 1") == "No: offer 1 wasn't made to you."
+  expect game.play("thistle", "offers") == "Offer 1: Bramble would give c3 to Thistle."
+  expect game.play(each("bramble", "thistle"), "decline 1") == "Offer 1 is off."
+  expect game.play("thistle", "offers") == "You have no offers open."
+}
+
+test "an offer lapses if its coat goes elsewhere, is cut up or loses a panel" {
+  var game = new_game()
+  for line in ["undress lottie", "cutup c1", "swap c3 c4"] { _ = game.play("bramble", line) }
+  _ = game.play("nettle", "ask c3")
+  _ = game.play("bramble", each("accept 2", "cutup c3", "replace c3 left s3"))
+  expect game.play("thistle", "accept 1") == "No: offer 1 isn't open."
+  expect game.play("thistle", "news").contains("Offer 1 is off, as c3 has")
+}
+
+test "an offer waits out the winter" {
+  var game = new_game()
+  game.end_season([])
+  _ = game.play("bramble", "ask c6")
+  expect game.play("thistle", "accept 1") == "No: snow has closed the lanes until spring."
+  game.end_season([])
+  expect game.play("thistle", "accept 1") == "Offer 1 is accepted. c6 goes to Bramble."
+}
+
+test "a household has ten offers open at most, and twelve pegs" {
+  others = ["thistle", "nettle", "sorrel", "yarrow"]
+  var game = playing.new(1, ["bramble"] + others)
+  for coat in 4..14 { _ = game.play("bramble", "ask c{coat}") }
+  expect game.play("bramble", "ask c14") == "No: you have too many offers open. Call one off first."
+
+  for offer in 1..=9 { _ = game.play(others[(offer - 1) / 3], "accept {offer}") }
+  expect game.play("yarrow", "accept 10")
+    == "No: the Bramble household has no peg for another coat."
+  _ = game.play("bramble", "swap c1 c13")
+  expect game.play("yarrow", "accept 11").starts_with("Offer 11 is accepted.")
+}
