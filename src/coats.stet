@@ -7,7 +7,7 @@ import server/store
 import ./calendar { Date }
 import ./cloth { Cloth, Cm, Wear, Wearer }
 import ./measures { Measures, Seam }
-import ./names { ClothId, CoatId, Part }
+import ./names { ChildId, ClothId, CoatId, Part }
 import ./refusal { Refusal }
 
 // Every sleeve needs this much cloth to go round an arm.
@@ -128,6 +128,8 @@ pub fn Coat.put_on(edit self, wearer: Wearer, date: Date) {
   for edit panel in @panels { panel.meet(wearer, date) }
   @wearer = wearer
 }
+
+pub fn Coat.is_on(self, child: ChildId) -> Bool { @wearer?.child == child }
 
 pub fn Coat.is_snug_on(self, child: Measures) -> Bool {
   measures.fits(@size, child) and @holes() == 0

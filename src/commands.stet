@@ -6,6 +6,7 @@ import ./protocol { Action, Query }
 import ./rags
 import ./sewing
 import ./state { Household, State }
+import ./suggest
 import ./swaps
 import ./views
 import ./wardrobe
@@ -20,6 +21,7 @@ pub fn answer(state: State, player: Surname, query: Query) -> Text {
     :village => views.village(state)
     :news => news.recent(state, player)
     :offers => swaps.list(state, player)
+    :suggest(subject) => suggest.suggest(state, player, subject)
   }
 }
 

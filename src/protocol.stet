@@ -4,6 +4,7 @@ import ./measures { Seam }
 import ./names { ClothId, CoatId, OfferId, Part, Surname }
 import ./refusal { Refusal }
 import ./sewing { Job }
+import ./suggest { Subject }
 import ./swaps { Proposal }
 
 // A query only reads the village.
@@ -16,6 +17,7 @@ pub type Query =
   | village
   | news
   | offers
+  | suggest(Subject)
 
 // An action changes it.
 pub type Action =
@@ -39,36 +41,37 @@ pub type Request =
   | query(Query)
   | action(Action)
 
-pub table Verb | form: Str             | purpose: Str {
-  join         | "join SURNAME"        | "found a household, with a name of 2 to 16 letters"
-  enter        | "enter SURNAME KEY"   | "come back to your household"
-  look         | "look [SURNAME]"      | "see a household's children and coats"
-  coat         | "coat c1"             | "see a coat's seams, panels and patches"
-  dress        | "dress CHILD c1"      | "put a coat on a child"
-  undress      | "undress CHILD"       | "hang a child's coat up"
-  letout       | "letout c1 SEAM CM"   | "let out the hem, sides or cuffs (1 evening)"
-  takein       | "takein c1 SEAM CM"   | "take in the hem, sides or cuffs (1 evening)"
-  turn         | "turn c1 PANEL"       | "turn a worn front, back, left or right (1 evening)"
-  patch        | "patch c1 PANEL s1"   | "cut a patch from a scrap and sew it on (1 evening)"
-  replace      | "replace c1 PANEL s1" | "sew a whole scrap in as a panel (2 evenings)"
-  cutup        | "cutup c1"            | "unpick a hopeless coat into scraps (1 evening)"
-  bag          | "bag"                 | "see your scraps"
-  basket       | "basket"              | "see the scraps that anyone may have"
-  donate       | "donate s1"           | "put a scrap in the village basket"
-  pick         | "pick s1"             | "take a scrap from the village basket"
-  history      | "history s1"          | "hear the story of any panel, patch or scrap"
-  give         | "give c1 SURNAME"     | "offer a coat to a neighbour"
-  ask          | "ask c1"              | "ask a neighbour for a coat"
-  swap         | "swap c1 c2"          | "offer a coat of yours for one of theirs"
-  offers       | "offers"              | "see the offers that are open"
-  accept       | "accept NUMBER"       | "accept an offer, in any season but winter"
-  decline      | "decline NUMBER"      | "call off an offer, whoever made it"
-  village      | "village"             | "see how warm each household has kept"
-  news         | "news"                | "hear your latest news again"
-  time         | "time"                | "see when the season will end"
-  ready        | "ready"               | "agree to end the season early"
-  help         | "help"                | "list the commands"
-  quit         | "quit"                | "leave for now"
+pub table Verb | form: Str               | purpose: Str {
+  join         | "join SURNAME"          | "found a household, with a name of 2 to 16 letters"
+  enter        | "enter SURNAME KEY"     | "come back to your household"
+  look         | "look [SURNAME]"        | "see a household's children and coats"
+  coat         | "coat c1"               | "see a coat's seams, panels and patches"
+  suggest      | "suggest [CHILD or c1]" | "see who could fit what"
+  dress        | "dress CHILD c1"        | "put a coat on a child"
+  undress      | "undress CHILD"         | "hang a child's coat up"
+  letout       | "letout c1 SEAM CM"     | "let out the hem, sides or cuffs (1 evening)"
+  takein       | "takein c1 SEAM CM"     | "take in the hem, sides or cuffs (1 evening)"
+  turn         | "turn c1 PANEL"         | "turn a worn front, back, left or right (1 evening)"
+  patch        | "patch c1 PANEL s1"     | "cut a patch from a scrap and sew it on (1 evening)"
+  replace      | "replace c1 PANEL s1"   | "sew a whole scrap in as a panel (2 evenings)"
+  cutup        | "cutup c1"              | "unpick a hopeless coat into scraps (1 evening)"
+  bag          | "bag"                   | "see your scraps"
+  basket       | "basket"                | "see the scraps that anyone may have"
+  donate       | "donate s1"             | "put a scrap in the village basket"
+  pick         | "pick s1"               | "take a scrap from the village basket"
+  history      | "history s1"            | "hear the story of any panel, patch or scrap"
+  give         | "give c1 SURNAME"       | "offer a coat to a neighbour"
+  ask          | "ask c1"                | "ask a neighbour for a coat"
+  swap         | "swap c1 c2"            | "offer a coat of yours for one of theirs"
+  offers       | "offers"                | "see the offers that are open"
+  accept       | "accept NUMBER"         | "accept an offer, in any season but winter"
+  decline      | "decline NUMBER"        | "call off an offer, whoever made it"
+  village      | "village"               | "see how warm each household has kept"
+  news         | "news"                  | "hear your latest news again"
+  time         | "time"                  | "see when the season will end"
+  ready        | "ready"                 | "agree to end the season early"
+  help         | "help"                  | "list the commands"
+  quit         | "quit"                  | "leave for now"
 }
 
 // Returns none if the line doesn't begin with a command's name.
@@ -109,6 +112,9 @@ fn parse_arguments(verb: Verb, words: [Str]) -> Request? {
     (:offers, []) => :query(:offers)
     (:accept, [number]) => :action(:accept(OfferId(try parse_number(number))))
     (:decline, [number]) => :action(:decline(OfferId(try parse_number(number))))
+    (:suggest, []) => :query(:suggest(:household))
+    (:suggest, [word]) =>
+      :query(:suggest(parse_coat(word).map(id => Subject.coat(id)) else :child(word)))
     (_, [coat, ..]) => :action(:sew(try parse_coat(coat), try parse_job(verb, words[1..])))
     else => none
   }
@@ -132,5 +138,5 @@ fn parse_coat(word: Str) -> CoatId? { CoatId(try parse_number(try word.strip_pre
 fn parse_scrap(word: Str) -> ClothId? { ClothId(try parse_number(try word.strip_prefix("s"))) }
 
 pub fn help() -> Text {
-  Verb.all.map(verb => "{verb.form.pad_end(22)}{verb.purpose}").join("\n")
+  Verb.all.map(verb => "{verb.form.pad_end(23)}{verb.purpose}").join("\n")
 }

@@ -70,8 +70,7 @@ fn alter(edit coat: Coat, seam: Seam, cm: Int) -> Text {
 }
 
 fn on_its_wearer(state: State, player: Surname, coat: Coat) -> Text {
-  child = state.household(player).children.first_where(child => coat.wearer?.child == child.id)
-    else return ""
+  child = state.household(player).children.first_where(child => coat.is_on(child.id)) else return ""
   " On {child.title()}: {views.how_it_sits(coat, child)}."
 }
 

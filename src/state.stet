@@ -169,6 +169,10 @@ pub fn State.coat_on(self, child: Child) -> Coat? {
   kept.coat
 }
 
+pub fn State.is_snug(self, child: Child) -> Bool {
+  @coat_on(child)?.is_snug_on(child.size) else false
+}
+
 // ## Cloth
 
 pub fn State.coat_with(self, id: ClothId) -> Kept? { (try @coats.find(it => it.cloth, id)).1 }

@@ -79,7 +79,7 @@ pub fn village(state: State) -> Text {
   for (name, home) in state.households.all()
       .to_list()
       .sorted_by(((_, home)) => -home.snug_winters) {
-    snug = home.children.count(child => state.coat_on(child)?.is_snug_on(child.size) else false)
+    snug = home.children.count(child => state.is_snug(child))
     rows.push([
       capitalized(name),
       "{state.coats.count_by(it => it.owner, name)}",

@@ -1,0 +1,126 @@
+// Suggests who could fit what. Each suggestion lists its alterations as commands to type.
+import ./children { Child }
+import ./coats { Coat }
+import ./fitting { Plan }
+import ./names { capitalized, CoatId, Surname }
+import ./state { Kept, State }
+import ./views
+
+pub type Subject = household | child(Text) | coat(CoatId)
+
+const rows_in_overview = 3
+const rows_for_one = 12
+
+// A child of some household, and whether they already have a coat that suits them.
+data Cousin { household: Surname, child: Child, is_snug: Bool }
+
+// The rows with the least `trouble` are shown first.
+data Row { trouble: Int, cells: List<Text> }
+
+pub fn suggest(state: State, player: Surname, subject: Subject) -> Text {
+  match subject {
+    :household => overview(state, player)
+    :child(name) =>
+      coats_for(state.child(player, name), player, state.coats.all().values(), rows_for_one)
+    :coat(id) => children_for(state.kept(id), all_cousins(state), rows_for_one)
+  }
+}
+
+// Finds coats for the player's children who need one, and takers for the coats that are spare or
+// outgrown for good.
+fn overview(state: State, player: Surname) -> Text {
+  all_coats = state.coats.all().values()
+  cousins = all_cousins(state)
+  family = cousins.filter(cousin => cousin.household == player)
+  in_need = cousins.filter(cousin => not cousin.is_snug and cousin.household != player)
+
+  var sections = List<Text>()
+  for cousin in family {
+    if not cousin.is_snug {
+      sections.push(coats_for(cousin.child, player, all_coats, rows_in_overview))
+    }
+  }
+
+  if sections.is_empty() { sections.push("All of your children are snug.") }
+  for coat in state.coats_of(player) {
+    wearer = family.first_where(cousin => coat.is_on(cousin.child.id))
+    if wearer is some(cousin) and fitting.plan(coat, cousin.child.size) is not none { continue }
+    if in_need.all(cousin => fitting.plan(coat, cousin.child.size) is none) { continue }
+    sections.push(children_for(Kept { owner: player, coat }, in_need, rows_in_overview))
+  }
+
+  sections.join("\n")
+}
+
+fn all_cousins(state: State) -> List<Cousin> {
+  state.households.all().to_list().flat_map(((household, home)) => {
+    home.children.map(child => Cousin { household, child, is_snug: state.is_snug(child) })
+  })
+}
+
+fn coats_for(child: Child, player: Surname, all_coats: [Kept], max_rows: Size) -> Text {
+  var rows = List<Row>()
+  for kept in all_coats {
+    coat = kept.coat
+    plan = fitting.plan(coat, child.size) else continue
+    is_own = kept.owner == player
+    is_taken = coat.wearer is not none and not coat.is_on(child.id)
+    whose = if is_own { "yours" } else { "{capitalized(kept.owner)}'s" }
+    wearing = coat.wearer.map(wearer => "on {wearer.name}") else "spare"
+    holes = if coat.holes() > 0 { ", {coat.holes().with_noun("hole", "holes")}" } else { "" }
+    rows.push(Row {
+      trouble: trouble(plan, is_own, is_provided_for: is_taken) + 2 * coat.holes(),
+      cells: ["  c{coat.id}", "{whose}, {wearing}{holes}", as_commands(coat, plan)],
+    })
+  }
+
+  if rows.is_empty() {
+    return "No coat in the village can be made to fit {child.title()}."
+  }
+
+  "{child.title()} could wear:\n{best_of(rows, max_rows)}"
+}
+
+fn children_for(kept: Kept, cousins: [Cousin], max_rows: Size) -> Text {
+  var rows = List<Row>()
+  for cousin in cousins {
+    plan = fitting.plan(kept.coat, cousin.child.size) else continue
+    need = if cousin.is_snug { "snug already" } else { "not snug" }
+    is_own = cousin.household == kept.owner
+    rows.push(Row {
+      trouble: trouble(plan, is_own, is_provided_for: cousin.is_snug),
+      cells: [
+        "  {cousin.child.as_wearer(cousin.household).name}",
+        need,
+        as_commands(kept.coat, plan),
+      ],
+    })
+  }
+
+  title = views.coat_title(kept.coat)
+  if rows.is_empty() {
+    return "{title} can't be made to fit any child in the village."
+  }
+
+  "{title} could fit:\n{best_of(rows, max_rows)}"
+}
+
+// Roughly in evenings. It's more trouble to ask a neighbour, and more still if the coat or the
+// child is already provided for.
+fn trouble(plan: Plan, is_own: Bool, is_provided_for: Bool) -> Int {
+  plan.alterations().size + (if is_own { 0 } else { 2 }) + (if is_provided_for { 4 } else { 0 })
+}
+
+fn best_of(rows: [Row], max_rows: Size) -> Text {
+  shown =
+    views.columns(rows.sorted_by(row => row.trouble).first_items(max_rows).map(row => row.cells))
+  if rows.size > max_rows { "{shown}\n  and {rows.size - max_rows} more" } else { shown }
+}
+
+fn as_commands(coat: Coat, plan: Plan) -> Text {
+  commands = plan.alterations().map(((seam, cm)) => {
+    "{if cm > 0 { "letout" } else { "takein" }} c{coat.id} {seam.name} {cm.abs()}"
+  })
+
+  if commands.is_empty() { "fits as it is" } else { "after: {commands.join("; ")}" }
+}
