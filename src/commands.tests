@@ -1,0 +1,124 @@
+// Plays long random games, and checks the rules in NOTES.md after every line. These checks look at
+// the whole village, and share no code with the store's rules.
+import ./cloth { Cloth }
+import ./names { ClothId, CoatId }
+import ./playing { Game }
+
+const surnames = ["bramble", "thistle", "nettle"]
+
+fn one_of(edit game: Game, words: [Text]) -> Text { game.rng.choice(words) else "s1" }
+
+// Mostly names the player's own things, so that many lines are accepted.
+fn random_line(edit game: Game, player: Surname) -> Text {
+  state = copy game.state
+  is_greedy = game.rng.below(6) == 0
+  any_coat = one_of(edit game, state.coats.all().keys().map(id => "c{id}"))
+  any_scrap = one_of(edit game, state.scraps.all().keys().map(id => "s{id}"))
+  own_coat = one_of(edit game, state.coats_of(player).map(coat => "c{coat.id}"))
+  bag = state.scraps.all_with_key(it => it.bag, player).keys()
+  own_scrap = one_of(edit game, bag.map(id => "s{id}"))
+  (coat, scrap) = if is_greedy { (any_coat, any_scrap) } else { (own_coat, own_scrap) }
+
+  child = one_of(edit game, state.household(player).children.map(child => child.name))
+  offer = one_of(edit game, state.offers.all().keys().map(id => "{id}"))
+  seam = one_of(edit game, ["hem", "sides", "cuffs"])
+  part = one_of(edit game, ["front", "back", "left", "right"])
+  cm = game.rng.between(1, 6)
+  one_of(edit game, [
+    "dress {child} {coat}",
+    "dress {child} {coat}",
+    "undress {child}",
+    "letout {coat} {seam} {cm}",
+    "takein {coat} {seam} {cm}",
+    "turn {coat} {part}",
+    "patch {coat} {part} {scrap}",
+    "patch {coat} {part} {scrap}",
+    "replace {coat} {part} {scrap}",
+    if cm <= 2 { "cutup {coat}" } else { "coat {any_coat}" },
+    "donate {scrap}",
+    "pick {any_scrap}",
+    "history {any_scrap}",
+    "suggest",
+    "look",
+    "give {coat} nettle",
+    "ask {any_coat}",
+    "swap {coat} {any_coat}",
+    "accept {offer}",
+    "accept {offer}",
+    "decline {offer}",
+  ])
+}
+
+fn all_pieces(state: State) -> List<Cloth> {
+  state.coats.all().values().flat_map(kept => kept.coat.pieces())
+    + state.scraps.all().values().map(scrap => scrap.cloth)
+}
+
+fn area(pieces: [Cloth]) -> Int { pieces.sum(piece => piece.length * piece.width) }
+
+fn check_cloth(before: State, after: State, line: Str) {
+  earlier = Map.of(all_pieces(before), piece => (piece.id, piece))
+  pieces = all_pieces(after)
+  expect area(pieces) == area(earlier.values())
+  expect Set.of(pieces.map(piece => piece.id)).size == pieces.size
+
+  // A new piece can only have come from the scrap that the line ends with.
+  for piece in pieces {
+    source_id = if earlier.has(piece.id) {
+      piece.id
+    } else {
+      ClothId(line.cut_last('s').1?.to_int() else 0)
+    }
+
+    source = earlier.get(source_id) else panic("s{piece.id} came from nowhere")
+    expect piece.wearers().first_items(source.wearers().size) == source.wearers()
+  }
+}
+
+fn check_wearers(state: State) {
+  for kept in state.coats.all().values() {
+    wearer = kept.coat.wearer else continue
+    expect state.household(kept.owner).children.any(child => child.id == wearer.child)
+    expect kept.coat.pieces().all(piece => piece.wearers().has(wearer))
+  }
+}
+
+// The only thing of a neighbour's that a line may touch is a coat that they offered to the player.
+fn check_neighbours(before: State, after: State, player: Surname, line: Str) {
+  accepted = line.strip_prefix("accept ")
+      ?.to_int()
+      .map(number => before.offers.get(names.OfferId(number)))
+    else none
+  for (id, kept) in before.coats.all().to_list() {
+    if kept.owner == player or after.coats.get(id) == kept { continue }
+    expect accepted is some(offer)
+      and (offer.from, offer.to) == (kept.owner, player)
+      and offer.gives == id
+  }
+
+  for (id, scrap) in before.scraps.all().to_list() {
+    if scrap.place is :bag(owner) and owner != player { expect after.scraps.get(id) == scrap }
+  }
+}
+
+test "the rules hold through years of random play" {
+  var game = playing.new(each(0..8), surnames), accepted = Set<Text>()
+  for turn in 1..=800 {
+    player = Surname(surnames[turn % surnames.size])
+    line = random_line(edit game, player)
+    before = copy game.state
+    if not game.play(player, line).starts_with("No:") { accepted.add(line.cut(' ').0) }
+    check_cloth(before, game.state, line)
+    check_neighbours(before, game.state, player, line)
+    if turn % 25 == 0 { game.end_season(surnames) }
+    check_wearers(game.state)
+  }
+
+  for verb in ["letout", "turn", "patch", "replace", "cutup", "accept"] {
+    expect accepted.has(verb)
+  }
+}
+
+test "no line can crash the parser" (verb: protocol.Verb, words: List<Text>) {
+  _ = protocol.parse("{verb.name} {words.join(" ")}") catch _ { none }
+}
