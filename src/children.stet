@@ -1,13 +1,16 @@
 // A child: how big they are, how they grow and what they do to a coat.
 import random { Rng }
 import ./cloth { Cm, Wear, Wearer }
-import ./measures { Measures, Seam }
+import ./measures { Measures }
 import ./names { capitalized, ChildId, Surname }
 
 // In seasons. A child comes to stay at three, and leaves at fourteen.
 pub const youngest = 3 * 4
 pub const grown_up = 14 * 4
 pub type Age = Int where youngest <= it <= grown_up
+
+// The usual size of a three-year-old.
+const smallest = Measures { length: 42, chest: 30, sleeve: 33 }
 
 // `rubs` is the wear that each Part takes in a season.
 pub table Habit | phrase: Str              | rubs: [Wear; 4] {
@@ -37,9 +40,9 @@ pub fn pick_name(taken: [Text], edit rng: Rng) -> Text {
 pub fn size_at(age: Age, edit rng: Rng) -> Measures {
   seasons = age - youngest
   Measures {
-    length: 42 + seasons * 5 / 6 + rng.between(-2, 2),
-    chest: 30 + seasons * 4 / 9 + rng.between(-1, 1),
-    sleeve: 33 + seasons * 7 / 12 + rng.between(-2, 2),
+    length: smallest.length + seasons * 5 / 6 + rng.between(-2, 2),
+    chest: smallest.chest + seasons * 4 / 9 + rng.between(-1, 1),
+    sleeve: smallest.sleeve + seasons * 7 / 12 + rng.between(-2, 2),
   }
 }
 
@@ -58,15 +61,17 @@ pub fn Child.grow(edit self, edit rng: Rng) -> Bool {
   require @age < grown_up
 
   @age += 1
-  roll = rng.below(4)
-  if roll == 0 {
-    @size.length += rng.between(2, 4)
-    @size.chest += rng.between(1, 2)
-    @size.sleeve += rng.between(1, 3)
-  } else if roll == 1 {
-    seam = Seam.all[rng.below(Seam.all.size)]
-    @size = @size.changed(seam, @size.at(seam) + 1)
+  if not rng.chance(0.25) {
+    if rng.chance(0.15) { @size.length += 1 }
+    return false
   }
 
-  roll == 0
+  @size.length += rng.between(2, 4)
+
+  // The rest of the child catches up with their height. Left to drift, it would end up a shape that
+  // no coat was ever cut for.
+  grown = @size.length - smallest.length
+  @size.chest = max(@size.chest, smallest.chest + grown * 8 / 15 + rng.between(-1, 1))
+  @size.sleeve = max(@size.sleeve, smallest.sleeve + grown * 7 / 10 + rng.between(-2, 2))
+  true
 }

@@ -11,14 +11,12 @@ test "a winter is judged by fit and holes" {
     Ida shivered through the winter in c2: 1 hole.
     Peg had no coat, and watched the sledging from the window.
     Spring of year 2. The ice goes out of the millpond.
-    Lottie has shot up by 4 cm!
     Lottie slides down banks, and the back of c1 is threadbare.
-    Lottie has outgrown c1: hem 1 cm too small, cuffs 1 cm too small.
     """
   expect game.play("bramble", "village") == """
     The village, in the spring of year 2.
     Household  Coats  Snug now  Snug winters
-    Bramble    3      0 of 3    1 of 3
+    Bramble    3      1 of 3    1 of 3
     """
 }
 
@@ -71,4 +69,11 @@ test "over the years, children leave at fourteen and cousins take their place" {
   expect family.size == 3 and family.all(child => not first.has(child.id))
   expect game.state.coats_of("bramble").all(coat => coat.wearer is none)
   expect game.play("bramble", "news").lines().size == 40
+}
+
+test "a household hears of spurts and outgrown coats" {
+  var game = playing.new(1, ["bramble"])
+  for _ in 0..8 { game.end_season(["bramble"]) }
+  heard = game.play("bramble", "news")
+  expect heard.contains("has shot up by") and heard.contains("has outgrown c")
 }
