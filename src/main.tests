@@ -36,6 +36,14 @@ test "a household opens only to its own key, even after a power failure" {
   })
 }
 
+test "a newcomer is told how to begin" {
+  with_server(() => {
+    expect send("new", "look").contains("No: you have no household yet.")
+    expect send("new", "help").contains("\nletout c1 SEAM CM")
+    expect send("new", "join bramble").contains("Begin with `look` and `suggest`")
+  })
+}
+
 test "when several players ask for one name at once, only one gets it" {
   with_server(() => {
     replies = simulate(only: [], () => tasks.map_index(3, i => send("client-{i}", "JOIN Bramble")))

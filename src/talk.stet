@@ -36,6 +36,13 @@ const greeting = """
   {how_to_begin}
   """
 
+const primer = """
+  Keep your three children snug through each winter, in coats that fit and have no holes.
+  A coat fits if it's no smaller than the child, and at most 5 cm longer, 3 cm wider at the chest
+  and 4 cm longer in the sleeve. The pedlar calls each autumn on those with fewer than three coats.
+  Begin with `look` and `suggest`, and say `ready` when your sewing is done. `help` has the rest.
+  """
+
 pub fn handle_connection(edit connection: listener.Connection) {
   reply(edit connection, greeting)
   player = admit(edit connection) else return
@@ -134,7 +141,7 @@ fn knock(connection: listener.Connection, line: Str) -> Knock {
       change((state, rng) => households.found(edit state, name, key, edit rng))
       :admitted(
         name,
-        "Welcome, {capitalized(name)}. Keep this line, to come back: enter {name} {key}",
+        "Welcome, {capitalized(name)}. Keep this line, to come back: enter {name} {key}\n{primer}",
       )
     }
     :enter(name, key) => {
@@ -142,7 +149,7 @@ fn knock(connection: listener.Connection, line: Str) -> Knock {
         return :sent_away("No: that key doesn't open that door. Goodbye.")
       }
 
-      :admitted(name, "Welcome back, {capitalized(name)}.")
+      :admitted(name, "Welcome back, {capitalized(name)}. Type `news` to catch up.")
     }
   }
 }
