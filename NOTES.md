@@ -1,13 +1,47 @@
 # Notes
 
 ## Open questions
-None so far. SPEC.md is a brief, so the numbers and the commands are this program's choices.
+SPEC.md is a brief, so the commands and the numbers are this program's choices. These are the ones that the owner may want to change.
+- **Who moves the seasons?** Here one ends when every connected household is ready, or its time runs out. So a player who's alone can run through the years quickly.
+- **What happens to a player who's away?** Time stands still for a household that did nothing in a season and isn't connected at its end. Its children can fall behind the calendar.
+- **May cloth enter the village?** Alterations never make it, but it does wear out. So each household arrives with three coats, and each autumn the pedlar gives one of any size to a household that has fewer than three.
+- **Should a household ever be removed?** None is, and a lost key can't be replaced. So the village can fill up for good.
 
 ## What must always hold
 1. Sewing never makes cloth, and never loses any.
 2. A seam is let out only by what's folded into it.
-3. If the server says that a coat would fit a child after some alterations, then it does, in every
-   measurement.
+3. If the server says that a coat would fit a child after some alterations, then it does, in every measurement.
 4. Every patch keeps the whole list of children who wore its cloth before.
 5. Nobody else can touch my household's things, and a coat leaves only when both households agree.
 6. What the server has confirmed is still there after a crash, and a swap is never half done.
+
+## Other rules
+Fit
+- A coat fits if it's no smaller than the child, and at most 5 cm longer, 3 cm wider at the chest and 4 cm longer in the sleeve.
+- A seam gives only what both of its panels have to spare. It can be taken in until it hides 8 cm at the hem, 4 at the sides or 6 at the cuffs.
+- A child can wear a coat that doesn't fit, unless it's over 10 cm too small somewhere.
+- A suggestion is about fit at that moment. It counts a coat's holes but doesn't mend them, and its alterations may need more evenings than are left.
+
+Mending
+- A coat wears only while a child is in it: half as fast in summer, and twice as fast in winter. Cloth is worn at 40%, threadbare at 70% and holed at 100%.
+- Turning leaves a third of the wear. A piece can be turned once, and not if it's holed or patched.
+- A patch is 8 x 8 cm, has to be sounder than what it covers, and then takes that panel's wear, half as fast again. A panel holds two.
+- A replacement panel is sewn in whole, with its excess folded in. A sleeve needs cloth 24 cm wide.
+- Unpicking a piece adds 5% wear. A coat can't be cut up while a child is in it.
+- A loose piece that's holed, or too small for a patch, goes into the village quilt for good, and still has its history.
+- A bag holds 40 scraps, and more spill into the village basket, which shows its 40 highest numbers.
+- A child becomes a wearer on putting a coat on, or when a piece is sewn into the coat that they're in, and is listed once.
+
+Seasons
+- Children grow at a season's end, with a spurt about one time in four. At fourteen they leave, and a cousin of three arrives.
+- A winter is judged as it ends, before its own growth and wear. Unused evenings don't carry over.
+- A season's clock runs only while someone is connected. A restart of the server starts it again, and forgets who was ready.
+
+Offers
+- An offer stays open until it's accepted or either side declines it. It lapses if one of its coats changes hands, is cut up or has a panel replaced.
+- A household may have 10 offers of its own open, and 12 coats. A coat that's handed over comes off its wearer.
+
+Connections
+- The village has 200 households. An Internet address may try to found 10 a day.
+- Commands ignore case. A line may have 256 bytes, and a longer one closes the connection. So do 30 silent minutes, a wrong key, and a line that isn't a command from someone who hasn't joined or entered.
+- Anyone in the village may look at any household, coat or history. A household keeps its last 40 lines of news.
