@@ -42,7 +42,7 @@ These hold of the functions that work on one coat or one scrap, for every input.
 
 Two rules about the whole village are checked on every change, and nothing is saved if one is broken: its cloth adds up to what was brought in, and every piece is still there with all of its earlier story.
 
-The rest is only tested: keys, who may touch what, offers, evenings, growth, wear, the seasons' clock, and that a confirmed swap survives a crash whole. The tests include years of random play, simulated races and disk faults, and a full village on real sockets.
+The rest is only tested: keys, who may touch what, when a turn, a patch or a new panel is allowed, offers, evenings, growth, wear, the seasons' clock, and that a confirmed swap survives a crash whole. The tests include years of random play, simulated races and disk faults, and a full village on real sockets.
 
 ## The code
 

@@ -59,6 +59,12 @@ pub fn Coat.panel(self, part: Part) -> read Panel { @panels[Int(part)] }
 
 // A seam joins two panels, and can give only what both have to spare.
 pub fn Coat.folded(self, seam: Seam) -> Int {
+  // The panels would cover a coat that's this much bigger at the seam, and no more.
+  claim every cm: Cm {
+    (cm <= @size.at(seam) + result)
+      == every part: Part { covers(@panel(part).cloth, @size.changed(seam, cm), part) }
+  }
+
   smaller_panel = match seam {
     :hem => min(@panel(:front).cloth.length, @panel(:back).cloth.length)
     :sides => min(@panel(:front).cloth.width, @panel(:back).cloth.width)
