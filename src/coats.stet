@@ -2,7 +2,6 @@
 //
 // A fold isn't stored. It's the difference between a panel's cloth and the size that the coat is
 // sewn to, so moving a seam has no way to add cloth.
-import arrays
 import server/store
 import ./calendar { Date }
 import ./cloth { Cloth, Cm, Wear, Wearer }
@@ -238,7 +237,13 @@ pub fn Coat.cut_up(self, date: Date) -> [List<Cloth>; 4] {
   claim area_of(result[0]) + area_of(result[1]) + area_of(result[2]) + area_of(result[3]) == @area()
   claim every i in 0..4 { are_pieces_of(result[i], @panels[i]) }
 
-  arrays.map(@panels, panel => panel.unpicked(@id, date))
+  [front, back, left, right] = @panels
+  [
+    front.unpicked(@id, date),
+    back.unpicked(@id, date),
+    left.unpicked(@id, date),
+    right.unpicked(@id, date),
+  ]
 }
 
 // A piece that joins a coat on a child's back is worn from then on.

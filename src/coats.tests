@@ -1,4 +1,3 @@
-import arrays
 import ./names { ChildId, ClothId }
 
 const today = calendar.first_autumn
@@ -11,9 +10,14 @@ fn piece(id: Int, length: Cm, width: Cm) -> Cloth {
 
 // The two panels at each seam have different amounts to spare.
 fn sample() -> Coat {
-  pieces = [piece(1, 56, 37), piece(2, 53, 38), piece(3, 44, 24), piece(4, 45, 24)]
+  panels = [
+    Panel { cloth: piece(1, 56, 37) },
+    Panel { cloth: piece(2, 53, 38) },
+    Panel { cloth: piece(3, 44, 24) },
+    Panel { cloth: piece(4, 45, 24) },
+  ]
   size = Measures { length: 50, chest: 35, sleeve: 40 }
-  Coat(CoatId(1), "russet wool", size, arrays.map(pieces, cloth => Panel { cloth }))
+  Coat(CoatId(1), "russet wool", size, panels)
 }
 
 test "a seam gives only what its smaller panel has folded in" {

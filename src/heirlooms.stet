@@ -1,5 +1,4 @@
 // The coats that come into the village from outside. They've all been worn before.
-import arrays
 import random { Rng }
 import ./calendar
 import ./children { Child }
@@ -34,14 +33,14 @@ fn bring(
   }
 
   rng.shuffle(edit wear)
-  panels = arrays.map([Part.front, Part.back, Part.left, Part.right], part => {
+  panels = Part.all.map(part => {
     (length, width) = coats.cloth_needed(cut_size, part)
     var piece = cloth.weave(state.new_cloth_id(), fabric, length, width, id, part)
     piece.rub(wear[Int(part)])
     Panel { cloth: piece }
   })
 
-  var coat = Coat(id, fabric, size, panels)
+  var coat = Coat(id, fabric, size, [panels[0], panels[1], panels[2], panels[3]])
   name = "{pick(elders, edit rng)} {pick(elders_names, edit rng)} {capitalized(owner)}"
   coat.put_on(Wearer { child: state.new_child_id(), name }, calendar.long_ago)
   coat.take_off()
