@@ -44,14 +44,27 @@ pub type Cloth {
   pub readonly is_turned: Bool = false,
   pub readonly story: List<Chapter>,
 }
-  // Whatever is done to a piece, it keeps its size and the whole of its story.
+  // Whatever is done to a piece, it keeps its size, its story and its list of wearers.
   claim every method { is_same_piece(self, old self) }
 
 pub Cloth is store.Row
 
-// The story of `later` begins with all of the story of `earlier`, and so with all of its wearers.
+// The story of `later` begins with all of the story of `earlier`.
 pub spec fn remembers(later: Cloth, earlier: Cloth) -> Bool {
   earlier.story.size <= later.story.size and later.story[..earlier.story.size] == earlier.story
+}
+
+// Everyone whom a story says wore the cloth, in its order.
+pub spec fn wearers_in(story: [Chapter]) -> [Wearer] {
+  story.flat_map(chapter => if chapter.event is :worn(wearer) { [wearer] } else { [] })
+}
+
+// A piece that keeps another's story keeps its whole list of wearers, in the same order.
+pub proof fn wearers_are_kept(later: Cloth, earlier: Cloth) {
+  require remembers(later, earlier)
+  claim earlier.wearers().is_prefix_of(later.wearers())
+
+  prove later.story == earlier.story + later.story[earlier.story.size..]
 }
 
 pub spec fn is_same_piece(later: Cloth, earlier: Cloth) -> Bool {
@@ -78,10 +91,14 @@ pub fn Cloth.can_give_patch(self) -> Bool {
 
 // Earliest first.
 pub fn Cloth.wearers(self) -> List<Wearer> {
+  claim result == wearers_in(@story)
+
   @story.filter_map(chapter => if chapter.event is :worn(wearer) { some(wearer) } else { none })
 }
 
 pub fn Cloth.was_worn_by(self, wearer: Wearer) -> Bool {
+  claim result == wearers_in(@story).has(wearer)
+
   @story.any(chapter => chapter.event == :worn(wearer))
 }
 
@@ -91,7 +108,9 @@ pub fn Cloth.record(edit self, date: Date, take event: Event) {
 
 // A child is listed once, however often the coat comes off and goes on again.
 pub fn Cloth.meet(edit self, wearer: Wearer, date: Date) {
+  spec earlier = wearers_in(old @story)
   claim @was_worn_by(wearer)
+  claim wearers_in(@story) == if earlier.has(wearer) { earlier } else { earlier + [wearer] }
 
   if not @was_worn_by(wearer) { @record(date, :worn(wearer)) }
 }
@@ -122,6 +141,7 @@ pub fn cut_patch(take scrap: Cloth, patch_id: ClothId, strip_id: ClothId, date: 
   claim result.patch.length == patch_side and result.patch.width == patch_side
   claim result.patch.area() + result.offcuts.sum(offcut => offcut.area()) == (old scrap).area()
   claim remembers(result.patch, old scrap)
+  claim wearers_in(result.patch.story) == wearers_in((old scrap).story)
   claim every offcut in result.offcuts { remembers(offcut, old scrap) }
 
   spare_length = scrap.length - patch_side

@@ -197,6 +197,12 @@ pub fn Coat.patch(
       and @panel(part).patches == (old self).panel(part).patches + [patch]
   }
 
+  // The patch lists all who wore the scrap, and then only the child who's in the coat, if it didn't
+  // list them already.
+  claim if succeeds {
+    @panel(part).patches.last() is some(patch) and gained_only(patch, old scrap, @wearer)
+  }
+
   claim if succeeds {
     every offcut in result { cloth.remembers(offcut, old scrap) }
   }
@@ -220,6 +226,7 @@ pub fn Coat.replace_panel(edit self, part: Part, take scrap: Cloth, date: Date) 
   }
 
   claim if succeeds { cloth.is_same_piece(@panel(part).cloth, old scrap) }
+  claim if succeeds { gained_only(@panel(part).cloth, old scrap, @wearer) }
   claim if succeeds { are_pieces_of(result, (old self).panel(part)) }
   claim @differs_only_at(old self, part)
 
@@ -248,12 +255,20 @@ pub fn Coat.cut_up(self, date: Date) -> [List<Cloth>; 4] {
 
 // A piece that joins a coat on a child's back is worn from then on.
 fn sewn(take piece: Cloth, take event: cloth.Event, wearer: Wearer?, date: Date) -> Cloth {
+  proved require event is not :worn(_)
   claim cloth.is_same_piece(result, old piece)
   claim if wearer is some(child) { result.was_worn_by(child) }
+  claim gained_only(result, old piece, wearer)
 
   piece.record(date, event)
   if wearer is some(child) { piece.meet(child, date) }
   piece
+}
+
+spec fn gained_only(later: Cloth, earlier: Cloth, wearer: Wearer?) -> Bool {
+  listed = cloth.wearers_in(earlier.story)
+  cloth.wearers_in(later.story)
+    == if wearer is some(child) and not listed.has(child) { listed + [child] } else { listed }
 }
 
 spec fn are_pieces_of(pieces: [Cloth], panel: Panel) -> Bool {
