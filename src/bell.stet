@@ -92,7 +92,7 @@ fn ring_if_due() {
   today = database.state().today
   (is_due, present) = shared_state.read(Green, green => (green.is_due(today), green.present.keys()))
   if not is_due { return }
-  change((state, rng) => seasons.end(edit state, today, present, edit rng)) catch e {
+  change(:season, (state, rng) => seasons.end(edit state, today, present, edit rng)) catch e {
     Log.line("can't end the season: {e}")
   }
 }

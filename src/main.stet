@@ -11,6 +11,9 @@ import ./bell
 import ./state { database }
 import ./talk
 
+// Every change goes through the one function that applies the rules for its cause.
+claim never uses saved_state.Database.change except [state.change]
+
 type SeasonLength = Duration where it >= 1s, "must be at least 1s"
 
 data Options is cli.Cli {

@@ -7,20 +7,24 @@ import ./names { Surname }
 import ./protocol
 import ./refusal { Refusal }
 import ./seasons
-import ./state { State }
+import ./state { Cause, State }
 
 pub data Game { state: State, rng: Rng }
 
 // Household number n, counting from 0, has coats c(3n+1) to c(3n+3).
 pub fn new(seed: Int, surnames: [Str]) -> Game {
   var game = Game { state: State.new(), rng: random.new(seed) }
-  for name in surnames {
-    households.found(edit game.state, Surname(name), "key", edit game.rng) catch refusal {
-      panic("{refusal.explain()}")
-    }
-  }
-
+  for name in surnames { game.join(Surname(name), "key") }
   game
+}
+
+pub fn Game.join(edit self, name: Surname, key: Str) {
+  _ = @change(:arrival(name), (state, rng) => {
+    households.found(edit state, name, key, edit rng)
+    ""
+  }) catch refusal {
+    panic("{refusal.explain()}")
+  }
 }
 
 // Runs a line as the server would, and returns the reply.
@@ -31,13 +35,14 @@ pub fn Game.play(edit self, player: Str, line: Str) -> Text {
 fn Game.try_line(edit self, player: Surname, line: Str) -> Text {
   match protocol.parse(line) else panic("not a command: {line}") {
     :query(query) => commands.answer(@state, player, query)
-    :action(action) => @change((state, _) => commands.act(edit state, player, action))
+    :action(action) =>
+      @change(:command(player, action), (state, _) => commands.act(edit state, player, action))
     else => panic("this needs a connection: {line}")
   }
 }
 
 pub fn Game.end_season(edit self, present: [Str]) {
-  _ = @change((state, rng) => {
+  _ = @change(:season, (state, rng) => {
     seasons.end(edit state, state.today, present.map(name => Surname(name)), edit rng)
     ""
   }) catch _ {
@@ -46,12 +51,23 @@ pub fn Game.end_season(edit self, present: [Str]) {
 }
 
 // As in the server, a refused change is discarded, and any other has to follow the store's rules.
-pub fn Game.change(edit self, apply: fn(edit State, edit Rng) -> Text fails Refusal) -> Text {
-  var after = copy @state, tx = saved_state.fake_tx("", Moment.epoch())
+pub fn Game.change(
+  edit self,
+  cause: Cause,
+  apply: fn(edit State, edit Rng) -> Text fails Refusal,
+) -> Text {
+  var after = copy @state
   reply = apply(edit after, edit @rng)
-  saved_state.run_rules(@state, after, edit tx)
-  if tx.broken_rule is some(rule) { panic("broke a rule: {rule}") }
+  if broken_rule(cause, @state, after) is some(rule) { panic("broke a rule: {rule}") }
   if not after.coats.is_index_valid() { panic("a child or a piece is in two coats") }
   @state = after
   reply
+}
+
+// Returns the name of the rule that would stop a change from being saved.
+pub fn broken_rule(cause: Cause, before: State, after: State) -> Text? {
+  var tx = saved_state.fake_tx("", Moment.epoch())
+  state.rules_for(cause, before, after, edit tx)
+  saved_state.run_rules(before, after, edit tx)
+  "{(try tx.broken_rule).text()}"
 }

@@ -138,7 +138,7 @@ fn knock(connection: listener.Connection, line: Str) -> Knock {
       }
 
       key = codec.hex(Random.bytes(16))
-      change((state, rng) => households.found(edit state, name, key, edit rng))
+      change(:arrival(name), (state, rng) => households.found(edit state, name, key, edit rng))
       :admitted(
         name,
         "Welcome, {capitalized(name)}. Keep this line, to come back: enter {name} {key}\n{primer}",
@@ -169,7 +169,8 @@ fn respond(visit: Visit, line: Str) -> Text? {
     :ready => bell.mark_ready(visit)
     :time => bell.forecast()
     :query(query) => commands.answer(database.state(), player, query)
-    :action(action) => change((state, _) => commands.act(edit state, player, action))
+    :action(action) =>
+      change(:command(player, action), (state, _) => commands.act(edit state, player, action))
     :join(_) | :enter(_, _) => "No: you already have a household."
   }
 }

@@ -1,0 +1,89 @@
+// Tests that a change touches only what its cause has a right to. Like audit's, they read only the
+// rows that changed, and don't rely on the code that carries out a command.
+import ./names { CoatId, OfferId, Surname }
+import ./state { Cause, Kept, Offer, Scrap, State }
+
+// A household's row holds its key, its children and its evenings.
+pub fn households_are_respected(before: State, after: State, cause: Cause) -> Bool {
+  after.households.all_changes(before.households, (name, was, now) => match (was, now) {
+    (_, none) => false
+    (none, some(_)) => cause is :arrival(newcomer) and newcomer == name
+    (some(earlier), some(later)) =>
+      later.key_hash == earlier.key_hash and (cause is :season or is_command_of(cause, name))
+  })
+}
+
+pub fn coats_are_respected(before: State, after: State, cause: Cause) -> Bool {
+  after.coats.all_changes(before.coats, (id, was, now) => match (was, now) {
+    (none, _) => true  // A new coat was nobody's.
+    (some(earlier), none) => is_command_of(cause, earlier.owner)
+    (some(earlier), some(later)) => if later.owner == earlier.owner {
+      cause is :season or is_command_of(cause, earlier.owner)
+    } else {
+      accepted_offer(before, cause) is some(offer) and is_as_offered(offer, id, earlier, later)
+    }
+  })
+}
+
+pub fn bags_are_respected(before: State, after: State, cause: Cause) -> Bool {
+  after.scraps.all_changes(before.scraps, (_, was, now) => {
+    cause is :command(player, _)
+      and (was is none or was?.place is some(:basket) or is_in_bag_of(was, player))
+      and (now?.place is not some(:bag(_)) or is_in_bag_of(now, player))
+  })
+}
+
+// An open offer stands for its maker's consent, so nobody else can make one, and its terms are
+// fixed. It's ended by one of its two households, or by a change to one of the player's coats.
+pub fn offers_are_respected(before: State, after: State, cause: Cause) -> Bool {
+  after.offers.all_changes(before.offers, (_, was, now) => {
+    :command(player, _) = cause else return false
+    match (was, now) {
+      (none, _) => now?.from == player
+      (some(_), some(_)) => false
+      (some(offer), none) => offer.from == player
+        or offer.to == player
+        or is_owned_by(offer.gives, player, before, after)
+        or is_owned_by(offer.wants, player, before, after)
+    }
+  })
+}
+
+// Accepting an offer uses it up, and moves every coat that it names.
+pub fn swap_is_whole(before: State, after: State, cause: Cause) -> Bool {
+  :command(_, :accept(id)) = cause else return true
+  offer = accepted_offer(before, cause) else return false
+  not after.offers.has(id)
+    and (offer.gives is none or owner(after, offer.gives) == offer.to)
+    and (offer.wants is none or owner(after, offer.wants) == offer.from)
+}
+
+fn is_command_of(cause: Cause, name: Surname) -> Bool {
+  cause is :command(player, _) and player == name
+}
+
+// The open offer that the player has typed `accept` for, if it was made to them.
+fn accepted_offer(before: State, cause: Cause) -> Offer? {
+  :command(player, :accept(id)) = cause else return none
+  offer = try before.offers.get(id)
+  if offer.to == player { offer } else { none }
+}
+
+// The coat goes the way that the offer says, and isn't altered on the way.
+fn is_as_offered(offer: Offer, id: CoatId, earlier: Kept, later: Kept) -> Bool {
+  is_given = offer.gives == id and earlier.owner == offer.from and later.owner == offer.to
+  is_wanted = offer.wants == id and earlier.owner == offer.to and later.owner == offer.from
+  (is_given or is_wanted)
+    and later.coat.size == earlier.coat.size
+    and later.coat.panels == earlier.coat.panels
+}
+
+fn is_in_bag_of(row: Scrap?, player: Surname) -> Bool {
+  row?.place is some(:bag(owner)) and owner == player
+}
+
+fn owner(state: State, coat: CoatId?) -> Surname? { state.coats.get(try coat)?.owner }
+
+fn is_owned_by(coat: CoatId?, player: Surname, before: State, after: State) -> Bool {
+  owner(before, coat) == player or owner(after, coat) == player
+}
