@@ -119,6 +119,10 @@ pub fn rules_for(cause: Cause, before: State, after: State, edit tx: saved_state
     consent.offers_are_respected(before, after, cause),
   )
   tx.guard_rule("a swap is never half done", consent.swap_is_whole(before, after, cause))
+  tx.guard_rule(
+    "only a newcomer or the autumn pedlar brings cloth",
+    audit.cloth_comes_from_outside(before, after, cause),
+  )
 }
 
 // Runs `apply` on a draft of the village, and waits until its edits are on disk. If it fails,

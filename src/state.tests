@@ -1,5 +1,6 @@
-// These tests break each rule in `State.rules` on purpose, which the commands never do.
+// These tests break the rules about cloth on purpose, which the commands never do.
 import ./cloth { Wearer }
+import ./heirlooms
 import ./playing
 
 // The Brambles have cut up c3, and Peg has worn its one good panel, s11.
@@ -57,4 +58,36 @@ test "a new patch can't leave its wearers behind" {
     cutting = cut(state)
     for piece in [forgetful(cutting.patch)] + cutting.offcuts { put(edit state, piece) }
   })
+}
+
+const outside_rule = "only a newcomer or the autumn pedlar brings cloth"
+
+// The rule that's broken if the Brambles get a whole new coat, as that many seasons end.
+fn broken_by_new_coat(cause: Cause, seasons_ended: Int) -> Text? {
+  var game = playing.new(1, ["bramble"])
+  before = copy game.state
+  for _ in 0..seasons_ended { game.state.today = calendar.next(game.state.today) }
+  _ = heirlooms.from_pedlar(edit game.state, "bramble", edit game.rng)
+  playing.broken_rule(cause, before, game.state)
+}
+
+test "a new coat comes only with a new household or the autumn" {
+  expect broken_by_new_coat(:season, 4) is none
+  expect broken_by_new_coat(:season, each(0..4)) == outside_rule
+  expect broken_by_new_coat(:command("bramble", :sew(CoatId(1), :turn(:front))), 4) == outside_rule
+  expect broken_by_new_coat(:arrival(each("bramble", "thistle")), 4) == outside_rule
+}
+
+test "cloth that's added to an old coat can't be passed off as brought in" {
+  before = playing.new(1, ["bramble"]).state
+  var after = copy before, coat = before.kept(CoatId(2)).coat
+  scrap = cloth.weave(ClothId(90), "felt", 8, 8, CoatId(2), :back)
+  _ = coat.patch(:back, scrap, (ClothId(91), ClothId(92)), before.today)
+  after.put_coat("bramble", coat)
+  after.cloth_brought += 64
+  expect audit.cloth_adds_up(before, after)
+
+  for cause in [Cause.season, :command("bramble", :sew(CoatId(2), :patch(:back, scrap.id)))] {
+    expect playing.broken_rule(cause, before, after) == outside_rule
+  }
 }
