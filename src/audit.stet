@@ -1,8 +1,9 @@
 // Tests of a whole change to the village, whichever command made it. They read only the rows that
 // changed, and don't rely on the code that does the sewing.
 import ./calendar
+import ./changes { Change }
 import ./cloth { Cloth }
-import ./state { Cause, Kept, State }
+import ./state { Kept, State }
 
 pub fn cloth_adds_up(before: State, after: State) -> Bool {
   in_coats = after.coats.total_change(before.coats, coat_area)
@@ -11,13 +12,15 @@ pub fn cloth_adds_up(before: State, after: State) -> Bool {
 }
 
 // `cloth_adds_up` lets a change bring in a whole coat. This says which changes may.
-pub fn cloth_comes_from_outside(before: State, after: State, cause: Cause) -> Bool {
-  if cause is :command(_, _) and after.cloth_brought != before.cloth_brought { return false }
-  after.coats.all_changes(before.coats, (_, was, now) => match (cause, was, now) {
+pub fn cloth_comes_from_outside(before: State, after: State, change: Change) -> Bool {
+  if change is :command(_, _) and after.cloth_brought != before.cloth_brought { return false }
+  after.coats.all_changes(before.coats, (_, was, now) => match (change, was, now) {
     (:command(_, _), _, _) => was is not none
-    (:arrival(name), _, _) => now?.owner == name and not before.households.has(name)
-    (:season, none, _) => after.today != before.today and calendar.season(after.today) is :autumn
-    (:season, some(earlier), _) => now is some(later) and coat_area(later) == coat_area(earlier)
+    (:arrival(name, _), _, _) => now?.owner == name and not before.households.has(name)
+    (:season_end(_, _), none, _) =>
+      after.today != before.today and calendar.season(after.today) is :autumn
+    (:season_end(_, _), some(earlier), _) =>
+      now is some(later) and coat_area(later) == coat_area(earlier)
   })
 }
 

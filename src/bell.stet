@@ -4,9 +4,9 @@
 import shared_state { SharedState }
 import tasks
 import ./calendar { Date }
+import ./changes
 import ./names { capitalized, Surname }
-import ./seasons
-import ./state { change, database }
+import ./state { database }
 
 const tick = 1s
 
@@ -92,9 +92,7 @@ fn ring_if_due() {
   today = database.state().today
   (is_due, present) = shared_state.read(Green, green => (green.is_due(today), green.present.keys()))
   if not is_due { return }
-  change(:season, (state, rng) => seasons.end(edit state, today, present, edit rng)) catch e {
-    Log.line("can't end the season: {e}")
-  }
+  _ = changes.save(:season_end(today, present)) catch e { Log.line("can't end the season: {e}") }
 }
 
 pub fn keep_time() {

@@ -1,33 +1,34 @@
-// Tests that a change touches only what its cause has a right to. Like audit's, they read only the
+// Tests that a change touches only what its maker has a right to. Like audit's, they read only the
 // rows that changed, and don't rely on the code that carries out a command.
+import ./changes { Change }
 import ./names { CoatId, OfferId, Surname }
-import ./state { Cause, Kept, Offer, Scrap, State }
+import ./state { Kept, Offer, Scrap, State }
 
 // A household's row holds its key, its children and its evenings.
-pub fn households_are_respected(before: State, after: State, cause: Cause) -> Bool {
+pub fn households_are_respected(before: State, after: State, change: Change) -> Bool {
   after.households.all_changes(before.households, (name, was, now) => match (was, now) {
     (_, none) => false
-    (none, some(_)) => cause is :arrival(newcomer) and newcomer == name
-    (some(earlier), some(later)) =>
-      later.key_hash == earlier.key_hash and (cause is :season or is_command_of(cause, name))
+    (none, some(_)) => change is :arrival(newcomer, _) and newcomer == name
+    (some(earlier), some(later)) => later.key_hash == earlier.key_hash
+      and (change is :season_end(_, _) or is_command_of(change, name))
   })
 }
 
-pub fn coats_are_respected(before: State, after: State, cause: Cause) -> Bool {
+pub fn coats_are_respected(before: State, after: State, change: Change) -> Bool {
   after.coats.all_changes(before.coats, (id, was, now) => match (was, now) {
     (none, _) => true  // A new coat was nobody's.
-    (some(earlier), none) => is_command_of(cause, earlier.owner)
+    (some(earlier), none) => is_command_of(change, earlier.owner)
     (some(earlier), some(later)) => if later.owner == earlier.owner {
-      cause is :season or is_command_of(cause, earlier.owner)
+      change is :season_end(_, _) or is_command_of(change, earlier.owner)
     } else {
-      accepted_offer(before, cause) is some(offer) and is_as_offered(offer, id, earlier, later)
+      accepted_offer(before, change) is some(offer) and is_as_offered(offer, id, earlier, later)
     }
   })
 }
 
-pub fn bags_are_respected(before: State, after: State, cause: Cause) -> Bool {
+pub fn bags_are_respected(before: State, after: State, change: Change) -> Bool {
   after.scraps.all_changes(before.scraps, (_, was, now) => {
-    cause is :command(player, _)
+    change is :command(player, _)
       and (was is none or was?.place is some(:basket) or is_in_bag_of(was, player))
       and (now?.place is not some(:bag(_)) or is_in_bag_of(now, player))
   })
@@ -35,9 +36,9 @@ pub fn bags_are_respected(before: State, after: State, cause: Cause) -> Bool {
 
 // An open offer stands for its maker's consent, so nobody else can make one, and its terms are
 // fixed. It's ended by one of its two households, or by a change to one of the player's coats.
-pub fn offers_are_respected(before: State, after: State, cause: Cause) -> Bool {
+pub fn offers_are_respected(before: State, after: State, change: Change) -> Bool {
   after.offers.all_changes(before.offers, (_, was, now) => {
-    :command(player, _) = cause else return false
+    :command(player, _) = change else return false
     match (was, now) {
       (none, _) => now?.from == player
       (some(_), some(_)) => false
@@ -50,21 +51,21 @@ pub fn offers_are_respected(before: State, after: State, cause: Cause) -> Bool {
 }
 
 // Accepting an offer uses it up, and moves every coat that it names.
-pub fn swap_is_whole(before: State, after: State, cause: Cause) -> Bool {
-  :command(_, :accept(id)) = cause else return true
-  offer = accepted_offer(before, cause) else return false
+pub fn swap_is_whole(before: State, after: State, change: Change) -> Bool {
+  :command(_, :accept(id)) = change else return true
+  offer = accepted_offer(before, change) else return false
   not after.offers.has(id)
     and (offer.gives is none or owner(after, offer.gives) == offer.to)
     and (offer.wants is none or owner(after, offer.wants) == offer.from)
 }
 
-fn is_command_of(cause: Cause, name: Surname) -> Bool {
-  cause is :command(player, _) and player == name
+fn is_command_of(change: Change, name: Surname) -> Bool {
+  change is :command(player, _) and player == name
 }
 
 // The open offer that the player has typed `accept` for, if it was made to them.
-fn accepted_offer(before: State, cause: Cause) -> Offer? {
-  :command(player, :accept(id)) = cause else return none
+fn accepted_offer(before: State, change: Change) -> Offer? {
+  :command(player, :accept(id)) = change else return none
   offer = try before.offers.get(id)
   if offer.to == player { offer } else { none }
 }

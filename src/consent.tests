@@ -11,19 +11,19 @@ fn village() -> State {
   game.state
 }
 
-fn broken_by(cause: Cause, make_edit: fn(edit State)) -> Text {
+fn broken_by(change: Change, make_edit: fn(edit State)) -> Text {
   before = village()
   var after = copy before
   make_edit(edit after)
-  playing.broken_rule(cause, before, after) else "nothing"
+  playing.broken_rule(change, before, after) else "nothing"
 }
 
-fn command_of(player: Surname) -> Cause { :command(player, :undress("pip")) }
+fn command_of(player: Surname) -> Change { :command(player, :undress("pip")) }
 
-fn acceptance_by(player: Surname) -> Cause { :command(player, :accept(OfferId(1))) }
+fn acceptance_by(player: Surname) -> Change { :command(player, :accept(OfferId(1))) }
 
-fn strangers() -> List<Cause> {
-  [command_of("nettle"), :arrival("sorrel"), :arrival("bramble")]
+fn strangers() -> List<Change> {
+  [command_of("nettle"), :arrival("sorrel", "key"), :arrival("bramble", "key")]
 }
 
 fn edit_home(edit state: State, make_edit: fn(edit Household)) {
@@ -55,44 +55,45 @@ const offer_rule = "nobody makes an offer for a neighbour"
 const swap_rule = "a swap is never half done"
 
 test "only a household and the seasons change its children and evenings" {
-  for cause in strangers() {
-    expect broken_by(cause, state => edit_home(edit state, home => home.evenings -= 1))
+  for change in strangers() {
+    expect broken_by(change, state => edit_home(edit state, home => home.evenings -= 1))
       == household_rule
-    expect broken_by(cause, state => edit_home(edit state, home => home.children[0].age += 1))
+    expect broken_by(change, state => edit_home(edit state, home => home.children[0].age += 1))
       == household_rule
   }
 
-  for cause in [command_of("bramble"), Cause.season] {
-    expect broken_by(cause, state => edit_home(edit state, home => home.evenings -= 1)) == "nothing"
+  for change in [command_of("bramble"), playing.a_season()] {
+    expect broken_by(change, state => edit_home(edit state, home => home.evenings -= 1))
+      == "nothing"
   }
 }
 
 test "nothing removes a household, changes its key or founds one in another's name" {
-  for cause in [command_of("bramble"), Cause.season, :arrival("bramble")] {
-    expect broken_by(cause, state => state.households.remove("bramble")) == household_rule
-    expect broken_by(cause, state => edit_home(edit state, home => home.key_hash = [0; 32]))
+  for change in [command_of("bramble"), playing.a_season(), :arrival("bramble", "key")] {
+    expect broken_by(change, state => state.households.remove("bramble")) == household_rule
+    expect broken_by(change, state => edit_home(edit state, home => home.key_hash = [0; 32]))
       == household_rule
-    expect broken_by(cause, state => state.households.put("sorrel", state.household("nettle")))
+    expect broken_by(change, state => state.households.put("sorrel", state.household("nettle")))
       == household_rule
   }
 }
 
 test "only its household alters or cuts up a coat" {
   expect broken_by(command_of("bramble"), state => let_down(edit state, 1)) == "nothing"
-  for cause in strangers() {
-    expect broken_by(cause, state => let_down(edit state, 1)) == coat_rule
+  for change in strangers() {
+    expect broken_by(change, state => let_down(edit state, 1)) == coat_rule
   }
 
-  for cause in strangers() + [Cause.season] {
-    expect broken_by(cause, state => state.coats.remove(CoatId(1))) == coat_rule
+  for change in strangers() + [playing.a_season()] {
+    expect broken_by(change, state => state.coats.remove(CoatId(1))) == coat_rule
   }
 }
 
 test "a coat moves only when the household that was asked accepts" {
   expect broken_by(acceptance_by("thistle"), swap_coats) == "nothing"
-  declining: Cause = :command("thistle", :decline(OfferId(1)))
-  for cause in [acceptance_by("bramble"), acceptance_by("nettle"), declining, :season] {
-    expect broken_by(cause, swap_coats) == coat_rule
+  declining: Change = :command("thistle", :decline(OfferId(1)))
+  for change in [acceptance_by("bramble"), acceptance_by("nettle"), declining, playing.a_season()] {
+    expect broken_by(change, swap_coats) == coat_rule
   }
 
   expect broken_by(command_of("bramble"), state => move_coat(edit state, 1, "nettle")) == coat_rule
@@ -126,8 +127,8 @@ test "only its household fills or empties a bag, and nothing leaves the quilt" {
   expect broken_by(own, state => move_scrap(edit state, 11, :basket)) == "nothing"
   expect broken_by(own, state => move_scrap(edit state, 11, :bag("nettle"))) == bag_rule
   expect broken_by(own, state => move_scrap(edit state, 9, :basket)) == bag_rule
-  for cause in strangers() + [Cause.season] {
-    expect broken_by(cause, state => move_scrap(edit state, 11, :basket)) == bag_rule
+  for change in strangers() + [playing.a_season()] {
+    expect broken_by(change, state => move_scrap(edit state, 11, :basket)) == bag_rule
   }
 }
 
@@ -136,7 +137,7 @@ test "an offer can't be forged, reworded or called off by an outsider" {
   expect broken_by(command_of("bramble"), state => state.offers.put(OfferId(2), gift)) == "nothing"
   expect broken_by(command_of("thistle"), state => state.offers.put(OfferId(2), gift)) == offer_rule
   expect broken_by(command_of("bramble"), state => state.offers.put(OfferId(1), gift)) == offer_rule
-  for cause in strangers() + [Cause.season] {
-    expect broken_by(cause, state => state.offers.remove(OfferId(1))) == offer_rule
+  for change in strangers() + [playing.a_season()] {
+    expect broken_by(change, state => state.offers.remove(OfferId(1))) == offer_rule
   }
 }

@@ -8,11 +8,12 @@ import tasks
 import server/listener
 import server/saved_state
 import ./bell
+import ./changes
 import ./state { database }
 import ./talk
 
-// Every change goes through the one function that applies the rules for its cause.
-claim never uses saved_state.Database.change except [state.change]
+// Every change goes through the one function that applies its rules.
+claim never uses saved_state.Database.change except [changes.save]
 
 type SeasonLength = Duration where it >= 1s, "must be at least 1s"
 

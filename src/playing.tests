@@ -1,13 +1,12 @@
 // Helpers for tests that play the game on a plain State, with no server.
 import random { Rng }
 import server/saved_state
+import ./calendar
+import ./changes { Change }
 import ./commands
-import ./households
 import ./names { Surname }
 import ./protocol
-import ./refusal { Refusal }
-import ./seasons
-import ./state { Cause, State }
+import ./state { State }
 
 pub data Game { state: State, rng: Rng }
 
@@ -19,12 +18,7 @@ pub fn new(seed: Int, surnames: [Str]) -> Game {
 }
 
 pub fn Game.join(edit self, name: Surname, key: Str) {
-  _ = @change(:arrival(name), (state, rng) => {
-    households.found(edit state, name, key, edit rng)
-    ""
-  }) catch refusal {
-    panic("{refusal.explain()}")
-  }
+  _ = @change(:arrival(name, key)) catch refusal { panic("{refusal.explain()}") }
 }
 
 // Runs a line as the server would, and returns the reply.
@@ -35,39 +29,34 @@ pub fn Game.play(edit self, player: Str, line: Str) -> Text {
 fn Game.try_line(edit self, player: Surname, line: Str) -> Text {
   match protocol.parse(line) else panic("not a command: {line}") {
     :query(query) => commands.answer(@state, player, query)
-    :action(action) =>
-      @change(:command(player, action), (state, _) => commands.act(edit state, player, action))
+    :action(action) => @change(:command(player, action))
     else => panic("this needs a connection: {line}")
   }
 }
 
 pub fn Game.end_season(edit self, present: [Str]) {
-  _ = @change(:season, (state, rng) => {
-    seasons.end(edit state, state.today, present.map(name => Surname(name)), edit rng)
-    ""
-  }) catch _ {
+  _ = @change(:season_end(@state.today, present.map(name => Surname(name)))) catch _ {
     panic("a season's end is never refused")
   }
 }
 
 // As in the server, a refused change is discarded, and any other has to follow the store's rules.
-pub fn Game.change(
-  edit self,
-  cause: Cause,
-  apply: fn(edit State, edit Rng) -> Text fails Refusal,
-) -> Text {
-  var after = copy @state
-  reply = apply(edit after, edit @rng)
-  if broken_rule(cause, @state, after) is some(rule) { panic("broke a rule: {rule}") }
+pub fn Game.change(edit self, change: Change) -> Text {
+  var after = copy @state, tx = saved_state.fake_tx("", Moment.epoch())
+  reply = changes.apply(change, edit after, edit tx, edit @rng)
+  saved_state.run_rules(@state, after, edit tx)
+  if tx.broken_rule is some(rule) { panic("broke a rule: {rule}") }
   if not after.coats.is_index_valid() { panic("a child or a piece is in two coats") }
   @state = after
   reply
 }
 
-// Returns the name of the rule that would stop a change from being saved.
-pub fn broken_rule(cause: Cause, before: State, after: State) -> Text? {
+pub fn a_season() -> Change { :season_end(calendar.first_autumn, []) }
+
+// Returns the name of the rule that would stop a faulty change from being saved.
+pub fn broken_rule(change: Change, before: State, after: State) -> Text? {
   var tx = saved_state.fake_tx("", Moment.epoch())
-  state.rules_for(cause, before, after, edit tx)
+  changes.rules_for(change, before, after, edit tx)
   saved_state.run_rules(before, after, edit tx)
   "{(try tx.broken_rule).text()}"
 }

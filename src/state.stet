@@ -1,6 +1,4 @@
 // The saved village, and the rules that every change to it has to follow.
-import random { Rng }
-import server/rules
 import server/saved_state
 import server/store
 import ./audit
@@ -8,9 +6,7 @@ import ./calendar { Date }
 import ./children { Child }
 import ./cloth { Cloth }
 import ./coats { Coat }
-import ./consent
 import ./names { ChildId, ClothId, CoatId, OfferId, Surname }
-import ./protocol { Action }
 import ./refusal { Refusal }
 
 pub data Household {
@@ -95,49 +91,6 @@ pub State is saved_state.Stored {
     tx.guard_rule("sewing neither makes nor loses cloth", audit.cloth_adds_up(before, after))
     tx.guard_rule("every piece keeps its whole story", audit.stories_are_kept(before, after))
   }
-}
-
-// Why the village is changing.
-pub type Cause = arrival(Surname) | command(Surname, Action) | season
-
-// These rules depend on a change's cause, which the store doesn't pass to `State.rules`.
-pub fn rules_for(cause: Cause, before: State, after: State, edit tx: saved_state.Tx) {
-  tx.guard_rule(
-    "nobody touches a neighbour's key, children or evenings",
-    consent.households_are_respected(before, after, cause),
-  )
-  tx.guard_rule(
-    "nobody touches a neighbour's coat, and one leaves only by agreement",
-    consent.coats_are_respected(before, after, cause),
-  )
-  tx.guard_rule(
-    "nobody touches a neighbour's bag",
-    consent.bags_are_respected(before, after, cause),
-  )
-  tx.guard_rule(
-    "nobody makes an offer for a neighbour",
-    consent.offers_are_respected(before, after, cause),
-  )
-  tx.guard_rule("a swap is never half done", consent.swap_is_whole(before, after, cause))
-  tx.guard_rule(
-    "only a newcomer or the autumn pedlar brings cloth",
-    audit.cloth_comes_from_outside(before, after, cause),
-  )
-}
-
-// Runs `apply` on a draft of the village, and waits until its edits are on disk. If it fails,
-// they're discarded.
-pub fn change<T: Copy + Owned, E: Copy + Owned>(
-  cause: Cause,
-  apply: pure fn(edit State, edit Rng) -> T fails E uses nothing,
-) -> T {
-  database.change(rules.no_caller(), (state, tx) => {
-    var rng = random.new(Random.bytes(8).load_le64(0))
-    before = copy state
-    reply = apply(edit state, edit rng)
-    rules_for(cause, before, state, edit tx)
-    reply
-  })
 }
 
 // ## Ids

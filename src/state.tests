@@ -1,4 +1,5 @@
 // These tests break the rules about cloth on purpose, which the commands never do.
+import ./changes { Change }
 import ./cloth { Wearer }
 import ./heirlooms
 import ./playing
@@ -63,19 +64,19 @@ test "a new patch can't leave its wearers behind" {
 const outside_rule = "only a newcomer or the autumn pedlar brings cloth"
 
 // The rule that's broken if the Brambles get a whole new coat, as that many seasons end.
-fn broken_by_new_coat(cause: Cause, seasons_ended: Int) -> Text? {
+fn broken_by_new_coat(change: Change, seasons_ended: Int) -> Text? {
   var game = playing.new(1, ["bramble"])
   before = copy game.state
   for _ in 0..seasons_ended { game.state.today = calendar.next(game.state.today) }
   _ = heirlooms.from_pedlar(edit game.state, "bramble", edit game.rng)
-  playing.broken_rule(cause, before, game.state)
+  playing.broken_rule(change, before, game.state)
 }
 
 test "a new coat comes only with a new household or the autumn" {
-  expect broken_by_new_coat(:season, 4) is none
-  expect broken_by_new_coat(:season, each(0..4)) == outside_rule
+  expect broken_by_new_coat(playing.a_season(), 4) is none
+  expect broken_by_new_coat(playing.a_season(), each(0..4)) == outside_rule
   expect broken_by_new_coat(:command("bramble", :sew(CoatId(1), :turn(:front))), 4) == outside_rule
-  expect broken_by_new_coat(:arrival(each("bramble", "thistle")), 4) == outside_rule
+  expect broken_by_new_coat(:arrival(each("bramble", "thistle"), "key"), 4) == outside_rule
 }
 
 test "cloth that's added to an old coat can't be passed off as brought in" {
@@ -87,7 +88,10 @@ test "cloth that's added to an old coat can't be passed off as brought in" {
   after.cloth_brought += 64
   expect audit.cloth_adds_up(before, after)
 
-  for cause in [Cause.season, :command("bramble", :sew(CoatId(2), :patch(:back, scrap.id)))] {
-    expect playing.broken_rule(cause, before, after) == outside_rule
+  for change in [
+    playing.a_season(),
+    :command("bramble", :sew(CoatId(2), :patch(:back, scrap.id))),
+  ] {
+    expect playing.broken_rule(change, before, after) == outside_rule
   }
 }

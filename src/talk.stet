@@ -6,13 +6,14 @@ import net
 import server/listener
 import server/rate
 import ./bell { Visit }
+import ./changes
 import ./commands
 import ./households
 import ./names { capitalized, Surname }
 import ./news
 import ./protocol
 import ./refusal { Refusal }
-import ./state { change, database }
+import ./state { database }
 
 const max_line_size = 256
 const max_idle = 30m
@@ -138,7 +139,7 @@ fn knock(connection: listener.Connection, line: Str) -> Knock {
       }
 
       key = codec.hex(Random.bytes(16))
-      change(:arrival(name), (state, rng) => households.found(edit state, name, key, edit rng))
+      _ = changes.save(:arrival(name, key))
       :admitted(
         name,
         "Welcome, {capitalized(name)}. Keep this line, to come back: enter {name} {key}\n{primer}",
@@ -169,8 +170,7 @@ fn respond(visit: Visit, line: Str) -> Text? {
     :ready => bell.mark_ready(visit)
     :time => bell.forecast()
     :query(query) => commands.answer(database.state(), player, query)
-    :action(action) =>
-      change(:command(player, action), (state, _) => commands.act(edit state, player, action))
+    :action(action) => changes.save(:command(player, action))
     :join(_) | :enter(_, _) => "No: you already have a household."
   }
 }

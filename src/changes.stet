@@ -1,0 +1,66 @@
+// Every way in which the village changes, and the rules that depend on who is changing it.
+import random { Rng }
+import server/rules
+import server/saved_state
+import ./audit
+import ./calendar { Date }
+import ./commands
+import ./consent
+import ./households
+import ./names { Surname }
+import ./protocol { Action }
+import ./seasons
+import ./state { database, State }
+
+pub type Change =
+  | arrival(Surname, key: Text)
+  | command(Surname, Action)
+  | season_end(Date, present: List<Surname>)
+
+// Makes a change on a draft of the village, and waits until its edits are on disk. If it fails,
+// they're discarded.
+pub fn save(change: Change) -> Text {
+  database.change(rules.no_caller(), (state, tx) => {
+    var rng = random.new(Random.bytes(8).load_le64(0))
+    apply(change, edit state, edit tx, edit rng)
+  })
+}
+
+// Returns a command's reply. The other changes have none.
+pub fn apply(change: Change, edit state: State, edit tx: saved_state.Tx, edit rng: Rng) -> Text {
+  before = copy state
+  var reply = ""
+  match change {
+    :arrival(name, key) => households.found(edit state, name, key, edit rng)
+    :command(player, action) => reply = commands.act(edit state, player, action)
+    :season_end(date, present) => seasons.end(edit state, date, present, edit rng)
+  }
+
+  rules_for(change, before, state, edit tx)
+  reply
+}
+
+// These can't be in `State.rules`, which isn't told what the change was.
+pub fn rules_for(change: Change, before: State, after: State, edit tx: saved_state.Tx) {
+  tx.guard_rule(
+    "nobody touches a neighbour's key, children or evenings",
+    consent.households_are_respected(before, after, change),
+  )
+  tx.guard_rule(
+    "nobody touches a neighbour's coat, and one leaves only by agreement",
+    consent.coats_are_respected(before, after, change),
+  )
+  tx.guard_rule(
+    "nobody touches a neighbour's bag",
+    consent.bags_are_respected(before, after, change),
+  )
+  tx.guard_rule(
+    "nobody makes an offer for a neighbour",
+    consent.offers_are_respected(before, after, change),
+  )
+  tx.guard_rule("a swap is never half done", consent.swap_is_whole(before, after, change))
+  tx.guard_rule(
+    "only a newcomer or the autumn pedlar brings cloth",
+    audit.cloth_comes_from_outside(before, after, change),
+  )
+}
