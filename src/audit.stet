@@ -24,7 +24,11 @@ pub fn cloth_comes_from_outside(before: State, after: State, change: Change) -> 
   })
 }
 
-fn coat_area(kept: Kept) -> Int { kept.coat.pieces().sum(area) }
+fn coat_area(kept: Kept) -> Int {
+  claim result == kept.coat.area()
+
+  kept.coat.pieces().sum(area)
+}
 
 fn area(piece: Cloth) -> Int { piece.length * piece.width }
 

@@ -42,25 +42,37 @@ pub fn apply(change: Change, edit state: State, edit tx: saved_state.Tx, edit rn
 
 // These can't be in `State.rules`, which isn't told what the change was.
 pub fn rules_for(change: Change, before: State, after: State, edit tx: saved_state.Tx) {
-  tx.guard_rule(
+  kept_households = tx.keeps_rule(
     "nobody touches a neighbour's key, children or evenings",
     consent.households_are_respected(before, after, change),
   )
-  tx.guard_rule(
+  proved require kept_households
+
+  kept_coats = tx.keeps_rule(
     "nobody touches a neighbour's coat, and one leaves only by agreement",
     consent.coats_are_respected(before, after, change),
   )
-  tx.guard_rule(
+  proved require kept_coats
+
+  kept_bags = tx.keeps_rule(
     "nobody touches a neighbour's bag",
     consent.bags_are_respected(before, after, change),
   )
-  tx.guard_rule(
+  proved require kept_bags
+
+  kept_offers = tx.keeps_rule(
     "nobody makes an offer for a neighbour",
     consent.offers_are_respected(before, after, change),
   )
-  tx.guard_rule("a swap is never half done", consent.swap_is_whole(before, after, change))
-  tx.guard_rule(
+  proved require kept_offers
+
+  kept_swap =
+    tx.keeps_rule("a swap is never half done", consent.swap_is_whole(before, after, change))
+  proved require kept_swap
+
+  kept_source = tx.keeps_rule(
     "only a newcomer or the autumn pedlar brings cloth",
     audit.cloth_comes_from_outside(before, after, change),
   )
+  proved require kept_source
 }

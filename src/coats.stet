@@ -29,6 +29,7 @@ pub type Coat {
   claim @panels[1].cloth.length >= @size.length and @panels[1].cloth.width >= @size.chest
   claim @panels[2].cloth.length >= @size.sleeve and @panels[2].cloth.width >= sleeve_width
   claim @panels[3].cloth.length >= @size.sleeve and @panels[3].cloth.width >= sleeve_width
+  claim every method { @id == old @id }
 
 pub Coat is store.Row
 
@@ -106,7 +107,11 @@ pub fn Coat.holes(self) -> Size { @panels.count(panel => panel.wear() == cloth.w
 // The panel's own cloth, and then its patches from the bottom up.
 pub fn Panel.pieces(self) -> List<Cloth> { [@cloth] + @patches }
 
-pub fn Coat.pieces(self) -> List<Cloth> { @panels.flat_map(panel => panel.pieces()) }
+pub fn Coat.pieces(self) -> List<Cloth> {
+  claim area_of(result) == @area()
+
+  @panels.flat_map(panel => panel.pieces())
+}
 
 pub spec fn Panel.remembers(self, earlier: Panel) -> Bool {
   cloth.is_same_piece(@cloth, earlier.cloth)
@@ -126,6 +131,7 @@ fn Panel.meet(edit self, wearer: Wearer, date: Date) {
 }
 
 pub fn Coat.put_on(edit self, wearer: Wearer, date: Date) {
+  claim @area() == (old self).area()
   claim every i in 0..4 {
     @panels[i].remembers(old @panels[i]) and @panels[i].was_worn_by(wearer)
   }
@@ -142,6 +148,7 @@ pub fn Coat.is_snug_on(self, child: Measures) -> Bool {
 
 // A patch wears half as fast again as a panel, since it stands proud.
 pub fn Coat.rub(edit self, part: Part, amount: Wear) {
+  claim @area() == (old self).area()
   claim @differs_only_at(old self, part) and @panel(part).remembers((old self).panel(part))
 
   edit panel = @panels[Int(part)]

@@ -1,4 +1,5 @@
 // Carries out what a player asks, and returns the reply. Nothing here waits or uses a port.
+import ./conduct
 import ./history
 import ./names { Surname }
 import ./news
@@ -27,6 +28,14 @@ pub fn answer(state: State, player: Surname, query: Query) -> Text {
 
 // `state` is a draft that's discarded on a refusal, so an action needn't undo its earlier edits.
 pub fn act(edit state: State, player: Surname, action: Action) -> Text {
+  claim if succeeds {
+    if action is :accept(id) {
+      conduct.does_as_offered(old state, state, player, id)
+    } else {
+      conduct.minds_own_business(old state, state, player)
+    }
+  }
+
   state.households.put(player, Household { ..state.household(player), last_active: state.today })
   match action {
     :dress(child, coat) => wardrobe.dress(edit state, player, child, coat)

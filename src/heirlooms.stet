@@ -1,5 +1,6 @@
 // The coats that come into the village from outside. They've all been worn before.
 import random { Rng }
+import ./conduct
 import ./calendar
 import ./children { Child }
 import ./cloth { Wear, Wearer }
@@ -24,6 +25,10 @@ fn bring(
   take wear: [Wear; 4],
   edit rng: Rng,
 ) -> CoatId {
+  claim (old state).coats.row(result) is none
+    and state.coats.differs_only_at(old state.coats, result)
+  claim state.coats.row(result) is some(kept) and kept.owner == owner and kept.coat.id == result
+
   id = state.new_coat_id()
   fabric = "{pick(colours, edit rng)} {pick(weaves, edit rng)}"
   var cut_size = size
@@ -61,6 +66,8 @@ pub fn from_pedlar(edit state: State, owner: Surname, edit rng: Rng) -> Coat {
 // A new household's three coats teach the game. The eldest's needs letting down and turning, the
 // middle child's has a hole, and the third is nearly past saving.
 pub fn unpack(edit state: State, owner: Surname, eldest: Child, middle: Child, edit rng: Rng) {
+  claim conduct.only_adds_coats(old state, state, owner)
+
   outgrown = Measures {
     length: eldest.size.length - 3,
     chest: eldest.size.chest + 1,
@@ -81,6 +88,6 @@ pub fn unpack(edit state: State, owner: Surname, eldest: Child, middle: Child, e
   for (id, child) in [(first, eldest), (second, middle)] {
     var kept = state.coats.get(id) else panic("the coat was just brought")
     kept.coat.put_on(child.as_wearer(owner), state.today)
-    state.put_coat(owner, kept.coat)
+    state.put_coat(kept.coat)
   }
 }

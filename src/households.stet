@@ -1,6 +1,7 @@
 // Moving into the village, and coming back to it.
 import random { Rng }
 import sha256
+import ./conduct
 import ./children { Age, Child }
 import ./heirlooms
 import ./names { Surname }
@@ -12,6 +13,13 @@ pub const evenings_per_season = 6
 
 // The key is random, so a plain hash is enough to keep it out of the saved files.
 pub fn found(edit state: State, name: Surname, key: Str, edit rng: Rng) {
+  claim if succeeds {
+    (old state).households.row(name) is none
+      and state.households.row(name)?.key_hash == sha256.sha256(key)
+      and state.households.differs_only_at(old state.households, name)
+      and conduct.only_adds_coats(old state, state, name)
+  }
+
   if state.households.has(name) { fail Refusal.name_taken }
   if state.households.size() >= max_households { fail Refusal.village_full }
 

@@ -1,4 +1,5 @@
 // Cloth that isn't in a coat. None is ever thrown away, so every scrap's history can still be told.
+import ./conduct
 import ./cloth { Cloth }
 import ./names { ClothId, Surname }
 import ./refusal { Refusal }
@@ -23,6 +24,12 @@ pub fn stow(edit state: State, player: Surname, take piece: Cloth) -> Place {
 
 // Returns a sentence for each place that some of the pieces went to.
 pub fn stow_all(edit state: State, player: Surname, take pieces: List<Cloth>) -> Text {
+  claim state.scraps.has_same_origin(old state.scraps)
+  claim every id: ClothId {
+    identical(state.scraps.row(id), (old state).scraps.row(id))
+      or ((old state).scraps.row(id) is none and conduct.may_leave(state.scraps.row(id), player))
+  }
+
   var ids_at = Map<Text, List<Text>>()
   for piece in take pieces {
     id = "s{piece.id}"
@@ -55,12 +62,16 @@ pub fn take_from_bag(edit state: State, player: Surname, id: ClothId) -> Cloth {
 }
 
 pub fn donate(edit state: State, player: Surname, id: ClothId) -> Text {
+  claim if succeeds { conduct.minds_own_business(old state, state, player) }
+
   piece = take_from_bag(edit state, player, id)
   state.scraps.insert(id, Scrap { place: :basket, cloth: piece })
   "s{id} is in the village basket, for anyone who needs it."
 }
 
 pub fn pick(edit state: State, player: Surname, id: ClothId) -> Text {
+  claim if succeeds { conduct.minds_own_business(old state, state, player) }
+
   piece = lift(edit state, id, :basket) else fail Refusal.not_in_basket(id)
   if is_bag_full(state, player) { fail Refusal.bag_full }
   state.scraps.insert(id, Scrap { place: :bag(player), cloth: piece })

@@ -1,5 +1,6 @@
 // What the end of a season does to the village.
 import random { Rng }
+import ./conduct
 import ./calendar { Date, Season }
 import ./children { Child }
 import ./coats { Coat }
@@ -29,6 +30,14 @@ table opening(season: Season) -> Str {
 // Ends the season `date`, unless it has ended already. Time stands still for a household that isn't
 // `present` and did nothing all season, so that nobody comes back to a house full of rags.
 pub fn end(edit state: State, date: Date, present: [Surname], edit rng: Rng) {
+  claim state.households.has_same_origin(old state.households)
+    and conduct.keeps_keys(old state, state)
+  claim conduct.only_wears_coats(
+    old state,
+    state,
+    state.today != old state.today and is_autumn(state),
+  )
+
   if state.today != date { return }
   state.today = calendar.next(date)
   for name, home in state.households.all().to_map() {
@@ -38,7 +47,13 @@ pub fn end(edit state: State, date: Date, present: [Surname], edit rng: Rng) {
   }
 }
 
+spec fn is_autumn(state: State) -> Bool { calendar.season(state.today) is :autumn }
+
 fn live_through(edit state: State, name: Surname, date: Date, edit rng: Rng) {
+  claim state.households.has_same_origin(old state.households)
+    and conduct.keeps_keys(old state, state)
+  claim conduct.only_wears_coats(old state, state, is_autumn(state))
+
   var home = state.household(name)
   ended = calendar.season(date)
   begun = calendar.season(state.today)
@@ -80,6 +95,8 @@ fn judge_winter(edit state: State, name: Surname, edit home: Household) {
 }
 
 fn pass_season(edit state: State, name: Surname, edit child: Child, season: Season, edit rng: Rng) {
+  claim conduct.only_wears_coats(old state, state, false)
+
   before = child.size
   had_spurt = child.grow(edit rng)
   if had_spurt {
@@ -103,10 +120,12 @@ fn pass_season(edit state: State, name: Surname, edit child: Child, season: Seas
     )
   }
 
-  state.put_coat(name, coat)
+  state.put_coat(coat)
 }
 
 fn wear_out(edit state: State, name: Surname, edit coat: Coat, child: Child, season: Season) {
+  claim coat.id == old coat.id and coat.area() == (old coat).area()
+
   for part in Part.all {
     was = cloth.condition(coat.panel(part).wear())
     coat.rub(part, child.habit.rubs[Int(part)] * harshness(season) / 2)
@@ -123,11 +142,13 @@ fn wear_out(edit state: State, name: Surname, edit coat: Coat, child: Child, sea
 
 // A child who leaves makes room for a small one, so a household always has three.
 fn see_off_the_grown(edit state: State, name: Surname, edit home: Household, edit rng: Rng) {
+  claim conduct.only_wears_coats(old state, state, false)
+
   for child in home.children.filter(child => child.age == children.grown_up) {
     if state.coat_on(child) is some(worn) {
       var coat = worn
       coat.take_off()
-      state.put_coat(name, coat)
+      state.put_coat(coat)
     }
 
     cousin = households.new_cousin(edit state, home.children, children.youngest, edit rng)

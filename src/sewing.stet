@@ -1,4 +1,5 @@
 // A household's work on its own coats. Each job takes some of the season's evenings.
+import ./conduct
 import ./cloth { Cm }
 import ./coats { Coat }
 import ./measures { Seam }
@@ -24,6 +25,8 @@ fn Job.evenings(self) -> Size {
 }
 
 pub fn work(edit state: State, player: Surname, id: CoatId, job: Job) -> Text {
+  claim if succeeds { conduct.minds_own_business(old state, state, player) }
+
   var coat = state.own_coat(player, id)
   done = match job {
     :let_out(seam, cm) => alter(edit coat, seam, cm)
@@ -49,11 +52,13 @@ pub fn work(edit state: State, player: Surname, id: CoatId, job: Job) -> Text {
     }
   }
 
-  state.put_coat(player, coat)
+  state.put_coat(coat)
   "{done}{on_its_wearer(state, player, coat)} {spend_evenings(edit state, player, job.evenings())}"
 }
 
 pub fn cut_up(edit state: State, player: Surname, id: CoatId) -> Text {
+  claim if succeeds { conduct.minds_own_business(old state, state, player) }
+
   coat = state.own_coat(player, id)
 
   // There's no undoing this, so a mistyped number mustn't take the coat off a child's back.

@@ -135,7 +135,15 @@ pub fn State.bring_coat(edit self, owner: Surname, take coat: Coat) {
   @coats.insert(coat.id, Kept { owner, coat })
 }
 
-pub fn State.kept(self, id: CoatId) -> Kept { @coats.get(id) else fail Refusal.no_such_coat(id) }
+pub fn State.kept(self, id: CoatId) -> Kept {
+  under_own_id(id, @coats.get(id) else fail Refusal.no_such_coat(id))
+}
+
+// The proofs start from any saved rows at all, so this tells them where an edited coat goes back.
+fn under_own_id(id: CoatId, take kept: Kept) -> Kept {
+  if kept.coat.id != id { panic("a coat is saved under its own id") }
+  kept
+}
 
 pub fn State.own_coat(self, player: Surname, id: CoatId) -> Coat {
   kept = @kept(id)
@@ -143,7 +151,9 @@ pub fn State.own_coat(self, player: Surname, id: CoatId) -> Coat {
   kept.coat
 }
 
-pub fn State.put_coat(edit self, owner: Surname, take coat: Coat) {
+// Saves an edited coat, which stays with its household.
+pub fn State.put_coat(edit self, take coat: Coat) {
+  owner = @coats.get(coat.id)?.owner else panic("a new coat comes by `bring_coat`")
   @coats.put(coat.id, Kept { owner, coat })
 }
 
@@ -152,8 +162,10 @@ pub fn State.coats_of(self, owner: Surname) -> List<Coat> {
 }
 
 pub fn State.coat_on(self, child: Child) -> Coat? {
-  (_, kept) = try @coats.find(it => it.wearer, child.id)
-  kept.coat
+  claim if result is some(coat) { identical(@coats.row(coat.id)?.coat, result) }
+
+  (id, kept) = try @coats.find(it => it.wearer, child.id)
+  under_own_id(id, kept).coat
 }
 
 pub fn State.is_snug(self, child: Child) -> Bool {

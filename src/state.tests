@@ -84,7 +84,7 @@ test "cloth that's added to an old coat can't be passed off as brought in" {
   var after = copy before, coat = before.kept(CoatId(2)).coat
   scrap = cloth.weave(ClothId(90), "felt", 8, 8, CoatId(2), :back)
   _ = coat.patch(:back, scrap, (ClothId(91), ClothId(92)), before.today)
-  after.put_coat("bramble", coat)
+  after.put_coat(coat)
   after.cloth_brought += 64
   expect audit.cloth_adds_up(before, after)
 

@@ -1,9 +1,10 @@
 // Coats pass between households only here, when one makes an offer and the other accepts it.
+import ./conduct
 import ./calendar
 import ./names { capitalized, CoatId, OfferId, Surname }
 import ./news
 import ./refusal { Refusal }
-import ./state { Offer, State }
+import ./state { Kept, Offer, State }
 
 pub const max_coats = 12        // in one household
 pub const max_open_offers = 10  // from one household
@@ -11,6 +12,8 @@ pub const max_open_offers = 10  // from one household
 pub type Proposal = give(CoatId, to: Surname) | ask(CoatId) | swap(mine: CoatId, theirs: CoatId)
 
 pub fn propose(edit state: State, player: Surname, proposal: Proposal) -> Text {
+  claim if succeeds { conduct.minds_own_business(old state, state, player) }
+
   offer = match proposal {
     :give(mine, to) => Offer { from: player, to, gives: mine, wants: none }
     :ask(theirs) => Offer { from: player, to: state.kept(theirs).owner, gives: none, wants: theirs }
@@ -55,9 +58,12 @@ pub fn list(state: State, player: Surname) -> Text {
 }
 
 pub fn accept(edit state: State, player: Surname, id: OfferId) -> Text {
+  claim if succeeds { conduct.does_as_offered(old state, state, player, id) }
+
   offer = state.offers.get(id) else fail Refusal.no_such_offer(id)
   if offer.to != player { fail Refusal.not_offered_to_you(id) }
   if calendar.season(state.today) is :winter { fail Refusal.snowed_in }
+  if offer.gives == offer.wants { panic("a swap is of two households' coats") }
 
   state.offers.remove(id)
   var moves = List<Text>()
@@ -82,13 +88,15 @@ fn hand_over(edit state: State, id: CoatId, from: Surname, to: Surname) -> Text 
   var coat = state.own_coat(from, id)
   taken_off = coat.wearer.map(wearer => ", and {wearer.name} takes it off") else ""
   coat.take_off()
-  state.put_coat(to, coat)
+  state.coats.put(id, Kept { owner: to, coat })
   drop_offers_of(edit state, id, "has changed hands")
   "c{id} goes to {capitalized(to)}{taken_off}."
 }
 
 // Either household may call an offer off.
 pub fn decline(edit state: State, player: Surname, id: OfferId) -> Text {
+  claim if succeeds { conduct.minds_own_business(old state, state, player) }
+
   offer = state.offers.get(id) else fail Refusal.no_such_offer(id)
   if player != offer.from and player != offer.to { fail Refusal.not_offered_to_you(id) }
   state.offers.remove(id)
@@ -99,7 +107,18 @@ pub fn decline(edit state: State, player: Surname, id: OfferId) -> Text {
 
 // Call this when a coat is no longer what a neighbour agreed to.
 pub fn drop_offers_of(edit state: State, coat: CoatId, reason: Str) {
-  for (id, offer) in state.offers.all_with_key(it => it.coat, coat).to_list() {
+  claim conduct.ends_offers_of(old state, state, coat)
+
+  lapsed = state.offers.all_with_key(it => it.coat, coat).to_list()
+  for done, (id, offer) in lapsed {
+    invariant every other: OfferId {
+      state.offers.row(other) == (old state).offers.row(other)
+        or (state.offers.row(other) is none
+          and conduct.is_about((old state).offers.row(other), coat))
+    }
+
+    invariant every i in 0..done { state.offers.row(lapsed[i].0) is none }
+
     state.offers.remove(id)
     for name in [offer.from, offer.to] {
       news.tell(edit state, name, "Offer {id} is off, as c{coat} {reason}.")

@@ -1,4 +1,5 @@
 // Who wears which coat.
+import ./conduct
 import ./measures
 import ./names { CoatId, Surname }
 import ./refusal { Refusal }
@@ -7,6 +8,8 @@ import ./views
 
 // A coat needn't fit to be worn, since a poor one is better than none.
 pub fn dress(edit state: State, player: Surname, name: Str, id: CoatId) -> Text {
+  claim if succeeds { conduct.minds_own_business(old state, state, player) }
+
   child = state.child(player, name)
   var coat = state.own_coat(player, id)
   if not measures.can_get_into(coat.size, child.size) { fail Refusal.far_too_small(child.name) }
@@ -18,11 +21,13 @@ pub fn dress(edit state: State, player: Surname, name: Str, id: CoatId) -> Text 
   }
 
   coat.put_on(child.as_wearer(player), state.today)
-  state.put_coat(player, coat)
+  state.put_coat(coat)
   "{child.title()} is wearing c{id}: {views.how_it_sits(coat, child)}.{displaced}"
 }
 
 pub fn undress(edit state: State, player: Surname, name: Str) -> Text {
+  claim if succeeds { conduct.minds_own_business(old state, state, player) }
+
   child = state.child(player, name)
   coat = state.coat_on(child) else fail Refusal.has_no_coat(child.name)
   take_off(edit state, player, coat.id)
@@ -32,5 +37,5 @@ pub fn undress(edit state: State, player: Surname, name: Str) -> Text {
 fn take_off(edit state: State, player: Surname, id: CoatId) {
   var coat = state.own_coat(player, id)
   coat.take_off()
-  state.put_coat(player, coat)
+  state.put_coat(coat)
 }

@@ -1,0 +1,155 @@
+// What each kind of change does to the whole village, in the words that its claims use. None of
+// this runs. `changes.apply` proves from it that no change can break a rule in consent or audit.
+import ./names { ClothId, CoatId, OfferId, Surname }
+import ./state { Kept, Offer, Scrap, State }
+
+// Both are drafts of the same change, which is all that the store can compare.
+pub spec fn is_same_draft(before: State, after: State) -> Bool {
+  after.households.has_same_origin(before.households)
+    and after.coats.has_same_origin(before.coats)
+    and after.scraps.has_same_origin(before.scraps)
+    and after.offers.has_same_origin(before.offers)
+}
+
+// ## Commands
+
+// This is true of every command but `accept`.
+pub spec fn minds_own_business(before: State, after: State, player: Surname) -> Bool {
+  is_same_draft(before, after)
+    and after.cloth_brought == before.cloth_brought
+    and edits_own_household(before, after, player)
+    and edits_own_coats(before, after, player)
+    and edits_own_scraps(before, after, player)
+    and edits_own_offers(before, after, player)
+}
+
+pub spec fn edits_own_household(before: State, after: State, player: Surname) -> Bool {
+  keeps_keys(before, after) and every name: Surname {
+    name == player or after.households.row(name) == before.households.row(name)
+  }
+}
+
+// The same households are there, with the same keys.
+pub spec fn keeps_keys(before: State, after: State) -> Bool {
+  every name: Surname {
+    after.households.row(name)?.key_hash == before.households.row(name)?.key_hash
+  }
+}
+
+spec fn edits_own_coats(before: State, after: State, player: Surname) -> Bool {
+  every id: CoatId {
+    after.coats.row(id) == before.coats.row(id)
+      or (owns(before, player, id) and (after.coats.row(id) is none or owns(after, player, id)))
+  }
+}
+
+spec fn edits_own_scraps(before: State, after: State, player: Surname) -> Bool {
+  every id: ClothId {
+    after.scraps.row(id) == before.scraps.row(id)
+      or (may_take(before.scraps.row(id), player) and may_leave(after.scraps.row(id), player))
+  }
+}
+
+spec fn may_take(row: Scrap?, player: Surname) -> Bool {
+  may_leave(row, player) and row?.place is not some(:quilt)
+}
+
+pub spec fn may_leave(row: Scrap?, player: Surname) -> Bool {
+  if row?.place is some(:bag(owner)) { owner == player } else { true }
+}
+
+spec fn edits_own_offers(before: State, after: State, player: Surname) -> Bool {
+  every id: OfferId {
+    match (before.offers.row(id), after.offers.row(id)) {
+      (none, none) => true
+      (none, some(made)) => made.from == player
+      (some(was), some(now)) => now == was
+      (some(ended), none) => ended.from == player
+        or ended.to == player
+        or (ended.gives is some(coat) and owns(before, player, coat))
+        or (ended.wants is some(coat) and owns(before, player, coat))
+    }
+  }
+}
+
+spec fn owns(state: State, player: Surname, id: CoatId) -> Bool {
+  state.coats.row(id) is some(kept) and kept.owner == player
+}
+
+// ## Swaps
+
+// The offer was open, and made to the player. Its coats change hands, and no others do.
+pub spec fn does_as_offered(before: State, after: State, player: Surname, id: OfferId) -> Bool {
+  offer = before.offers.row(id) else return false
+  offer.to == player
+    and offer.gives != offer.wants
+    and is_same_draft(before, after)
+    and after.cloth_brought == before.cloth_brought
+    and edits_own_household(before, after, player)
+    and identical(after.scraps, before.scraps)
+    and moves_offered_coats(before, after, offer)
+    and ends_rival_offers(before, after, offer)
+}
+
+spec fn moves_offered_coats(before: State, after: State, offer: Offer) -> Bool {
+  every id: CoatId {
+    if offer.gives == id {
+      changes_hands(before.coats.row(id), after.coats.row(id), offer.from, offer.to)
+    } else if offer.wants == id {
+      changes_hands(before.coats.row(id), after.coats.row(id), offer.to, offer.from)
+    } else {
+      after.coats.row(id) == before.coats.row(id)
+    }
+  }
+}
+
+pub spec fn changes_hands(was: Kept?, now: Kept?, from: Surname, to: Surname) -> Bool {
+  (some(earlier), some(later)) = (was, now) else return false
+  earlier.owner == from
+    and later.owner == to
+    and later.coat.size == earlier.coat.size
+    and later.coat.panels == earlier.coat.panels
+    and later.coat.wearer is none
+}
+
+// Every offer of those coats is over, this one included, and no other is touched.
+spec fn ends_rival_offers(before: State, after: State, offer: Offer) -> Bool {
+  every id: OfferId {
+    was = before.offers.row(id)
+    is_rival = (offer.gives is some(coat) and is_about(was, coat))
+      or (offer.wants is some(coat) and is_about(was, coat))
+    after.offers.row(id) == if is_rival { none } else { was }
+  }
+}
+
+pub spec fn ends_offers_of(before: State, after: State, coat: CoatId) -> Bool {
+  after.offers.has_same_origin(before.offers) and every id: OfferId {
+    was = before.offers.row(id)
+    after.offers.row(id) == if is_about(was, coat) { none } else { was }
+  }
+}
+
+pub spec fn is_about(row: Offer?, coat: CoatId) -> Bool {
+  row is some(offer) and (offer.gives == coat or offer.wants == coat)
+}
+
+// ## Arrivals and seasons
+
+// Only new coats are touched, and they're all this household's.
+pub spec fn only_adds_coats(before: State, after: State, owner: Surname) -> Bool {
+  after.coats.has_same_origin(before.coats) and every id: CoatId {
+    after.coats.row(id) == before.coats.row(id)
+      or (before.coats.row(id) is none and owns(after, owner, id))
+  }
+}
+
+// Each coat stays with its household, and has the same cloth. A new one needs the pedlar.
+pub spec fn only_wears_coats(before: State, after: State, is_pedlar_due: Bool) -> Bool {
+  after.coats.has_same_origin(before.coats) and every id: CoatId {
+    match (before.coats.row(id), after.coats.row(id)) {
+      (none, now) => now is none or is_pedlar_due
+      (some(_), none) => false
+      (some(was), some(now)) => now.owner == was.owner and now.coat.area() == was.coat.area()
+    }
+  }
+}
