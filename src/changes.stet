@@ -2,6 +2,7 @@
 import random { Rng }
 import server/rules
 import server/saved_state
+import ./conduct
 import ./audit
 import ./calendar { Date }
 import ./commands
@@ -28,6 +29,12 @@ pub fn save(change: Change) -> Text {
 
 // Returns a command's reply. The other changes have none.
 pub fn apply(change: Change, edit state: State, edit tx: saved_state.Tx, edit rng: Rng) -> Text {
+  // The village's cloth adds up, and no command changes how much there is.
+  claim if succeeds { conduct.accounts_for_cloth(old state, state) }
+  claim if succeeds and change is :command(_, _) {
+    conduct.cloth_in(state) == conduct.cloth_in(old state)
+  }
+
   before = copy state
   var reply = ""
   match change {

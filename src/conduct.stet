@@ -11,6 +11,18 @@ pub spec fn is_same_draft(before: State, after: State) -> Bool {
     and after.offers.has_same_origin(before.offers)
 }
 
+// ## Cloth
+
+// The area of every panel, patch and scrap in the village, in square centimetres.
+pub spec fn cloth_in(state: State) -> Int {
+  state.coats.sum(kept => kept.coat.area()) + state.scraps.sum(scrap => scrap.cloth.area())
+}
+
+// The village has gained just as much cloth as was brought in.
+pub spec fn accounts_for_cloth(before: State, after: State) -> Bool {
+  cloth_in(after) - cloth_in(before) == after.cloth_brought - before.cloth_brought
+}
+
 // ## Commands
 
 // This is true of every command but `accept`.

@@ -25,6 +25,7 @@ fn bring(
   take wear: [Wear; 4],
   edit rng: Rng,
 ) -> CoatId {
+  claim conduct.accounts_for_cloth(old state, state)
   claim (old state).coats.row(result) is none
     and state.coats.differs_only_at(old state.coats, result)
   claim state.coats.row(result) is some(kept) and kept.owner == owner and kept.coat.id == result
@@ -66,6 +67,7 @@ pub fn from_pedlar(edit state: State, owner: Surname, edit rng: Rng) -> Coat {
 // A new household's three coats teach the game. The eldest's needs letting down and turning, the
 // middle child's has a hole, and the third is nearly past saving.
 pub fn unpack(edit state: State, owner: Surname, eldest: Child, middle: Child, edit rng: Rng) {
+  claim conduct.accounts_for_cloth(old state, state)
   claim conduct.only_adds_coats(old state, state, owner)
 
   outgrown = Measures {

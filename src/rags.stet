@@ -1,6 +1,7 @@
 // Cloth that isn't in a coat. None is ever thrown away, so every scrap's history can still be told.
 import ./conduct
 import ./cloth { Cloth }
+import ./coats
 import ./names { ClothId, Surname }
 import ./refusal { Refusal }
 import ./state { Place, Scrap, State }
@@ -24,6 +25,7 @@ pub fn stow(edit state: State, player: Surname, take piece: Cloth) -> Place {
 
 // Returns a sentence for each place that some of the pieces went to.
 pub fn stow_all(edit state: State, player: Surname, take pieces: List<Cloth>) -> Text {
+  claim conduct.cloth_in(state) == conduct.cloth_in(old state) + coats.area_of(old pieces)
   claim state.scraps.has_same_origin(old state.scraps)
   claim every id: ClothId {
     identical(state.scraps.row(id), (old state).scraps.row(id))
@@ -62,6 +64,7 @@ pub fn take_from_bag(edit state: State, player: Surname, id: ClothId) -> Cloth {
 }
 
 pub fn donate(edit state: State, player: Surname, id: ClothId) -> Text {
+  claim if succeeds { conduct.cloth_in(state) == conduct.cloth_in(old state) }
   claim if succeeds { conduct.minds_own_business(old state, state, player) }
 
   piece = take_from_bag(edit state, player, id)
@@ -70,6 +73,7 @@ pub fn donate(edit state: State, player: Surname, id: ClothId) -> Text {
 }
 
 pub fn pick(edit state: State, player: Surname, id: ClothId) -> Text {
+  claim if succeeds { conduct.cloth_in(state) == conduct.cloth_in(old state) }
   claim if succeeds { conduct.minds_own_business(old state, state, player) }
 
   piece = lift(edit state, id, :basket) else fail Refusal.not_in_basket(id)

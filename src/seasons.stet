@@ -30,6 +30,7 @@ table opening(season: Season) -> Str {
 // Ends the season `date`, unless it has ended already. Time stands still for a household that isn't
 // `present` and did nothing all season, so that nobody comes back to a house full of rags.
 pub fn end(edit state: State, date: Date, present: [Surname], edit rng: Rng) {
+  claim conduct.accounts_for_cloth(old state, state)
   claim state.households.has_same_origin(old state.households)
     and conduct.keeps_keys(old state, state)
   claim conduct.only_wears_coats(
@@ -50,6 +51,7 @@ pub fn end(edit state: State, date: Date, present: [Surname], edit rng: Rng) {
 spec fn is_autumn(state: State) -> Bool { calendar.season(state.today) is :autumn }
 
 fn live_through(edit state: State, name: Surname, date: Date, edit rng: Rng) {
+  claim conduct.accounts_for_cloth(old state, state)
   claim state.households.has_same_origin(old state.households)
     and conduct.keeps_keys(old state, state)
   claim conduct.only_wears_coats(old state, state, is_autumn(state))
@@ -95,6 +97,7 @@ fn judge_winter(edit state: State, name: Surname, edit home: Household) {
 }
 
 fn pass_season(edit state: State, name: Surname, edit child: Child, season: Season, edit rng: Rng) {
+  claim conduct.accounts_for_cloth(old state, state)
   claim conduct.only_wears_coats(old state, state, false)
 
   before = child.size
@@ -142,6 +145,7 @@ fn wear_out(edit state: State, name: Surname, edit coat: Coat, child: Child, sea
 
 // A child who leaves makes room for a small one, so a household always has three.
 fn see_off_the_grown(edit state: State, name: Surname, edit home: Household, edit rng: Rng) {
+  claim conduct.accounts_for_cloth(old state, state)
   claim conduct.only_wears_coats(old state, state, false)
 
   for child in home.children.filter(child => child.age == children.grown_up) {

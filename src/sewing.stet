@@ -25,6 +25,7 @@ fn Job.evenings(self) -> Size {
 }
 
 pub fn work(edit state: State, player: Surname, id: CoatId, job: Job) -> Text {
+  claim if succeeds { conduct.cloth_in(state) == conduct.cloth_in(old state) }
   claim if succeeds { conduct.minds_own_business(old state, state, player) }
 
   var coat = state.own_coat(player, id)
@@ -57,6 +58,7 @@ pub fn work(edit state: State, player: Surname, id: CoatId, job: Job) -> Text {
 }
 
 pub fn cut_up(edit state: State, player: Surname, id: CoatId) -> Text {
+  claim if succeeds { conduct.cloth_in(state) == conduct.cloth_in(old state) }
   claim if succeeds { conduct.minds_own_business(old state, state, player) }
 
   coat = state.own_coat(player, id)
