@@ -29,6 +29,12 @@ pub fn save(change: Change) -> Text {
 
 // Returns a command's reply. The other changes have none.
 pub fn apply(change: Change, edit state: State, edit tx: saved_state.Tx, edit rng: Rng) -> Text {
+  claim if succeeds and change is :command(_, :sew(id, job)) {
+    conduct.does_the_job(old state, state, id, job)
+  }
+
+  claim if succeeds { conduct.keeps_stories(old state, state) }
+
   // The village's cloth adds up, and no command changes how much there is.
   claim if succeeds { conduct.accounts_for_cloth(old state, state) }
   claim if succeeds and change is :command(_, _) {

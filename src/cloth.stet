@@ -67,6 +67,15 @@ pub proof fn wearers_are_kept(later: Cloth, earlier: Cloth) {
   prove later.story == earlier.story + later.story[earlier.story.size..]
 }
 
+// It may have had a patch cut from it since.
+pub spec fn lives_on_as(earlier: Cloth, later: Cloth) -> Bool {
+  later.id == earlier.id and remembers(later, earlier)
+}
+
+pub spec fn is_among(piece: Cloth, pieces: [Cloth]) -> Bool {
+  any later in pieces { lives_on_as(piece, later) }
+}
+
 pub spec fn is_same_piece(later: Cloth, earlier: Cloth) -> Bool {
   later.id == earlier.id
     and later.length == earlier.length
@@ -140,6 +149,7 @@ pub fn cut_patch(take scrap: Cloth, patch_id: ClothId, strip_id: ClothId, date: 
   require scrap.can_give_patch()
   claim result.patch.length == patch_side and result.patch.width == patch_side
   claim result.patch.area() + result.offcuts.sum(offcut => offcut.area()) == (old scrap).area()
+  claim lives_on_as(old scrap, result.patch) or is_among(old scrap, result.offcuts)
   claim remembers(result.patch, old scrap)
   claim wearers_in(result.patch.story) == wearers_in((old scrap).story)
   claim every offcut in result.offcuts { remembers(offcut, old scrap) }

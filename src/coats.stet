@@ -108,6 +108,7 @@ pub fn Coat.holes(self) -> Size { @panels.count(panel => panel.wear() == cloth.w
 pub fn Panel.pieces(self) -> List<Cloth> { [@cloth] + @patches }
 
 pub fn Coat.pieces(self) -> List<Cloth> {
+  claim every piece in result { @holds(piece) }
   claim area_of(result) == @area()
 
   @panels.flat_map(panel => panel.pieces())
@@ -117,6 +118,34 @@ pub spec fn Panel.remembers(self, earlier: Panel) -> Bool {
   cloth.is_same_piece(@cloth, earlier.cloth)
     and @patches.size == earlier.patches.size
     and every i in 0..@patches.size { cloth.is_same_piece(@patches[i], earlier.patches[i]) }
+}
+
+// The piece is here, with all of the story that it had then.
+spec fn Panel.holds(self, piece: Cloth) -> Bool {
+  cloth.lives_on_as(piece, @cloth) or cloth.is_among(piece, @patches)
+}
+
+pub spec fn Coat.holds(self, piece: Cloth) -> Bool {
+  opaque
+  @panels[0].holds(piece)
+    or @panels[1].holds(piece)
+    or @panels[2].holds(piece)
+    or @panels[3].holds(piece)
+}
+
+pub spec fn Coat.holds_all_of(self, earlier: Coat) -> Bool {
+  every piece: Cloth {
+    if earlier.holds(piece) { @holds(piece) }
+  }
+}
+
+// Whatever was in the coat or the scrap is now in the coat or among the loose pieces.
+spec fn Coat.loses_nothing(self, loose: [Cloth], earlier: Coat, scrap: Cloth) -> Bool {
+  every piece: Cloth {
+    if earlier.holds(piece) or cloth.lives_on_as(piece, scrap) {
+      @holds(piece) or cloth.is_among(piece, loose)
+    }
+  }
 }
 
 spec fn Panel.was_worn_by(self, wearer: Wearer) -> Bool {
@@ -131,6 +160,7 @@ fn Panel.meet(edit self, wearer: Wearer, date: Date) {
 }
 
 pub fn Coat.put_on(edit self, wearer: Wearer, date: Date) {
+  claim @holds_all_of(old self)
   claim @area() == (old self).area()
   claim every i in 0..4 {
     @panels[i].remembers(old @panels[i]) and @panels[i].was_worn_by(wearer)
@@ -148,6 +178,7 @@ pub fn Coat.is_snug_on(self, child: Measures) -> Bool {
 
 // A patch wears half as fast again as a panel, since it stands proud.
 pub fn Coat.rub(edit self, part: Part, amount: Wear) {
+  claim @holds_all_of(old self)
   claim @area() == (old self).area()
   claim @differs_only_at(old self, part) and @panel(part).remembers((old self).panel(part))
 
@@ -176,6 +207,7 @@ spec fn Coat.differs_only_at(self, earlier: Coat, part: Part) -> Bool {
 }
 
 pub fn Coat.turn(edit self, part: Part, date: Date) {
+  claim @holds_all_of(old self)
   claim @area() == (old self).area()
   claim @differs_only_at(old self, part) and @panel(part).remembers((old self).panel(part))
 
@@ -194,6 +226,7 @@ pub fn Coat.patch(
   new_ids: (ClothId, ClothId),
   date: Date,
 ) -> List<Cloth> {
+  claim if succeeds { @loses_nothing(result, old self, old scrap) }
   claim if succeeds {
     @area() + area_of(result) == (old self).area() + (old scrap).area()
   }
@@ -228,6 +261,7 @@ pub fn Coat.patch(
 // Sews a whole scrap in as a panel, with its excess folded into the seams. Returns the pieces of
 // the panel that came out.
 pub fn Coat.replace_panel(edit self, part: Part, take scrap: Cloth, date: Date) -> List<Cloth> {
+  claim if succeeds { @loses_nothing(result, old self, old scrap) }
   claim if succeeds {
     @area() + area_of(result) == (old self).area() + (old scrap).area()
   }
@@ -248,6 +282,12 @@ pub fn Coat.replace_panel(edit self, part: Part, take scrap: Cloth, date: Date) 
 
 // Returns the pieces of each part.
 pub fn Coat.cut_up(self, date: Date) -> [List<Cloth>; 4] {
+  claim every piece: Cloth {
+    if @holds(piece) {
+      any pieces in result { cloth.is_among(piece, pieces) }
+    }
+  }
+
   claim area_of(result[0]) + area_of(result[1]) + area_of(result[2]) + area_of(result[3]) == @area()
   claim every i in 0..4 { are_pieces_of(result[i], @panels[i]) }
 
@@ -272,7 +312,8 @@ fn sewn(take piece: Cloth, take event: cloth.Event, wearer: Wearer?, date: Date)
   piece
 }
 
-spec fn gained_only(later: Cloth, earlier: Cloth, wearer: Wearer?) -> Bool {
+// The list of wearers is the same, except that it ends with `wearer` if it didn't have them.
+pub spec fn gained_only(later: Cloth, earlier: Cloth, wearer: Wearer?) -> Bool {
   listed = cloth.wearers_in(earlier.story)
   cloth.wearers_in(later.story)
     == if wearer is some(child) and not listed.has(child) { listed + [child] } else { listed }
@@ -285,6 +326,10 @@ spec fn are_pieces_of(pieces: [Cloth], panel: Panel) -> Bool {
 }
 
 fn Panel.unpicked(self, coat: CoatId, date: Date) -> List<Cloth> {
+  claim every piece: Cloth {
+    if @holds(piece) { cloth.is_among(piece, result) }
+  }
+
   claim are_pieces_of(result, self) and area_of(result) == @area()
 
   var pieces = @pieces()

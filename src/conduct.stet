@@ -1,6 +1,10 @@
 // What each kind of change does to the whole village, in the words that its claims use. None of
 // this runs. `changes.apply` proves from it that no change can break a rule in consent or audit.
+import ./cloth { Cloth }
+import ./coats { Coat }
+import ./measures { Seam }
 import ./names { ClothId, CoatId, OfferId, Surname }
+import ./sewing { Job }
 import ./state { Kept, Offer, Scrap, State }
 
 // Both are drafts of the same change, which is all that the store can compare.
@@ -21,6 +25,26 @@ pub spec fn cloth_in(state: State) -> Int {
 // The village has gained just as much cloth as was brought in.
 pub spec fn accounts_for_cloth(before: State, after: State) -> Bool {
   cloth_in(after) - cloth_in(before) == after.cloth_brought - before.cloth_brought
+}
+
+// ## Stories
+
+// Every piece is still in the village, and its story begins with all that it had before.
+pub spec fn keeps_stories(before: State, after: State) -> Bool {
+  every piece: Cloth {
+    if is_in_village(piece, before) { is_in_village(piece, after) }
+  }
+}
+
+pub spec fn is_in_village(piece: Cloth, state: State) -> Bool {
+  is_loose(piece, state)
+    or any id: CoatId { state.coats.row(id) is some(kept) and kept.coat.holds(piece) }
+}
+
+pub spec fn is_loose(piece: Cloth, state: State) -> Bool {
+  any id: ClothId {
+    state.scraps.row(id) is some(scrap) and cloth.lives_on_as(piece, scrap.cloth)
+  }
 }
 
 // ## Commands
@@ -86,6 +110,37 @@ spec fn edits_own_offers(before: State, after: State, player: Surname) -> Bool {
 
 spec fn owns(state: State, player: Surname, id: CoatId) -> Bool {
   state.coats.row(id) is some(kept) and kept.owner == player
+}
+
+// ## Sewing
+
+// Ties the rules for one coat to the coat and the scrap that a command names.
+pub spec fn does_the_job(before: State, after: State, id: CoatId, job: Job) -> Bool {
+  (some(was), some(now)) = (before.coats.row(id), after.coats.row(id)) else return false
+  match job {
+    :let_out(seam, cm) => cm <= was.coat.folded(seam) and moves_seam(was.coat, now.coat, seam, cm)
+    :take_in(seam, cm) => moves_seam(was.coat, now.coat, seam, -cm)
+    :patch(part, source) => before.scraps.row(source) is some(scrap)
+      and now.coat.panel(part).patches.last() is some(patch)
+      and cloth.remembers(patch, scrap.cloth)
+      and coats.gained_only(patch, scrap.cloth, was.coat.wearer)
+      and offcuts_remember(before, after, scrap.cloth)
+    :turn(_) | :replace(_, _) => now.coat.size == was.coat.size
+  }
+}
+
+spec fn moves_seam(was: Coat, now: Coat, seam: Seam, cm: Int) -> Bool {
+  now.panels == was.panels and every other: Seam {
+    now.size.at(other) == was.size.at(other) + if other == seam { cm } else { 0 }
+  }
+}
+
+spec fn offcuts_remember(before: State, after: State, source: Cloth) -> Bool {
+  every id: ClothId {
+    if after.scraps.row(id) is some(scrap) {
+      before.scraps.row(id) == scrap or cloth.remembers(scrap.cloth, source)
+    }
+  }
 }
 
 // ## Swaps
@@ -161,7 +216,9 @@ pub spec fn only_wears_coats(before: State, after: State, is_pedlar_due: Bool) -
     match (before.coats.row(id), after.coats.row(id)) {
       (none, now) => now is none or is_pedlar_due
       (some(_), none) => false
-      (some(was), some(now)) => now.owner == was.owner and now.coat.area() == was.coat.area()
+      (some(was), some(now)) => now.owner == was.owner
+        and now.coat.area() == was.coat.area()
+        and now.coat.holds_all_of(was.coat)
     }
   }
 }

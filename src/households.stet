@@ -13,6 +13,7 @@ pub const evenings_per_season = 6
 
 // The key is random, so a plain hash is enough to keep it out of the saved files.
 pub fn found(edit state: State, name: Surname, key: Str, edit rng: Rng) {
+  claim if succeeds { conduct.keeps_stories(old state, state) }
   claim conduct.accounts_for_cloth(old state, state)
   claim if succeeds {
     (old state).households.row(name) is none

@@ -25,11 +25,15 @@ pub fn stow(edit state: State, player: Surname, take piece: Cloth) -> Place {
 
 // Returns a sentence for each place that some of the pieces went to.
 pub fn stow_all(edit state: State, player: Surname, take pieces: List<Cloth>) -> Text {
+  claim every piece in old pieces { state.scraps.row(piece.id)?.cloth == piece }
   claim conduct.cloth_in(state) == conduct.cloth_in(old state) + coats.area_of(old pieces)
   claim state.scraps.has_same_origin(old state.scraps)
   claim every id: ClothId {
     identical(state.scraps.row(id), (old state).scraps.row(id))
-      or ((old state).scraps.row(id) is none and conduct.may_leave(state.scraps.row(id), player))
+      or ((old state).scraps.row(id) is none
+        and state.scraps.row(id) is some(scrap)
+        and (old pieces).has(scrap.cloth)
+        and conduct.may_leave(scrap, player))
   }
 
   var ids_at = Map<Text, List<Text>>()
@@ -64,6 +68,7 @@ pub fn take_from_bag(edit state: State, player: Surname, id: ClothId) -> Cloth {
 }
 
 pub fn donate(edit state: State, player: Surname, id: ClothId) -> Text {
+  claim if succeeds { conduct.keeps_stories(old state, state) }
   claim if succeeds { conduct.cloth_in(state) == conduct.cloth_in(old state) }
   claim if succeeds { conduct.minds_own_business(old state, state, player) }
 
@@ -73,6 +78,7 @@ pub fn donate(edit state: State, player: Surname, id: ClothId) -> Text {
 }
 
 pub fn pick(edit state: State, player: Surname, id: ClothId) -> Text {
+  claim if succeeds { conduct.keeps_stories(old state, state) }
   claim if succeeds { conduct.cloth_in(state) == conduct.cloth_in(old state) }
   claim if succeeds { conduct.minds_own_business(old state, state, player) }
 

@@ -30,6 +30,7 @@ table opening(season: Season) -> Str {
 // Ends the season `date`, unless it has ended already. Time stands still for a household that isn't
 // `present` and did nothing all season, so that nobody comes back to a house full of rags.
 pub fn end(edit state: State, date: Date, present: [Surname], edit rng: Rng) {
+  claim conduct.keeps_stories(old state, state)
   claim conduct.accounts_for_cloth(old state, state)
   claim state.households.has_same_origin(old state.households)
     and conduct.keeps_keys(old state, state)
@@ -127,6 +128,7 @@ fn pass_season(edit state: State, name: Surname, edit child: Child, season: Seas
 }
 
 fn wear_out(edit state: State, name: Surname, edit coat: Coat, child: Child, season: Season) {
+  claim coat.holds_all_of(old coat)
   claim coat.id == old coat.id and coat.area() == (old coat).area()
 
   for part in Part.all {

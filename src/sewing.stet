@@ -1,6 +1,6 @@
 // A household's work on its own coats. Each job takes some of the season's evenings.
 import ./conduct
-import ./cloth { Cm }
+import ./cloth { Cloth, Cm }
 import ./coats { Coat }
 import ./measures { Seam }
 import ./names { ClothId, CoatId, Part, Surname }
@@ -25,6 +25,8 @@ fn Job.evenings(self) -> Size {
 }
 
 pub fn work(edit state: State, player: Surname, id: CoatId, job: Job) -> Text {
+  claim if succeeds { conduct.does_the_job(old state, state, id, job) }
+  claim if succeeds { conduct.keeps_stories(old state, state) }
   claim if succeeds { conduct.cloth_in(state) == conduct.cloth_in(old state) }
   claim if succeeds { conduct.minds_own_business(old state, state, player) }
 
@@ -58,6 +60,7 @@ pub fn work(edit state: State, player: Surname, id: CoatId, job: Job) -> Text {
 }
 
 pub fn cut_up(edit state: State, player: Surname, id: CoatId) -> Text {
+  claim if succeeds { conduct.keeps_stories(old state, state) }
   claim if succeeds { conduct.cloth_in(state) == conduct.cloth_in(old state) }
   claim if succeeds { conduct.minds_own_business(old state, state, player) }
 
@@ -67,7 +70,13 @@ pub fn cut_up(edit state: State, player: Surname, id: CoatId) -> Text {
   if coat.wearer is some(wearer) { fail Refusal.being_worn(wearer.name) }
   state.coats.remove(id)
   swaps.drop_offers_of(edit state, id, "has been cut up")
-  stowed = rags.stow_all(edit state, player, coat.cut_up(state.today).flat_map(pieces => pieces))
+  pieces = coat.cut_up(state.today).flat_map(part => part)
+  prove coats.area_of(pieces) == coat.area()
+  prove every piece: Cloth {
+    if coat.holds(piece) { cloth.is_among(piece, pieces) }
+  }
+
+  stowed = rags.stow_all(edit state, player, pieces)
   "You cut up {views.coat_title(coat)}.{stowed} {spend_evenings(edit state, player, 1)}"
 }
 

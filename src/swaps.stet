@@ -58,6 +58,7 @@ pub fn list(state: State, player: Surname) -> Text {
 }
 
 pub fn accept(edit state: State, player: Surname, id: OfferId) -> Text {
+  claim if succeeds { conduct.keeps_stories(old state, state) }
   claim if succeeds { conduct.cloth_in(state) == conduct.cloth_in(old state) }
   claim if succeeds { conduct.does_as_offered(old state, state, player, id) }
 

@@ -8,6 +8,7 @@ import ./views
 
 // A coat needn't fit to be worn, since a poor one is better than none.
 pub fn dress(edit state: State, player: Surname, name: Str, id: CoatId) -> Text {
+  claim if succeeds { conduct.keeps_stories(old state, state) }
   claim if succeeds { conduct.cloth_in(state) == conduct.cloth_in(old state) }
   claim if succeeds { conduct.minds_own_business(old state, state, player) }
 
@@ -27,6 +28,7 @@ pub fn dress(edit state: State, player: Surname, name: Str, id: CoatId) -> Text 
 }
 
 pub fn undress(edit state: State, player: Surname, name: Str) -> Text {
+  claim if succeeds { conduct.keeps_stories(old state, state) }
   claim if succeeds { conduct.cloth_in(state) == conduct.cloth_in(old state) }
   claim if succeeds { conduct.minds_own_business(old state, state, player) }
 
