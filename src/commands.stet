@@ -28,6 +28,10 @@ pub fn answer(state: State, player: Surname, query: Query) -> Text {
 
 // `state` is a draft that's discarded on a refusal, so an action needn't undo its earlier edits.
 pub fn act(edit state: State, player: Surname, action: Action) -> Text {
+  claim if action is :sew(id, job) and conduct.is_fair_alteration(old state, player, id, job) {
+    succeeds
+  }
+
   claim if succeeds and action is :sew(id, job) { conduct.does_the_job(old state, state, id, job) }
   claim if succeeds { conduct.keeps_stories(old state, state) }
   claim if succeeds { conduct.cloth_in(state) == conduct.cloth_in(old state) }

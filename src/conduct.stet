@@ -129,6 +129,16 @@ pub spec fn does_the_job(before: State, after: State, id: CoatId, job: Job) -> B
   }
 }
 
+// The coat is the player's, they have an evening left, and the seam can move that far.
+pub spec fn is_fair_alteration(state: State, player: Surname, id: CoatId, job: Job) -> Bool {
+  (some(home), some(kept)) = (state.households.row(player), state.coats.row(id)) else return false
+  kept.owner == player and home.evenings > 0 and match job {
+    :let_out(seam, cm) => cm <= kept.coat.folded(seam)
+    :take_in(seam, cm) => cm <= kept.coat.foldable(seam)
+    :turn(_) | :patch(_, _) | :replace(_, _) => false
+  }
+}
+
 spec fn moves_seam(was: Coat, now: Coat, seam: Seam, cm: Int) -> Bool {
   now.panels == was.panels and every other: Seam {
     now.size.at(other) == was.size.at(other) + if other == seam { cm } else { 0 }

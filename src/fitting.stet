@@ -38,5 +38,15 @@ fn makes_it_fit(steps: Plan, coat: Coat, child: Measures) -> Bool {
 
 // The seams that have to move.
 pub fn Plan.alterations(self) -> List<(Seam, Int)> {
+  claim every seam: Seam {
+    result.sum(((moved, cm)) => if moved == seam { cm } else { 0 }) == match seam {
+      :hem => @hem
+      :sides => @sides
+      :cuffs => @cuffs
+    }
+  }
+
+  claim every step in result { step.1 != 0 }
+
   [(Seam.hem, @hem), (Seam.sides, @sides), (Seam.cuffs, @cuffs)].filter(((_, cm)) => cm != 0)
 }

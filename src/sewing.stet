@@ -25,6 +25,7 @@ fn Job.evenings(self) -> Size {
 }
 
 pub fn work(edit state: State, player: Surname, id: CoatId, job: Job) -> Text {
+  claim if conduct.is_fair_alteration(old state, player, id, job) { succeeds }
   claim if succeeds { conduct.does_the_job(old state, state, id, job) }
   claim if succeeds { conduct.keeps_stories(old state, state) }
   claim if succeeds { conduct.cloth_in(state) == conduct.cloth_in(old state) }

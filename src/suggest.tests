@@ -1,3 +1,4 @@
+import ./measures { Seam }
 import ./playing { Game }
 
 const surnames = ["bramble", "thistle", "nettle", "sorrel"]
@@ -31,39 +32,136 @@ test "the overview finds coats for cold children, and takers for idle coats" {
     """
 }
 
-// Gets the coat that a printed row names, and types the commands that it lists.
-fn follow(edit game: Game, row: Str) -> CoatId {
-  coat = row.words().first() else panic("an empty row")
-  id = CoatId(coat[1..].to_int() else panic("no coat in: {row}"))
-  owner = game.state.coats.get(id)?.owner else panic("no such coat")
-  if owner != "bramble" {
-    _ = game.play("bramble", "ask {coat}")
-    expect game.play(owner, "accept 1").starts_with("Offer 1 is accepted.")
+// One printed row, read back from the text alone.
+data Suggestion { coat: CoatId, household: Surname, child: Child, commands: List<Text> }
+
+fn coat_named(word: Str) -> CoatId? { CoatId(try (try word.strip_prefix("c")).to_int()) }
+
+// A heading names a coat and its rows name children, or the other way round.
+fn read_row(state: State, player: Surname, heading: Str, row: Str) -> Suggestion {
+  (subject, words) = (heading.cut(' ').0, row.words().list())
+  (coat, household, name) = match coat_named(subject) {
+    some(id) => (id, Surname(words[1].lower_ascii()), words[0])
+    none => (coat_named(words[0]) else panic("no coat in: {row}"), player, subject)
   }
 
-  if row.cut_text("after: ").1 is some(commands) {
-    for command in commands.split(';') { expect game.play("bramble", command).starts_with("The ") }
-  }
-
-  id
+  child = state.child(household, name.lower_ascii()) catch _ { panic("no child in: {row}") }
+  commands = row.cut_text("after: ").1.map(text => text.split(';').map(line => copy line)) else []
+  expect commands.is_empty() == row.ends_with("fits as it is")
+  Suggestion { coat, household, child, commands }
 }
 
-test "typing a suggestion just as it's printed makes the coat fit" {
-  var game = playing.new(each(0..12), surnames)
-  for _ in 0..each(0, 7) { game.end_season(surnames) }
-  var followed = 0
-  for child in game.state.household("bramble").children {
-    for row in game.play("bramble", "suggest {child.name}").lines() {
-      if not row.starts_with("  c") { continue }
-      followed += 1
-      var attempt = copy game
-      id = follow(edit attempt, row)
-      size = attempt.state.kept(id).coat.size
-      expect 0 <= size.length - child.size.length <= 5
-      expect 0 <= size.chest - child.size.chest <= 3
-      expect 0 <= size.sleeve - child.size.sleeve <= 4
+// Returns the rows under the headings that end in this way.
+fn read_rows(state: State, player: Surname, reply: Str, ending: Str) -> List<Suggestion> {
+  var heading = "", rows = List<Suggestion>()
+  for line in reply.lines() {
+    if not line.starts_with("  ") {
+      heading = line
+    } else if heading.ends_with(ending) and not line.starts_with("  and ") {
+      rows.push(read_row(state, player, heading, line))
     }
   }
 
+  rows
+}
+
+// The child's household gets the coat, types the commands and puts it on the child.
+fn follow(take game: Game, row: Suggestion) {
+  owner = game.state.coats.get(row.coat)?.owner else panic("no such coat")
+  if owner != row.household {
+    _ = game.play(row.household, "ask c{row.coat}")
+    expect game.play(owner, "accept 1").starts_with("Offer 1 is accepted.")
+  }
+
+  for command in row.commands { expect game.play(row.household, command).starts_with("The ") }
+  expect game.play(row.household, "dress {row.child.name} c{row.coat}").contains(" is wearing ")
+  size = game.state.coat_on(row.child)?.size else panic("the coat isn't on the child")
+  expect 0 <= size.length - row.child.size.length <= 5
+  expect 0 <= size.chest - row.child.size.chest <= 3
+  expect 0 <= size.sleeve - row.child.size.sleeve <= 4
+}
+
+fn grown_village(seed: Int, seasons: Int) -> Game {
+  var game = playing.new(seed, surnames)
+  for _ in 0..seasons { game.end_season(surnames) }
+  game
+}
+
+// Returns how many rows it followed.
+fn follow_all(edit game: Game, player: Surname, line: Str, ending: Str) -> Int {
+  reply = game.play(player, line)
+  rows = read_rows(game.state, player, reply, ending)
+  for row in rows { follow(copy game, row) }
+  rows.size
+}
+
+test "typing a row of `suggest CHILD` just as it's printed makes the coat fit" {
+  var game = grown_village(each(0..12), each(0, 7)), followed = 0
+  for child in game.state.household("bramble").children {
+    followed += follow_all(edit game, "bramble", "suggest {child.name}", "could wear:")
+  }
+
   expect followed > 0
+}
+
+test "typing a row of `suggest c1` just as it's printed makes the coat fit" {
+  var game = grown_village(each(0..12), each(0, 7)), followed = 0
+  for id in game.state.coats.all().keys() {
+    followed += follow_all(edit game, "bramble", "suggest c{id}", "could fit:")
+  }
+
+  expect followed > 0
+}
+
+test "typing a row of a bare `suggest` just as it's printed makes the coat fit" {
+  ending = each("could wear:", "could fit:")
+  var followed = 0
+  for seed in 0..12 {
+    for seasons in [0, 7] {
+      var game = grown_village(seed, seasons)
+      for name in surnames {
+        followed += follow_all(edit game, Surname(name), "suggest", ending)
+      }
+    }
+  }
+
+  expect followed >= 50
+}
+
+// Tries every size that each seam can be moved to. It doesn't ask `fitting`.
+fn could_fit(coat: Coat, child: Child) -> Bool {
+  [(Seam.hem, 5), (Seam.sides, 3), (Seam.cuffs, 4)].all(((seam, room)) => {
+    for cm in -20..=20 {
+      var altered = copy coat
+      altered.alter(seam, cm) catch _ { continue }
+      if 0 <= altered.size.at(seam) - child.size.at(seam) <= room { return true }
+    }
+
+    false
+  })
+}
+
+// The rows that are shown, and those that are only counted.
+fn count_matches(reply: Str) -> Int {
+  reply.lines()[1..].sum(row => row.strip_prefix("  and ")?.cut(' ').0.to_int() else 1)
+}
+
+test "every coat and child that could be made to fit is shown or counted" {
+  var game = grown_village(each(0..3), 7)
+  for letter in "abcdefghijklmnop".chars { game.join(Surname("new{letter}"), "key") }
+  all_coats = game.state.coats.all().values().map(kept => kept.coat)
+  all_children = game.state.households.all().values().flat_map(home => home.children)
+  var most = 0
+  for child in game.state.household("newa").children {
+    matches = count_matches(game.play("newa", "suggest {child.name}"))
+    expect matches == all_coats.count(coat => could_fit(coat, child))
+    most = max(most, matches)
+  }
+
+  for coat in game.state.coats_of("bramble") + game.state.coats_of("newa") {
+    expect count_matches(game.play("thistle", "suggest c{coat.id}"))
+      == all_children.count(child => could_fit(coat, child))
+  }
+
+  expect most > rows_for_one
 }
