@@ -1,4 +1,6 @@
 // These tests run the real main on a simulated network, disk and clock.
+import fake_net
+import net
 import tasks
 import server/scenarios { close, power_loss, start, wait, write_bytes }
 
@@ -49,6 +51,47 @@ test "when several players ask for one name at once, only one gets it" {
     replies = simulate(only: [], () => tasks.map_index(3, i => send("client-{i}", "JOIN Bramble")))
     expect replies.count(reply => reply.contains("Welcome, Bramble.")) == 1
     expect replies.count(reply => reply.ends_with("No: a household already has that name.")) == 2
+  })
+}
+
+// A scene's named connections all come from this machine, so this makes one of its own.
+fn join_from(address: Str, name: Str) -> Text {
+  fake_net.at(address)
+  client = net.connect("127.0.0.1", scenarios.port) catch _ { panic("can't connect") }
+  client.add("join {name}\nquit\n".bytes) catch _ { panic("can't send") }
+  var received = List<u8>()
+  while (client.next() catch _ { panic("can't read") }) is some(bytes) { received.extend(bytes) }
+  received.utf8_lossy()
+}
+
+const too_many_joins = "No: too many joins from your address today."
+
+test "an Internet address may try ten joins a day" {
+  // The second of each pair shares the first one's allowance, and the third doesn't.
+  (address, same, other) = each(
+    ("93.184.216.34", "93.184.216.34", "93.184.216.35"),
+    ("2606:2800:220:1::1", "2606:2800:220:2::9", "2606:2800:221::1"),
+  )
+  with_server(() => {
+    for letter in "abcdefghi".chars { expect join_from(address, "new{letter}").contains("Welcome") }
+    expect join_from(address, "newa").contains("No: a household already has that name.")
+    expect join_from(same, "bramble").contains(too_many_joins)
+    expect join_from(other, "bramble").contains("Welcome, Bramble.")
+
+    wait(23h)
+    expect join_from(address, "thistle").contains(too_many_joins)
+    wait(3h)
+    expect join_from(address, "thistle").contains("Welcome, Thistle.")
+  })
+}
+
+test "joins that come at once share the limit, and a local address has none" {
+  (address, welcomed) = each(("93.184.216.34", 10), ("192.168.1.7", 12), ("127.0.0.1", 12))
+  letters = "abcdefghijkl".char_list()
+  with_server(() => {
+    replies = tasks.map(letters, letter => join_from(address, "new{letter}"))
+    expect replies.count(reply => reply.contains("Welcome")) == welcomed
+    expect replies.count(reply => reply.contains(too_many_joins)) == letters.size - welcomed
   })
 }
 

@@ -157,7 +157,8 @@ fn knock(connection: listener.Connection, line: Str) -> Knock {
 
 // Only Internet addresses are limited, since a local one may be a whole classroom's.
 fn may_join(connection: listener.Connection) -> Bool {
-  connection.address()?.scope() != :public or rate.spend(joins, "{connection.source()}", 1)
+  client = Net.peer_key(connection.socket) else return true
+  not client.is_public or rate.spend(joins, "{client.network}", 1)
 }
 
 // Returns none if the player is leaving.
