@@ -1,6 +1,6 @@
 // Plays long random games, and checks the rules in NOTES.md after every line. These checks look at
 // the whole village, and share no code with the store's rules.
-import ./cloth { Cloth }
+import ./cloth { Cloth, Wearer }
 import ./names { ClothId, CoatId }
 import ./playing { Game }
 
@@ -99,6 +99,35 @@ fn check_neighbours(before: State, after: State, player: Surname, line: Str) {
   for (id, scrap) in before.scraps.all().to_list() {
     if scrap.place is :bag(owner) and owner != player { expect after.scraps.get(id) == scrap }
   }
+
+  for (name, home) in before.households.all().to_list() {
+    if name != player { expect after.households.get(name) == home }
+  }
+}
+
+// Of their own household, a line costs the player only the evenings that `help` lists.
+fn check_own_household(before: State, after: State, player: Surname, line: Str, reply: Str) {
+  cost = match line.cut(' ').0 {
+    _ if reply.starts_with("No:") => 0
+    "letout" | "takein" | "turn" | "patch" | "cutup" => 1
+    "replace" => 2
+    else => 0
+  }
+
+  (was, now) = (before.household(player), after.household(player))
+  expect now == Household { ..was, evenings: was.evenings - cost, last_active: now.last_active }
+}
+
+// What a neighbour agreed to is still on offer: each coat has the same owner and the same panels.
+fn check_offers(before: State, after: State) {
+  for (id, offer) in after.offers.all().to_list() {
+    for (coat, owner) in [(offer.gives, offer.from), (offer.wants, offer.to)] {
+      kept = after.coats.get(coat else continue) else panic("offer {id} has outlived its coat")
+      expect kept.owner == owner
+      expect kept.coat.panels.map(panel => panel.cloth.id)
+        == before.kept(kept.coat.id).coat.panels.map(panel => panel.cloth.id)
+    }
+  }
 }
 
 test "the rules hold through years of random play" {
@@ -107,9 +136,12 @@ test "the rules hold through years of random play" {
     player = Surname(surnames[turn % surnames.size])
     line = random_line(edit game, player)
     before = copy game.state
-    if not game.play(player, line).starts_with("No:") { accepted.add(line.cut(' ').0) }
+    reply = game.play(player, line)
+    if not reply.starts_with("No:") { accepted.add(line.cut(' ').0) }
     check_cloth(before, game.state, line)
     check_neighbours(before, game.state, player, line)
+    check_own_household(before, game.state, player, line, reply)
+    check_offers(before, game.state)
     if turn % 25 == 0 { game.end_season(surnames) }
     check_wearers(game.state)
   }
@@ -117,6 +149,48 @@ test "the rules hold through years of random play" {
   for verb in ["letout", "turn", "patch", "replace", "cutup", "accept"] {
     expect accepted.has(verb)
   }
+}
+
+// Who has worn each piece, worked out from who is seen in which coat and not from any story.
+type Register { wearers: Map<ClothId, List<Wearer>> = Map() }
+
+fn Register.observe(edit self, state: State, line: Str) {
+  source = copy @wearers.get(ClothId(line.cut_last('s').1?.to_int() else 0)) else []
+  for piece in all_pieces(state) {
+    if @wearers.has(piece.id) { continue }
+
+    // A coat arrives having been worn by one elder, whom nobody saw in it.
+    @wearers[piece.id] = if line.is_empty() { copy piece.wearers()[..1] } else { copy source }
+  }
+
+  for kept in state.coats.all().values() {
+    wearer = kept.coat.wearer else continue
+    for piece in kept.coat.pieces() { @wearers.get_or_insert(piece.id, []).push_unique(wearer) }
+  }
+}
+
+test "`history` names just the children who were seen in a piece's cloth, in order" {
+  var game = playing.new(each(0..4), surnames), register = Register {}
+  register.observe(game.state, "")
+  for turn in 1..=800 {
+    player = Surname(surnames[turn % surnames.size])
+    line = random_line(edit game, player)
+    _ = game.play(player, line)
+    register.observe(game.state, line)
+    if turn % 25 == 0 {
+      game.end_season(surnames)
+      register.observe(game.state, "")
+    }
+  }
+
+  var longest_of_a_patch = 0
+  for id, wearers in register.wearers {
+    told = game.play("bramble", "history s{id}")
+    expect told.ends_with("\nIt remembers {wearers.map(wearer => wearer.name).join(", ")}.")
+    if told.contains("Patched onto") { longest_of_a_patch = max(longest_of_a_patch, wearers.size) }
+  }
+
+  expect longest_of_a_patch >= 3
 }
 
 test "no line can crash the parser" (verb: protocol.Verb, words: List<Text>) {
