@@ -193,6 +193,30 @@ test "`history` names just the children who were seen in a piece's cloth, in ord
   expect longest_of_a_patch >= 3
 }
 
+// The two villages differ only in their keys, so any difference in a reply would give one away.
+test "no reply depends on a household's key" {
+  seed = each(0..2)
+  var game = playing.new(seed, []), twin = playing.new(seed, [])
+  for name in surnames {
+    game.join(Surname(name), "key of {name}")
+    twin.join(Surname(name), "other")
+  }
+
+  queries = ["village", "news", "offers", "bag", "basket", "look nettle", "suggest c1"]
+  for turn in 1..=400 {
+    player = Surname(surnames[turn % surnames.size])
+    for line in [random_line(edit game, player), queries[turn % queries.size]] {
+      twin.rng = game.rng
+      expect game.play(player, line) == twin.play(player, line)
+    }
+
+    if turn % 25 == 0 {
+      game.end_season(surnames)
+      twin.end_season(surnames)
+    }
+  }
+}
+
 test "no line can crash the parser" (verb: protocol.Verb, words: List<Text>) {
   _ = protocol.parse("{verb.name} {words.join(" ")}") catch _ { none }
 }

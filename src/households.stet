@@ -46,6 +46,8 @@ pub fn new_cousin(edit state: State, family: [Child], age: Age, edit rng: Rng) -
 }
 
 pub fn is_key_to(state: State, name: Surname, key: Str) -> Bool {
+  claim result == (state.households.row(name)?.key_hash == sha256.sha256(key))
+
   household = state.households.get(name) else return false
   sha256.constant_time_eq(household.key_hash, sha256.sha256(key))
 }

@@ -38,6 +38,27 @@ test "a household opens only to its own key, even after a power failure" {
   })
 }
 
+test "a key is told once to its owner, and is never logged or saved" {
+  with_server(() => {
+    since = scenarios.checkpoint()
+    _ = join("thistle")
+    way_back = join("bramble")
+    key = way_back.last_bytes(32)
+    replies = [
+      send("again", way_back),
+      send("again", way_back),
+      send("mistaken", "enter thistle {key}"),
+      send("stranger", "join bramble"),
+      send("stranger", "enter bramble {key}0"),
+      receive("thistle"),
+    ]
+    expect replies.all(reply => not reply.contains(key))
+    expect since.places_reached(key).is_empty()
+    expect scenarios.count_writes_containing(key) == 0
+    expect scenarios.count_writes_containing("bramble") > 0
+  })
+}
+
 test "a newcomer is told how to begin" {
   with_server(() => {
     expect send("new", "look").contains("No: you have no household yet.")

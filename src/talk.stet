@@ -126,6 +126,12 @@ fn admit(edit connection: listener.Connection) -> Surname? {
 }
 
 fn knock(connection: listener.Connection, line: Str) -> Knock {
+  // A connection gets a household only by showing its key, or by founding it.
+  claim if succeeds and result is :admitted(player, _) {
+    households.is_key_to(name: player) returned true
+      or any changes.save(change) returned _ { change is :arrival(name, _) and name == player }
+  }
+
   // The client may be speaking another protocol, so its later lines mustn't run as commands.
   request = protocol.parse(line) else return :sent_away("No: that isn't a command. Goodbye.")
   match request {
@@ -163,6 +169,11 @@ fn may_join(connection: listener.Connection) -> Bool {
 
 // Returns none if the player is leaving.
 fn respond(visit: Visit, line: Str) -> Text? {
+  // A command is made in the name of the connection's own household.
+  claim before changes.save(change) {
+    if change is :command(name, _) { name == visit.name }
+  }
+
   player = visit.name
   request = protocol.parse(line) else return "No: that isn't a command. Try `help`."
   match request {
