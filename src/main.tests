@@ -199,18 +199,154 @@ test "a coat that's offered to two neighbours goes to just one, if both accept a
   })
 }
 
-// This runs many times, each with a different crash, power loss or disk fault.
+// A test that calls this runs many times, each with a different crash, power loss or disk fault.
+fn send_through_faults(connection: Str, line: Str) -> Text {
+  reply = simulate(() => send(connection, line))
+
+  // An unconfirmed change may still be on its way to a slow disk, and mustn't land between two
+  // looks.
+  wait(5s)
+  reply
+}
+
 test "whatever fails, a swap happens whole or not at all, and a confirmed one is kept" {
   with_server(() => {
     way_back = join("bramble")
     _ = join("thistle")
     _ = send("bramble", "swap c3 c6")
-    reply = simulate(() => send("thistle", "accept 1"))
+    reply = send_through_faults("thistle", "accept 1")
 
     _ = send("again", way_back)
     has = ["c3", "c6"].map(
       coat => send("again", "coat {coat}").contains("is the Bramble household's")
     )
     expect has == [false, true] or (has == [true, false] and not reply.contains("is accepted."))
+  })
+}
+
+// Everything that a household can see of the village, apart from the clock.
+fn everything_seen(connection: Str) -> List<Text> {
+  queries: List<Text> = ["look", "look thistle", "bag", "basket", "offers", "news", "village"]
+  (queries + List.filled_by(26, i => "history s{i + 1}")).map(line => send(connection, line))
+}
+
+// Returns the first word of the first row whose first word begins this way.
+fn first_listed(reply: Str, initial: Str) -> Text {
+  (reply.lines().first_where(row => row.starts_with(initial)) else panic("no row in: {reply}")).cut(
+    ' '
+  ).0
+}
+
+test "every kind of confirmed change is still there after a power failure" {
+  with_server(() => {
+    way_back = join("bramble")
+    _ = join("thistle")
+    close("thistle")
+    [eldest, middle] =
+      send("bramble", "look").lines()[2..4].map(row => copy row.cut(' ').0) else panic("two rows")
+    _ = send("bramble", "cutup c3")
+    scrap = first_listed(send("bramble", "bag"), "s")
+    holed = send("bramble", "look").cut_text(" holed").0.cut_last(' ').1.map(part => copy part)
+      else panic("c2 has a hole")
+
+    for line in [
+      "letout c1 hem 3",
+      "donate {scrap}",
+      "pick {scrap}",
+      "patch c2 {holed} {scrap}",
+      "undress {eldest}",
+      "dress {middle} c1",
+      "ask c4",
+      "decline 1",
+      "cutup c2",
+      "ready",
+    ] {
+      expect not send("bramble", line).starts_with("No:")
+      seen = everything_seen("bramble")
+      power_loss()
+      close("bramble")
+      start([])
+      _ = send("bramble", way_back)
+      expect everything_seen("bramble") == seen
+    }
+
+    expect send("bramble", "look").contains("in the winter of year 1")
+  })
+}
+
+test "whatever fails, a coat is cut up whole or not at all, and a confirmed cut is kept" {
+  with_server(() => {
+    way_back = join("bramble")
+    reply = send_through_faults("bramble", "cutup c3")
+
+    _ = send("again", way_back)
+    is_cut = send("again", "coat c3") == "No: there's no coat c3."
+    expect is_cut or not reply.contains("You cut up")
+    expect send("again", "look").contains(if is_cut { "5 evenings" } else { "6 evenings" })
+    for id in 9..=12 {
+      expect send("again", "history s{id}").contains("Unpicked") == is_cut
+    }
+  })
+}
+
+test "when two connections of a household sew at once, only one gets its last evening" {
+  with_server(() => {
+    _ = send("second", join("bramble"))
+    for line in ["letout", "takein", "letout", "takein", "letout"] {
+      _ = send("bramble", "{line} c1 hem 1")
+    }
+
+    connections = ["bramble", "second"]
+    replies =
+      simulate(only: [], () => tasks.map(connections, name => send(name, "letout c2 hem 1")))
+    expect replies.count(reply => reply.ends_with("0 evenings left.")) == 1
+    expect replies.count(reply => reply == "No: you have no evenings left this season.") == 1
+  })
+}
+
+test "a scrap in the basket goes to just one of the households that pick it at once" {
+  with_server(() => {
+    names = ["bramble", "thistle", "nettle"]
+    for name in names { _ = join(name) }
+    _ = send("bramble", "cutup c3")
+    scrap = first_listed(send("bramble", "bag"), "s")
+    _ = send("bramble", "donate {scrap}")
+
+    replies = simulate(only: [], () => tasks.map(names, name => send(name, "pick {scrap}")))
+    expect replies.count(reply => reply == "{scrap} is in your bag.") == 1
+    for i, name in names {
+      expect send(name, "bag").contains("\n{scrap} ") == (replies[i] == "{scrap} is in your bag.")
+    }
+  })
+}
+
+test "whatever fails, a newcomer who was given a key can come back with it" {
+  with_server(() => {
+    _ = receive("first")  // Otherwise, on a slow disk, the greeting would be taken for the reply.
+    reply = send_through_faults("first", "join bramble")
+    if reply.cut_text("to come back: ").1?.cut('\n') is some((way_back, some(_))) {
+      expect send("again", way_back).contains("Welcome back, Bramble.")
+      expect send("again", "village").contains("\nBramble    3 ")
+    } else {
+      retry = send("again", "join bramble")
+      expect retry.contains("Welcome, Bramble.") or retry.contains("already has that name")
+      expect not reply.contains("couldn't save that") or retry.contains("Welcome, Bramble.")
+    }
+  })
+}
+
+test "whatever fails, a season ends for a household once or not at all" {
+  with_server(() => {
+    way_back = join("bramble")
+    _ = send("bramble", "letout c1 hem 1")
+    reply = send_through_faults("bramble", "ready")
+    close("bramble")
+
+    _ = send("again", way_back)
+    seen = send("again", "look")
+    has_ended = seen.contains("in the winter of year 1. 6 evenings left.")
+    expect has_ended or seen.contains("in the autumn of year 1. 5 evenings left.")
+    expect has_ended or not reply.contains("* Winter")
+    expect send("again", "news").count("Winter of year 1.") == if has_ended { 1 } else { 0 }
   })
 }
