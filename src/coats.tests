@@ -95,3 +95,12 @@ test "a new panel has to cover its part, and brings its own fold" {
   expect coat.replace_panel(:back, piece(9, 60, 35), today).map(each => each.id) == [ClothId(2)]
   expect (coat.folded(:hem), coat.folded(:sides)) == (6, 0)
 }
+
+test "a holed scrap mends nothing, and nor does one too small for a patch" {
+  var coat = worn_sample(:back, 100), holed = piece(9, 60, 40)
+  holed.rub(100)
+  expect coat.replace_panel(:back, holed, today) fails Refusal.useless_scrap(holed.id)
+  for scrap in [holed, piece(9, 7, 40), piece(9, 40, 7)] {
+    expect coat.patch(:back, scrap, spare_ids, today) fails Refusal.useless_scrap(scrap.id)
+  }
+}

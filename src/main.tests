@@ -38,6 +38,14 @@ test "a household opens only to its own key, even after a power failure" {
   })
 }
 
+test "a household that doesn't exist can't be entered" {
+  with_server(() => {
+    reply = write_bytes("thief", "enter nettle {join("bramble").last_bytes(32)}\nlook\n", 2s)
+    expect reply.bytes().ends_with("No: that key doesn't open that door. Goodbye.\n\n")
+    expect reply.is_closed()
+  })
+}
+
 test "a key is told once to its owner, and is never logged or saved" {
   with_server(() => {
     since = scenarios.checkpoint()

@@ -26,3 +26,16 @@ test "a full bag spills into the basket" {
   expect told.ends_with("s139. To the village basket, as your bag is full: s140.")
   expect game.play("bramble", "pick s140") == "No: your bag is full. Donate something first."
 }
+
+test "the basket shows its forty highest numbers, and the rest can still be picked" {
+  var game = playing.new(1, ["bramble", "thistle"])
+  pieces = List.filled_by(
+    bag_size + 42,
+    i => cloth.weave(ClothId(100 + i), "felt", 9, 9, CoatId(1), :back),
+  )
+  _ = stow_all(edit game.state, "bramble", pieces)
+  rows = game.play("thistle", "basket").lines().map(row => copy row)
+  expect rows[1].starts_with("s181 ") and rows[40].starts_with("s142 ")
+  expect rows[41..] == ["There are 2 more underneath."]
+  expect game.play("thistle", "pick s140") == "s140 is in your bag."
+}

@@ -65,3 +65,11 @@ test "a bigger coat's panel replaces a holed one" {
   expect game.play("bramble", "replace c2 back s2")
     == "You sew in s2 as the back of c2. To the village quilt: s6. On Ida: snug. 3 evenings left."
 }
+
+test "a new panel isn't begun with only one evening left" {
+  var game = new_game()
+  for line in ["undress lottie", "cutup c1"] { _ = game.play("bramble", line) }
+  for _ in 0..4 { _ = game.play("bramble", "letout c2 hem 1") }
+  expect game.play("bramble", "replace c2 back s2")
+    == "No: that takes 2 evenings, and you have 1 left."
+}
