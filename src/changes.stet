@@ -2,10 +2,10 @@
 import random { Rng }
 import server/rules
 import server/saved_state
-import ./conduct
 import ./audit
 import ./calendar { Date }
 import ./commands
+import ./conduct
 import ./consent
 import ./households
 import ./names { Surname }

@@ -63,8 +63,6 @@ pub spec fn wearers_in(story: [Chapter]) -> [Wearer] {
 pub proof fn wearers_are_kept(later: Cloth, earlier: Cloth) {
   require remembers(later, earlier)
   claim earlier.wearers().is_prefix_of(later.wearers())
-
-  prove later.story == earlier.story + later.story[earlier.story.size..]
 }
 
 // It may have had a patch cut from it since.

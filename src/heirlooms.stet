@@ -1,10 +1,10 @@
 // The coats that come into the village from outside. They've all been worn before.
 import random { Rng }
-import ./conduct
 import ./calendar
 import ./children { Child }
 import ./cloth { Wear, Wearer }
 import ./coats { Coat, Panel }
+import ./conduct
 import ./measures { Measures, Seam }
 import ./names { capitalized, CoatId, Part, Surname }
 import ./state { State }

@@ -1,8 +1,8 @@
 // Moving into the village, and coming back to it.
 import random { Rng }
 import sha256
-import ./conduct
 import ./children { Age, Child }
+import ./conduct
 import ./heirlooms
 import ./names { Surname }
 import ./refusal { Refusal }

@@ -1,7 +1,7 @@
 // Cloth that isn't in a coat. None is ever thrown away, so every scrap's history can still be told.
-import ./conduct
 import ./cloth { Cloth }
 import ./coats
+import ./conduct
 import ./names { ClothId, Surname }
 import ./refusal { Refusal }
 import ./state { Place, Scrap, State }

@@ -1,9 +1,9 @@
 // What the end of a season does to the village.
 import random { Rng }
-import ./conduct
 import ./calendar { Date, Season }
 import ./children { Child }
 import ./coats { Coat }
+import ./conduct
 import ./heirlooms
 import ./households
 import ./measures

@@ -1,7 +1,7 @@
 // A household's work on its own coats. Each job takes some of the season's evenings.
-import ./conduct
 import ./cloth { Cloth, Cm }
 import ./coats { Coat }
+import ./conduct
 import ./measures { Seam }
 import ./names { ClothId, CoatId, Part, Surname }
 import ./rags

@@ -1,6 +1,6 @@
 // Coats pass between households only here, when one makes an offer and the other accepts it.
-import ./conduct
 import ./calendar
+import ./conduct
 import ./names { capitalized, CoatId, OfferId, Surname }
 import ./news
 import ./refusal { Refusal }
