@@ -6,13 +6,14 @@ SPEC.md is a brief, so the commands and the numbers are this program's choices. 
 - **What happens to a player who's away?** Time stands still for a household that did nothing in a season and isn't connected at its end. Its children can fall behind the calendar.
 - **May cloth enter the village?** Alterations never make it, but it does wear out. So each household arrives with three coats, and each autumn the pedlar gives one of any size to a household that has fewer than three.
 - **Should a household ever be removed?** None is, and a lost key can't be replaced. So the village can fill up for good.
+- **Is a household's news one of its things?** Here it isn't. A neighbour who makes and calls off offers, again and again, can push your 40 lines out.
 
 ## What must always hold
 1. Sewing never makes cloth, and never loses any.
 2. A seam is let out only by what's folded into it.
 3. If the server says that a coat would fit a child after some alterations, then it does, in every measurement.
 4. Every patch keeps the whole list of children who wore its cloth before.
-5. Nobody else can touch my household's things, and a coat leaves only when both households agree.
+5. Nobody else can touch my household's things (its key, children, evenings, coats and bag), and a coat leaves only when both households agree.
 6. What the server has confirmed is still there after a crash, and a swap is never half done.
 
 ## Other rules
@@ -42,6 +43,6 @@ Offers
 - A household may have 10 offers of its own open, and 12 coats. A coat that's handed over comes off its wearer.
 
 Connections
-- The village has 200 households. An Internet address may try to found 10 a day.
+- The village has 200 households. An Internet address, or an IPv6 /48, may try to found 10 a day, and a restart forgets the count. A local address has no limit.
 - Commands ignore case. A line may have 256 bytes, and a longer one closes the connection. So do 30 silent minutes, a wrong key, and a line that isn't a command from someone who hasn't joined or entered.
 - Anyone in the village may look at any household, coat or history. A household keeps its last 40 lines of news.

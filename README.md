@@ -33,23 +33,39 @@ Each reply ends with an empty line, and a refusal begins with `No:`. News arrive
 
 ## What's proved
 
-These hold of the functions that work on one coat or one scrap, for every input.
+These hold of the whole saved village, for every command, arrival and season's end. They take the store's word for how its tables behave.
 
-- **Sewing never makes or loses cloth.** Moving a seam or turning a panel leaves every piece the same size. After patching, replacing a panel or cutting up a coat, the pieces add up to the same area as before.
-- **A seam is let out only by what's folded into it,** and always can be by that much. No coat is ever bigger than its panels.
-- **A planned fitting works.** Its alterations are all allowed, and the coat then fits the child in all three measurements. If no plan is found, there's no way to move the three seams that would fit. Printing a plan as commands, and choosing which to show, are only tested.
-- **A patch keeps the whole story of the cloth that it was cut from,** wearers included, and so do the offcuts. Putting a coat on records the child in every panel and patch. Reading the wearers out of a story is only tested.
+- **Sewing never makes or loses cloth.** No command changes the total area of the village's panels, patches and scraps. Cloth is only added as whole new coats, for a new household or as an autumn begins. How many come, and to whom the pedlar goes, are only tested.
+- **A seam is let out only by what's folded into it.** `letout` and `takein` move just the seam that's named, by just that much, and no coat is ever bigger than its panels. The rules never refuse one if the coat is yours, the seam can move that far and you have an evening left.
+- **Every patch keeps its full list of earlier wearers.** A patch lists all who wore its scrap, in order, and then the child in the coat if they're new to it. Offcuts keep the whole list too. No piece ever leaves the village, or loses any of its story or its wearers. Finding a piece for `history`, and printing it, are only tested.
+- **Nobody else can touch your things.** A neighbour's command or arrival can't change your key, children, evenings or bag, or make an offer in your name. It can't change your coats either, except by accepting your offer. It can add to your news, and end an offer that involves them or a coat of theirs.
+- **A coat leaves only when both households agree.** It changes hands only when one of them accepts the other's open offer. Then every coat in that offer moves, unaltered, and the offer is used up. A season's end takes no coat away. That an offer has the terms that you typed, and that a fair one can be accepted, are only tested.
 
-Two rules about the whole village are checked on every change, and nothing is saved if one is broken: its cloth adds up to what was brought in, and every piece is still there with all of its earlier story.
+These hold of one function, for every input.
 
-The rest is only tested: keys, who may touch what, when a turn, a patch or a new panel is allowed, offers, evenings, growth, wear, the seasons' clock, and that a confirmed swap survives a crash whole. The tests include years of random play, simulated races and disk faults, and a full village on real sockets.
+- **A planned fitting works.** Its alterations are all allowed, and the coat then fits the child in all three measurements. If no plan is found, there's no way to move the three seams that would fit. Printing a plan as commands, and choosing which to show, are only tested, by typing back the rows of all three kinds of `suggest`.
+- **Putting a coat on records the child in every panel and patch.** That `dress` does so for the right child is only tested.
+- **A household is entered only by its key, or by founding it,** and a command is made in the name of the connection's household. Passing that name from the one step to the other is only tested.
+
+The rules about cloth, stories and neighbours are also checked on every change as it's saved, by separate code, and nothing is saved if one is broken. That no child or piece is in two coats is only checked in that way. A proof says nothing of a command that panics, which saves nothing.
+
+The rest is only tested:
+- reading a line as a command, and the wording of replies
+- when a turn, a patch or a new panel is allowed, and what each job costs in evenings
+- growth, wear, the seasons' clock and the limits, including ten joins a day
+- that a key is never shown to anyone else, logged or saved
+- that a confirmed change survives a crash, and that a crash never leaves one half made
+
+The tests include years of random play, and simulated races and disk faults. A script plays the built server up to 200 households and 2,391 coats, the most that a village can have. Measured by hand at that size, a season's end took under 25 ms, `suggest` under 5 ms, and the server under 50 MB.
 
 ## The code
 
 | In src/ | |
 |-|-|
 | cloth, coats, measures, fitting | one scrap or coat, and the proved rules |
-| state, audit | the saved village, and the checks on every change |
+| state, changes | the saved village, and the one way to change it |
+| audit, consent | the checks on every change |
+| conduct | the terms that the proofs about the whole village use |
 | households, children, heirlooms, seasons | arriving, growing and wearing out |
 | commands, wardrobe, sewing, rags, swaps | what players do |
 | views, suggest, history, news | what they're told |
