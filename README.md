@@ -51,7 +51,8 @@ The rules about cloth, stories and neighbours are also checked on every change a
 
 The rest is only tested:
 - reading a line as a command, and the wording of replies
-- when a turn, a patch or a new panel is allowed, and what each job costs in evenings
+- that a fair command is accepted and takes effect, apart from `letout` and `takein`
+- how far a seam can be taken in, when a turn, a patch or a new panel is allowed, and what each job costs in evenings
 - growth, wear, the seasons' clock and the limits, including ten joins a day
 - that a key is never shown to anyone else, logged or saved
 - that a confirmed change survives a crash, and that a crash never leaves one half made
