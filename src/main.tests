@@ -194,6 +194,15 @@ test "a silent player is sent home, however much news there is" {
   })
 }
 
+test "a player who has been silent for 25 minutes still has their seat" {
+  with_server(() => {
+    _ = join("bramble")
+    for _ in 0..5 { wait(5m) }
+    expect not receive("bramble").contains("dozed off")
+    expect send("bramble", "look").contains("in the spring of year 2")
+  })
+}
+
 test "a coat that's offered to two neighbours goes to just one, if both accept at once" {
   with_server(() => {
     for name in ["bramble", "thistle", "nettle"] { _ = join(name) }
