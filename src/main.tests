@@ -203,6 +203,30 @@ test "a player who has been silent for 25 minutes still has their seat" {
   })
 }
 
+test "a seat lasts 30 minutes from its player's last line, whatever the neighbours do" {
+  // Thistle does nothing, sends news to Bramble, or deals with somebody else.
+  neighbours_line = each("time", "ask c7", "ask c1")
+  pause = each(40s, 7m)
+  last_line_at = each(0m, 13m)
+  with_server(() => {
+    for name in ["nettle", "thistle", "bramble"] { _ = join(name) }
+    wait(last_line_at)
+    _ = send("bramble", "time")
+    began = Clock.monotonic()
+
+    var offer = 0
+    for (until, is_seated) in [(29m + 50s, true), (30m + 10s, false)] {
+      while Clock.monotonic() - began < until {
+        wait(min(pause, until - (Clock.monotonic() - began)))
+        offer += 1
+        for line in [neighbours_line, "decline {offer}"] { _ = send("thistle", line) }
+      }
+
+      expect receive("bramble").contains("You've dozed off") != is_seated
+    }
+  })
+}
+
 test "a coat that's offered to two neighbours goes to just one, if both accept at once" {
   with_server(() => {
     for name in ["bramble", "thistle", "nettle"] { _ = join(name) }
