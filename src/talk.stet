@@ -16,13 +16,12 @@ import ./refusal { Refusal }
 import ./state { database }
 
 const max_line_size = 256
-const max_idle = 30m
 
 // A household is never removed, so one stranger mustn't be able to take every cottage at once.
 const joins = rate.Rate { name: "joins", n: 10, per: 24h }
 
 pub const options: listener.Options = listener.Options {
-  idle_timeout: max_idle,
+  idle_timeout: 30m,  // It counts from the player's last input, so news doesn't keep a seat warm.
   shutdown_timeout: 4s,
   files_per_connection: 0,
   memory_per_connection: 256 << 10,
@@ -52,19 +51,16 @@ pub fn handle_connection(edit connection: listener.Connection) {
 
 fn play(edit connection: listener.Connection, visit: Visit) {
   player = visit.name
-  var last_sent = news.latest_number(database.state(), player), last_heard = Clock.monotonic()
+  var last_sent = news.latest_number(database.state(), player)
   loop {
     last_sent = send_news(edit connection, player, last_sent)
     more_news = database.watch(state => news.latest_number(state, player) > last_sent) catch _ {
       fail listener.EndReason.aborted
     }
 
-    // News mustn't keep a player's seat warm, or an empty chair would hold up every season.
-    connection.idle_timeout = max(max_idle - (Clock.monotonic() - last_heard), 0s)
     connection.mark_idle()
     bytes =
       connection.read_line_or(max_line_size, more_news.key, () => more_news.is_due()) else continue
-    last_heard = Clock.monotonic()
     line = bytes.utf8_lossy()
     if line.is_blank() { continue }
     answer = respond(visit, line) catch e {
