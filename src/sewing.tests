@@ -73,3 +73,13 @@ test "a new panel isn't begun with only one evening left" {
   expect game.play("bramble", "replace c2 back s2")
     == "No: that takes 2 evenings, and you have 1 left."
 }
+
+test "a coat that's taken in until its child can't get into it comes off" {
+  var game = new_game()
+  game.end_season(["bramble"])
+  for line in ["dress peg c3", "letout c3 hem 1"] { _ = game.play("bramble", line) }
+  expect game.play("bramble", "takein c3 hem 1").contains(" On Peg: hem 10 cm too small,")
+  expect game.play("bramble", "takein c3 hem 1")
+    == "The length of c3 is now 40 cm, with 6 cm folded in. Peg can't get into c3 any more. 3 evenings left."
+  expect game.play("bramble", "undress peg") == "No: Peg isn't wearing a coat."
+}
