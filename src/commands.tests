@@ -78,7 +78,11 @@ fn check_cloth(before: State, after: State, line: Str) {
 fn check_wearers(state: State) {
   for kept in state.coats.all().values() {
     wearer = kept.coat.wearer else continue
-    expect state.household(kept.owner).children.any(child => child.id == wearer.child)
+    child = state.household(kept.owner).children.first_where(child => child.id == wearer.child)
+      else panic("c{kept.coat.id} is on a child of another household")
+    expect child.size.length - kept.coat.size.length <= 10
+    expect child.size.chest - kept.coat.size.chest <= 10
+    expect child.size.sleeve - kept.coat.size.sleeve <= 10
     expect kept.coat.pieces().all(piece => piece.wearers().has(wearer))
   }
 }
