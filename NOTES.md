@@ -20,7 +20,7 @@ SPEC.md is a brief, so the commands and the numbers are this program's choices. 
 Fit
 - A coat fits if it's no smaller than the child, and at most 5 cm longer, 3 cm wider at the chest and 4 cm longer in the sleeve.
 - A seam gives only what both of its panels have to spare. It can be taken in until it hides 8 cm at the hem, 4 at the sides or 6 at the cuffs.
-- A child can wear a coat that doesn't fit, unless it's over 10 cm too small somewhere.
+- A child can wear a coat that doesn't fit, unless it's over 10 cm too small somewhere. If growth or `takein` makes it so, it comes off.
 - A suggestion is about fit at that moment. It counts a coat's holes but doesn't mend them, and its alterations may need more evenings than are left.
 
 Mending

@@ -56,8 +56,9 @@ pub fn work(edit state: State, player: Surname, id: CoatId, job: Job) -> Text {
     }
   }
 
+  fit = try_on(state, player, edit coat)
   state.put_coat(coat)
-  "{done}{on_its_wearer(state, player, coat)} {spend_evenings(edit state, player, job.evenings())}"
+  "{done}{fit} {spend_evenings(edit state, player, job.evenings())}"
 }
 
 pub fn cut_up(edit state: State, player: Surname, id: CoatId) -> Text {
@@ -86,8 +87,14 @@ fn alter(edit coat: Coat, seam: Seam, cm: Int) -> Text {
   "The {seam.measure} of c{coat.id} is now {coat.size.at(seam)} cm, with {coat.folded(seam)} cm folded in."
 }
 
-fn on_its_wearer(state: State, player: Surname, coat: Coat) -> Text {
+// Says how a coat now sits on its wearer, who takes it off if it has become far too small.
+fn try_on(state: State, player: Surname, edit coat: Coat) -> Text {
   child = state.household(player).children.first_where(child => coat.is_on(child.id)) else return ""
+  if not measures.can_get_into(coat.size, child.size) {
+    coat.take_off()
+    return " {child.title()} can't get into c{coat.id} any more."
+  }
+
   " On {child.title()}: {views.how_it_sits(coat, child)}."
 }
 
