@@ -32,6 +32,12 @@ test "the overview finds coats for cold children, and takers for idle coats" {
     """
 }
 
+test "a coat that's suggested for children is said to have holes" {
+  var game = playing.new(1, surnames)
+  expect game.play("thistle", "suggest c3")
+    .starts_with("c3 (plum corduroy), with 3 holes, could fit:\n")
+}
+
 // One printed row, read back from the text alone.
 data Suggestion { coat: CoatId, household: Surname, child: Child, commands: List<Text> }
 
