@@ -39,9 +39,14 @@ test "a coat that's suggested for children is said to have holes" {
 }
 
 // One printed row, read back from the text alone.
-data Suggestion { coat: CoatId, household: Surname, child: Child, commands: List<Text> }
+data Suggestion { coat: CoatId, household: Surname, child: Child, commands: List<Text>, holes: Int }
 
 fn coat_named(word: Str) -> CoatId? { CoatId(try (try word.strip_prefix("c")).to_int()) }
+
+fn holes_in(line: Str) -> Int? {
+  (before, some(_)) = line.cut_text(" hole") else return none
+  before.cut_last(' ').1?.to_int()
+}
 
 // A heading names a coat and its rows name children, or the other way round.
 fn read_row(state: State, player: Surname, heading: Str, row: Str) -> Suggestion {
@@ -54,7 +59,8 @@ fn read_row(state: State, player: Surname, heading: Str, row: Str) -> Suggestion
   child = state.child(household, name.lower_ascii()) catch _ { panic("no child in: {row}") }
   commands = row.cut_text("after: ").1.map(text => text.split(';').map(line => copy line)) else []
   expect commands.is_empty() == row.ends_with("fits as it is")
-  Suggestion { coat, household, child, commands }
+  holes = holes_in(heading) else holes_in(row) else 0
+  Suggestion { coat, household, child, commands, holes }
 }
 
 // Returns the rows under the headings that end in this way.
@@ -81,10 +87,15 @@ fn follow(take game: Game, row: Suggestion) {
 
   for command in row.commands { expect game.play(row.household, command).starts_with("The ") }
   expect game.play(row.household, "dress {row.child.name} c{row.coat}").contains(" is wearing ")
-  size = game.state.coat_on(row.child)?.size else panic("the coat isn't on the child")
+  coat = game.state.coat_on(row.child) else panic("the coat isn't on the child")
+  size = coat.size
   expect 0 <= size.length - row.child.size.length <= 5
   expect 0 <= size.chest - row.child.size.chest <= 3
   expect 0 <= size.sleeve - row.child.size.sleeve <= 4
+
+  // The child is snug, unless the suggestion warned of holes.
+  expect coat.holes() == row.holes
+  expect game.state.is_snug(row.child) == (row.holes == 0)
 }
 
 fn grown_village(seed: Int, seasons: Int) -> Game {
