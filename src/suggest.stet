@@ -67,7 +67,7 @@ fn coats_for(child: Child, player: Surname, all_coats: [Kept], max_rows: Size) -
     is_taken = coat.wearer is not none and not coat.is_on(child.id)
     whose = if is_own { "yours" } else { "{capitalized(kept.owner)}'s" }
     wearing = coat.wearer.map(wearer => "on {wearer.name}") else "spare"
-    holes = if coat.holes() > 0 { ", {coat.holes().with_noun("hole", "holes")}" } else { "" }
+    holes = views.holes(coat).map(count => ", {count}") else ""
     rows.push(Row {
       trouble: trouble(plan, is_own, is_provided_for: is_taken) + 2 * coat.holes(),
       cells: ["  c{coat.id}", "{whose}, {wearing}{holes}", as_commands(coat, plan)],
@@ -102,7 +102,8 @@ fn children_for(kept: Kept, cousins: [Cousin], max_rows: Size) -> Text {
     return "{title} can't be made to fit any child in the village."
   }
 
-  "{title} could fit:\n{best_of(rows, max_rows)}"
+  holes = views.holes(kept.coat).map(count => ", with {count},") else ""
+  "{title}{holes} could fit:\n{best_of(rows, max_rows)}"
 }
 
 // Roughly in evenings. It's more trouble to ask a neighbour, and more still if the coat or the

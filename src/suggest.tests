@@ -19,7 +19,7 @@ test "the overview finds coats for cold children, and takers for idle coats" {
     Peg could wear:
       c9  Nettle's, spare, 3 holes   fits as it is
       c6  Thistle's, spare, 3 holes  after: letout c6 sides 3
-    c3 (plum corduroy) could fit:
+    c3 (plum corduroy), with 3 holes, could fit:
       Robin Sorrel  not snug  after: letout c3 hem 5
       Tam Thistle   not snug  after: letout c3 hem 5; letout c3 sides 3; letout c3 cuffs 5
     """

@@ -15,6 +15,11 @@ pub fn columns(rows: [List<Text>]) -> Text { unicode.format_table(rows, []).trim
 
 pub fn coat_title(coat: Coat) -> Text { "c{coat.id} ({coat.fabric})" }
 
+// Such as "2 holes", or none for a coat that's whole.
+pub fn holes(coat: Coat) -> Text? {
+  if coat.holes() > 0 { coat.holes().with_noun("hole", "holes") } else { none }
+}
+
 // Says what's wrong with a coat on this child, or else that it's snug.
 pub fn how_it_sits(coat: Coat, child: Child) -> Text {
   var faults = List<Text>()
@@ -30,7 +35,7 @@ pub fn how_it_sits(coat: Coat, child: Child) -> Text {
     )
   }
 
-  if coat.holes() > 0 { faults.push(coat.holes().with_noun("hole", "holes")) }
+  if holes(coat) is some(count) { faults.push(count) }
   if faults.is_empty() { "snug" } else { faults.join(", ") }
 }
 
