@@ -23,6 +23,10 @@ data Options is cli.Cli {
   season: SeasonLength = 10m,  // the longest that a season lasts
 }
 
+// A season's end saves every worn coat as one change, and a coat's stories have no limit. If that
+// change were refused for its size, the season could never end.
+const store_options = saved_state.Options { max_change_bytes: system.no_limit }
+
 fn run_listener(options: Options) {
   has_listened = listener.serve(
     options.listen.host,
@@ -40,7 +44,7 @@ fn main() {
   system.private_file_modes()
   options = cli.read<Options>("coats")
   folder: Path = options.data?.path() else "data"
-  with saved_state.Store = database.open_in(folder, saved_state.Options {}),
+  with saved_state.Store = database.open_in(folder, store_options),
       bell.Green = bell.new(options.season) {
     database.upkeep().run(() => run_listener(options))
   }
