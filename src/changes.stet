@@ -41,6 +41,9 @@ pub fn apply(change: Change, edit state: State, edit tx: saved_state.Tx, edit rn
     conduct.cloth_in(state) == conduct.cloth_in(old state)
   }
 
+  // No command or arrival moves the calendar.
+  claim if succeeds and change is not :season_end(_, _) { state.today == old state.today }
+
   before = copy state
   var reply = ""
   match change {

@@ -128,6 +128,9 @@ fn knock(connection: listener.Connection, line: Str) -> Knock {
       or any changes.save(change) returned _ { change is :arrival(name, _) and name == player }
   }
 
+  // Until then, all that it can change is to found one.
+  claim before changes.save(change) { change is :arrival(_, _) }
+
   // The client may be speaking another protocol, so its later lines mustn't run as commands.
   request = protocol.parse(line) else return :sent_away("No: that isn't a command. Goodbye.")
   match request {
