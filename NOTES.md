@@ -2,11 +2,12 @@
 
 ## Open questions
 SPEC.md is a brief, so the commands and the numbers are this program's choices. These are the ones that the owner may want to change.
-- **Who moves the seasons?** Here one ends when every connected household is ready, or its time runs out. So a player who's alone can run through the years quickly.
-- **What happens to a player who's away?** Time stands still for a household that did nothing in a season and isn't connected at its end. Its children can fall behind the calendar.
+- **Who moves the seasons?** Here one ends when every connected household is ready, or its time runs out. So a player who's alone can run through thousands of seasons a second. Stories and scraps are never dropped, so in a few minutes that player can also make the server need 500 MB, and stall it for two seconds at a season's end. A shortest season, such as 30 seconds, would stop both.
+- **What happens to a player who's away?** Time stands still for a household that changed nothing in a season and isn't connected at its end. Its children can fall behind the calendar. `ready` isn't a change, so a player who says it and leaves gets no credit for a snug winter, and escapes a cold one. It could count as one.
 - **May cloth enter the village?** Alterations never make it, but it does wear out. So each household arrives with three coats, and each autumn the pedlar gives one of any size to a household that has fewer than three.
-- **Should a household ever be removed?** None is, and a lost key can't be replaced. So the village can fill up for good.
-- **Is a household's news one of its things?** Here it isn't. A neighbour who makes and calls off offers, again and again, can push your 40 lines out.
+- **Should a household ever be removed?** None is, and a lost key can't be replaced. So the village can fill up for good. A newcomer who is cut off, or meets a disk fault, as they join may never see their key, and that name is then used up. Households that have long been away could be cleared.
+- **Is a household's news one of its things?** Here it isn't. A neighbour who makes and calls off offers, again and again, can push your 40 lines out in under a second. So can the lapse of 40 offers for one coat, and then even a connected player gets only the last 40 lines. News of offers could be kept apart from the rest.
+- **Should an offer lapse when its coat gets worse?** Here it doesn't. A neighbour can keep your swap open while you're away, wear their coat to four holes, and then accept. It could lapse at a new hole, or after a year.
 
 ## What must always hold
 1. Sewing never makes cloth, and never loses any.
@@ -36,7 +37,7 @@ Mending
 Seasons
 - Children grow at a season's end, with a spurt about one time in four. At fourteen they leave, and a cousin of three arrives.
 - A winter is judged as it ends, before its own growth and wear. Unused evenings don't carry over.
-- A season's clock runs only while someone is connected. A restart of the server starts it again, and forgets who was ready.
+- A season's clock runs only while someone is connected. A restart of the server starts it again, and forgets who was ready. A household that leaves and comes back has to say `ready` again.
 
 Offers
 - An offer stays open until it's accepted or either side declines it. It lapses if one of its coats changes hands, is cut up or has a panel replaced.
