@@ -2,7 +2,7 @@
 
 ## Open questions
 SPEC.md is a brief, so the commands and the numbers are this program's choices. These are the ones that the owner may want to change.
-- **Who moves the seasons?** Here one ends when every connected household is ready, or its time runs out. So a player who's alone can run through thousands of seasons a second. Stories and scraps are never dropped, so in a few minutes that player can also make the server need 500 MB, and stall it for two seconds at a season's end. A shortest season, such as 30 seconds, would stop both.
+- **Who moves the seasons?** Here one ends when every connected household is ready, or its time runs out. So a player who's alone can run through thousands of seasons a second. Stories and scraps are never dropped, so in a few minutes that player can also make the server need 500 MB, and stall it for two seconds at a season's end. With a shortest season, such as 30 seconds, that would take days.
 - **What happens to a player who's away?** Time stands still for a household that changed nothing in a season and isn't connected at its end. Its children can fall behind the calendar. `ready` isn't a change, so a player who says it and leaves gets no credit for a snug winter, and escapes a cold one. It could count as one.
 - **May cloth enter the village?** Alterations never make it, but it does wear out. So each household arrives with three coats, and each autumn the pedlar gives one of any size to a household that has fewer than three.
 - **Should a household ever be removed?** None is, and a lost key can't be replaced. So the village can fill up for good. A newcomer who is cut off, or meets a disk fault, as they join may never see their key, and that name is then used up. Households that have long been away could be cleared.
