@@ -6,9 +6,12 @@ import server/scenarios { close, power_loss, start, wait, write_bytes }
 
 with scenarios
 
-fn with_server(scenario: fn()) {
-  scenarios.run(main, settings: ["--listen", "127.0.0.1:8090"], scenario)
+fn with_options(options: Str, scenario: fn()) {
+  arguments = "--listen 127.0.0.1:8090 {options}"
+  scenarios.run(main, settings: arguments.words().list(), scenario)
 }
+
+fn with_server(scenario: fn()) { with_options("", scenario) }
 
 // Sends a line on the named connection, which stays open, and returns what arrives.
 fn send(connection: Str, line: Str) -> Text {
@@ -183,6 +186,20 @@ test "a season's clock runs only while someone is connected" {
     expect send("again", "time").starts_with("The autumn ends within 1 minute,")
     wait(10s)
     expect receive("again").starts_with("* Winter of year 1.")
+  })
+}
+
+test "a season's last fraction of a second counts as a minute" {
+  with_options("--season 1500ms", () => {
+    began = Clock.monotonic()
+    for name in ["ash", "birch"] { _ = join(name) }
+    loop {
+      heard = send("ash", "time")
+      expect Clock.monotonic() - began <= 3s
+      if heard.contains("* Winter of year 1.") { break }
+      expect heard.starts_with("The autumn ends within 1 minute,")
+        or heard == "The autumn is ending."
+    }
   })
 }
 
