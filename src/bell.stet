@@ -81,7 +81,7 @@ pub fn forecast() -> Text {
   season = calendar.season(today).name
   shared_state.read(Green, green => {
     if green.is_due(today) { return "The {season} is ending." }
-    minutes = green.time_left(today).seconds().ceil_div(60).with_noun("minute", "minutes")
+    minutes = (green.time_left(today).round_up(1m) / 1m).with_noun("minute", "minutes")
     awaited = green.unready(today).map(name => capitalized(name)).join(", ")
     "The {season} ends within {minutes}, or when these households are ready: {awaited}."
   })
