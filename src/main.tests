@@ -189,6 +189,28 @@ test "a season's clock runs only while someone is connected" {
   })
 }
 
+fn wait_until(time: MonotonicTime) { wait(time - Clock.monotonic()) }
+
+test "a season lasts ten seconds, however often its players say `ready`" {
+  with_options("", () => {
+    began = Clock.monotonic()
+    for name in ["ash", "birch"] { _ = join(name) }
+    wait_until(began + 3200ms)
+    _ = send("ash", "ready")
+    expect send("birch", "ready") == "You're ready. The autumn ends in 7 seconds."
+    expect send("birch", "ready\n".repeat(100)).count("You're ready. The autumn ends in 7") == 100
+
+    wait_until(began + 9200ms)
+    expect send("birch", "time") == "The autumn ends in 1 second."
+    expect receive("birch").starts_with("* Winter of year 1.")
+    expect Clock.monotonic() - began < 10500ms
+
+    wait_until(began + 30s)
+    expect send("birch", "time")
+      == "The winter ends within 10 minutes, or when these households are ready: Ash, Birch."
+  })
+}
+
 test "a season's last fraction of a second counts as a minute" {
   with_options("--season 1500ms", () => {
     began = Clock.monotonic()
