@@ -1,8 +1,10 @@
 // These tests run the real main on a simulated network, disk and clock.
 import fake_net
 import net
+import random { Rng }
 import tasks
-import server/scenarios { close, power_loss, start, wait, write_bytes }
+import server/scenarios { close, kill, power_loss, start, wait, write_bytes }
+import ./calendar
 
 with scenarios
 
@@ -208,6 +210,66 @@ test "a season lasts ten seconds, however often its players say `ready`" {
     wait_until(began + 30s)
     expect send("birch", "time")
       == "The winter ends within 10 minutes, or when these households are ready: Ash, Birch."
+  })
+}
+
+// Households that come, go and say `ready` at random, while the server is sometimes killed.
+type Crowd { rng: Rng, ways_back: Map<Text, Text>, connected: Set<Text> }
+
+fn Crowd.new(seed: Int) -> Crowd {
+  names: List<Text> = ["ash", "birch"]
+  var ways_back = Map<Text, Text>()
+  for name in names { ways_back[name] = join(name) }
+  Crowd { rng: random.new(seed), ways_back, connected: Set.of(names) }
+}
+
+fn Crowd.say(edit self, name: Str, line: Str) -> Text {
+  if @connected.add(name) {
+    _ = send(name, @ways_back.get(name) else panic("it has joined"))
+  }
+
+  send(name, line)
+}
+
+fn Crowd.move(edit self) {
+  name = @rng.choice(@ways_back.keys()) else panic("there are two households")
+  match @rng.below(40) {
+    0 => {
+      kill()
+      for other in replace(edit @connected, Set()) { close(other) }
+      start([])
+    }
+    1..=4 => {
+      _ = @say(name, "quit")
+      close(name)
+      _ = @connected.swap_remove(name)
+    }
+    5..=6 => _ = @say(name, "look")
+    7..=14 => _ = @say(name, "ready\nready\nready")
+    else => wait(@rng.between(1, 10) * 100ms)
+  }
+}
+
+// This reads the disk, since a household that came to look would hold the season up.
+fn saved_date() -> Int {
+  scenarios.stored_rows("today").first()?.value.to_int() else Int(calendar.first_autumn)
+}
+
+test "no season ends before its shortest time, whatever players do" {
+  seed = each(0..4)
+  with_options("", () => {
+    var began = Clock.monotonic(), date = saved_date(), crowd = Crowd(seed)
+    for _ in 0..300 {
+      before_move = Clock.monotonic()
+      crowd.move()
+      if saved_date() == date { continue }
+      date += 1
+      expect saved_date() == date
+      expect Clock.monotonic() - began >= 9s
+      began = before_move
+    }
+
+    expect date >= Int(calendar.first_autumn) + 4
   })
 }
 
