@@ -2,7 +2,6 @@
 
 ## Open questions
 SPEC.md is a brief, so the commands and the numbers are this program's choices. These are the ones that the owner may want to change.
-- **Who moves the seasons?** Here one ends when every connected household is ready, or its time runs out. So a player who's alone can run through thousands of seasons a second. Stories and scraps are never dropped, so in a few minutes that player can also make the server need 500 MB, and stall it for two seconds at a season's end. With a shortest season, such as 30 seconds, that would take days.
 - **What happens to a player who's away?** Time stands still for a household that changed nothing in a season and isn't connected at its end. Its children can fall behind the calendar. `ready` isn't a change, so a player who says it and leaves gets no credit for a snug winter, and escapes a cold one. It could count as one.
 - **May cloth enter the village?** Alterations never make it, but it does wear out. So each household arrives with three coats, and each autumn the pedlar gives one of any size to a household that has fewer than three.
 - **Should a household ever be removed?** None is, and a lost key can't be replaced. So the village can fill up for good. A newcomer who is cut off, or meets a disk fault, as they join may never see their key, and that name is then used up. Households that have long been away could be cleared.
@@ -16,6 +15,7 @@ SPEC.md is a brief, so the commands and the numbers are this program's choices. 
 4. Every patch keeps the whole list of children who wore its cloth before.
 5. Nobody else can touch my household's things (its key, children, evenings, coats and bag), and a coat leaves only when both households agree.
 6. What the server has confirmed is still there after a crash, and a swap is never half done.
+7. No season ends before its shortest time, whatever players type.
 
 ## Other rules
 Fit
@@ -37,6 +37,8 @@ Mending
 Seasons
 - Children grow at a season's end, with a spurt about one time in four. At fourteen they leave, and a cousin of three arrives.
 - A winter is judged as it ends, before its own growth and wear. Unused evenings don't carry over.
+- A season ends when its time runs out, or when its clock has run for the shortest time, give or take a second, and every connected household is ready. An early `ready` is remembered, and a household that connects meanwhile is awaited too.
+- `time` and `ready` round up: to seconds if only the clock is awaited, and otherwise to minutes.
 - A season's clock runs only while someone is connected. A restart of the server starts it again, and forgets who was ready. A household that leaves and comes back has to say `ready` again.
 
 Offers

@@ -7,7 +7,7 @@ A village of growing children and too few coats. You look after a household of t
     stet build
     tmp/main --listen 127.0.0.1:7000
 
-The village is saved in the folder `data`, or the one that `--data DIR` names. A season lasts at most ten minutes, or as long as `--season 2m` says. Players connect with any line-by-line client:
+The village is saved in the folder `data`, or the one that `--data DIR` names. A season lasts at most ten minutes, or as long as `--season 2m` says. It lasts at least ten seconds, or as long as `--shortest 30s` says, unless `--season` is shorter. With `--shortest 0s` it ends as soon as everyone is ready. Players connect with any line-by-line client:
 
     nc 127.0.0.1 7000
 
@@ -25,7 +25,7 @@ The connection isn't encrypted, so anyone who can watch it can learn a household
     coat c2              where its hole is, say the back
     patch c2 back s11
     history s11          everyone who ever wore that cloth
-    ready                the season ends once all who are connected say so
+    ready                the season ends early once all who are connected say so
 
 A child is **snug** in a coat that fits and has no holes, and `village` counts each household's snug winters. You have six evenings of sewing a season. `give`, `ask` and `swap` make offers to neighbours, who can't `accept` them in winter. `help` lists every command, and NOTES.md has the finer rules.
 

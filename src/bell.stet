@@ -1,6 +1,6 @@
-// Decides when a season ends: once everyone who's connected is ready, or its time has run out. Its
-// clock runs only while someone is connected. None of this is saved, so after a restart the season
-// has its whole time again.
+// Decides when a season ends: once it has had its shortest time and everyone who's connected is
+// ready, or once its time has run out. Its clock runs only while someone is connected. None of this
+// is saved, so after a restart the season has its whole time again.
 import shared_state { SharedState }
 import tasks
 import ./calendar { Date }
@@ -15,18 +15,19 @@ pub shared port Green = SharedState<Gathering>
 data Attendance { connections: Int = 0, ready_for_end_of: Date? = none }
 
 pub type Gathering {
-  season_length: Duration,
+  shortest: Duration,
+  longest: Duration,  // This wins if it's less than `shortest`.
   present: Map<Surname, Attendance> = Map(),
   timed_season: Date = calendar.long_ago,
   time_spent: Duration = 0s,  // in timed_season
 }
 
-pub fn new(season_length: Duration) -> SharedState<Gathering> {
-  shared_state.new(Gathering { season_length })
+pub fn new(shortest: Duration, longest: Duration) -> SharedState<Gathering> {
+  shared_state.new(Gathering { shortest, longest })
 }
 
-fn Gathering.time_left(self, today: Date) -> Duration {
-  if @timed_season == today { @season_length - @time_spent } else { @season_length }
+fn Gathering.clock(self, today: Date) -> Duration {
+  if @timed_season == today { @time_spent } else { 0s }
 }
 
 fn Gathering.unready(self, today: Date) -> List<Surname> {
@@ -34,7 +35,13 @@ fn Gathering.unready(self, today: Date) -> List<Surname> {
 }
 
 fn Gathering.is_due(self, today: Date) -> Bool {
-  not @present.is_empty() and (@unready(today).is_empty() or @time_left(today) <= 0s)
+  // Whoever is there or ready, and however long an earlier season ran.
+  claim if result and @shortest > 0s and @longest > 0s {
+    @timed_season == today and @time_spent >= min(@shortest, @longest)
+  }
+
+  if @present.is_empty() { return false }
+  @clock(today) >= @longest or (@clock(today) >= @shortest and @unready(today).is_empty())
 }
 
 fn Gathering.count_tick(edit self, today: Date) {
@@ -81,11 +88,18 @@ pub fn forecast() -> Text {
   season = calendar.season(today).name
   shared_state.read(Green, green => {
     if green.is_due(today) { return "The {season} is ending." }
-    minutes = (green.time_left(today).round_up(1m) / 1m).with_noun("minute", "minutes")
     awaited = green.unready(today).map(name => capitalized(name)).join(", ")
+    if awaited.is_empty() {
+      seconds = rounded_up(min(green.shortest, green.longest) - green.clock(today), 1s)
+      return "The {season} ends in {seconds.with_noun("second", "seconds")}."
+    }
+
+    minutes = rounded_up(green.longest - green.clock(today), 1m).with_noun("minute", "minutes")
     "The {season} ends within {minutes}, or when these households are ready: {awaited}."
   })
 }
+
+fn rounded_up(time: Duration, unit: Duration) -> Int { time.round_up(unit) / unit }
 
 // If the change can't be saved, the season stays due, and the next tick tries again.
 fn ring_if_due() {

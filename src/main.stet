@@ -1,4 +1,4 @@
-// coats --listen HOST:PORT [--data DIR] [--season DURATION]
+// coats --listen HOST:PORT [--data DIR] [--season DURATION] [--shortest DURATION]
 //
 // The server for The Cousins' Coats. README.md says how to play.
 import cli
@@ -21,6 +21,7 @@ data Options is cli.Cli {
   listen: net.Address,         // where players connect
   data: cli.File?,             // the folder that holds the village (data by default)
   season: SeasonLength = 10m,  // the longest that a season lasts
+  shortest: Duration = 10s,    // the shortest that a season lasts, unless --season is shorter
 }
 
 // A season's end saves every worn coat as one change, and a coat's stories have no limit. If that
@@ -45,7 +46,7 @@ fn main() {
   options = cli.read<Options>("coats")
   folder: Path = options.data?.path() else "data"
   with saved_state.Store = database.open_in(folder, store_options),
-      bell.Green = bell.new(options.season) {
+      bell.Green = bell.new(shortest: options.shortest, longest: options.season) {
     database.upkeep().run(() => run_listener(options))
   }
 }

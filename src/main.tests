@@ -13,7 +13,7 @@ fn with_options(options: Str, scenario: fn()) {
   scenarios.run(main, settings: arguments.words().list(), scenario)
 }
 
-fn with_server(scenario: fn()) { with_options("", scenario) }
+fn with_server(scenario: fn()) { with_options("--shortest 0s", scenario) }
 
 // Sends a line on the named connection, which stays open, and returns what arrives.
 fn send(connection: Str, line: Str) -> Text {
@@ -210,6 +210,36 @@ test "a season lasts ten seconds, however often its players say `ready`" {
     wait_until(began + 30s)
     expect send("birch", "time")
       == "The winter ends within 10 minutes, or when these households are ready: Ash, Birch."
+  })
+}
+
+test "a household that connects while only the clock is awaited is awaited too" {
+  with_options("", () => {
+    _ = join("ash")
+    expect send("ash", "ready") == "You're ready. The autumn ends in 10 seconds."
+    _ = join("birch")
+    wait(20s)
+    expect send("ash", "time").ends_with("ready: Birch.")
+    expect send("birch", "ready").starts_with("You're ready. The autumn is ending.\n\n* Winter")
+  })
+}
+
+test "the wait is the shorter of `--shortest` and `--season`, rounded up" {
+  options =
+    each("--shortest 3s", "--shortest 2500ms", "--season 3s", "--season 2001ms --shortest 1h")
+  with_options(options, () => {
+    _ = join("ash")
+    expect send("ash", "ready") == "You're ready. The autumn ends in 3 seconds."
+    expect receive("ash") == ""
+    expect receive("ash").starts_with("* Winter of year 1.")
+  })
+}
+
+test "a negative shortest time is refused" {
+  scenarios.run(main, autostart: false, () => {
+    ended = scenarios.run_command("--listen 127.0.0.1:8090 --shortest -1s")
+    expect ended.exit_code == 2
+    expect ended.stderr.contains("--shortest has to be a length of time")
   })
 }
 

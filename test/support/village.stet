@@ -66,7 +66,7 @@ pub fn pass_year(edit clients: List<Client>) {
 // Runs `play` while the server is up.
 pub fn with_server<E>(play: fn() fails E) {
   program = Env.get("PROGRAM") else panic("PROGRAM isn't set")
-  command = exec.any_program(program, ["--listen", "127.0.0.1:{port()}"])
+  command = exec.any_program(program, ["--listen", "127.0.0.1:{port()}", "--shortest", "0s"])
   :started(server) = exec.start(command, exec.Start { output: :pipe, error: :inherit })
     else panic("the server didn't start")
   if Exec.stream(server, :output)?.next() is none { panic("the server didn't start") }
