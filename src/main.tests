@@ -303,6 +303,41 @@ test "no season ends before its shortest time, whatever players do" {
   })
 }
 
+fn all_say_ready(seasons: Int) {
+  for _ in 0..seasons {
+    for name in ["ash", "birch"] { _ = send(name, "ready") }
+    _ = receive("ash")
+  }
+}
+
+// Such as "0 of 3".
+fn snug_winters(connection: Str, name: Str) -> Text {
+  listing = send(connection, "village")
+  row = listing.lines().first_where(row => row.starts_with(name)) else panic("no row in: {listing}")
+  row.words().list().last_items(3).join(" ")
+}
+
+test "a household that says `ready` and leaves has its winter, and one that only looks doesn't" {
+  (line, winters) = each(("ready", "0 of 3"), ("look", "0 of 0"))
+  is_killed = each(false, true)
+  with_server(() => {
+    _ = join("ash")
+    way_back = join("birch")
+    all_say_ready(1)
+    for last in [line, "quit"] { _ = send("ash", last) }
+    if is_killed {
+      kill()
+      close("birch")
+      start([])
+      _ = send("birch", way_back)
+    }
+
+    _ = send("birch", "ready")
+    expect snug_winters("birch", "Ash") == winters
+    expect snug_winters("birch", "Birch") == "0 of 3"
+  })
+}
+
 test "a season's last fraction of a second counts as a minute" {
   with_options("--season 1500ms", () => {
     began = Clock.monotonic()
