@@ -4,7 +4,8 @@ import net
 import random { Rng }
 import tasks
 import server/scenarios { close, kill, power_loss, start, wait, write_bytes }
-import ./calendar
+import ./calendar { Season }
+import ./names { capitalized }
 
 with scenarios
 
@@ -244,7 +245,12 @@ test "a negative shortest time is refused" {
 }
 
 // Households that come, go and say `ready` at random, while the server is sometimes killed.
-type Crowd { rng: Rng, ways_back: Map<Text, Text>, connected: Set<Text> }
+type Crowd {
+  rng: Rng,
+  ways_back: Map<Text, Text>,
+  connected: Set<Text>,
+  told_ready: Set<(Text, Season)> = Set(),
+}
 
 fn Crowd.new(seed: Int) -> Crowd {
   names: List<Text> = ["ash", "birch"]
@@ -258,7 +264,12 @@ fn Crowd.say(edit self, name: Str, line: Str) -> Text {
     _ = send(name, @ways_back.get(name) else panic("it has joined"))
   }
 
-  send(name, line)
+  reply = send(name, line)
+  for season in Season.all {
+    if reply.contains("You're ready. The {season.name}") { @told_ready.add((name, season)) }
+  }
+
+  reply
 }
 
 fn Crowd.move(edit self) {
@@ -335,6 +346,29 @@ test "a household that says `ready` and leaves has its winter, and one that only
     _ = send("birch", "ready")
     expect snug_winters("birch", "Ash") == winters
     expect snug_winters("birch", "Birch") == "0 of 3"
+  })
+}
+
+// No season runs out of time here, so whoever is connected at its end has said `ready` too.
+test "a household lives through just the seasons that it was ready for, however it comes and goes" {
+  seed = each(0..4)
+  with_options("--shortest 2s", () => {
+    var date = calendar.first_autumn, crowd = Crowd(seed)
+    for _ in 0..200 {
+      crowd.move()
+      if saved_date() == Int(date) { continue }
+      opening = capitalized(calendar.describe(calendar.next(date)))
+      told = scenarios.stored_rows("news").filter(row => row.value.contains("{opening}."))
+      for name in crowd.ways_back.keys() {
+        was_ready = crowd.told_ready.swap_remove((name, calendar.season(date)))
+        has_just_joined = date == calendar.first_autumn
+        expect told.any(row => row.key.contains(name)) == (was_ready or has_just_joined)
+      }
+
+      date = calendar.next(date)
+    }
+
+    expect Int(date) >= Int(calendar.first_autumn) + 4
   })
 }
 
