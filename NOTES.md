@@ -2,7 +2,6 @@
 
 ## Open questions
 SPEC.md is a brief, so the commands and the numbers are this program's choices. These are the ones that the owner may want to change.
-- **What happens to a player who's away?** Time stands still for a household that changed nothing in a season and isn't connected at its end. Its children can fall behind the calendar. `ready` isn't a change, so a player who says it and leaves gets no credit for a snug winter, and escapes a cold one. It could count as one.
 - **May cloth enter the village?** Alterations never make it, but it does wear out. So each household arrives with three coats, and each autumn the pedlar gives one of any size to a household that has fewer than three.
 - **Should a household ever be removed?** None is, and a lost key can't be replaced. So the village can fill up for good. A newcomer who is cut off, or meets a disk fault, as they join may never see their key, and that name is then used up. Households that have long been away could be cleared.
 - **Is a household's news one of its things?** Here it isn't. A neighbour who makes and calls off offers, again and again, can push your 40 lines out in under a second. So can the lapse of 40 offers for one coat, and then even a connected player gets only the last 40 lines. News of offers could be kept apart from the rest.
@@ -39,7 +38,9 @@ Seasons
 - A winter is judged as it ends, before its own growth and wear. Unused evenings don't carry over.
 - A season ends when its time runs out, or when its clock has run for the shortest time, give or take a second, and every connected household is ready. An early `ready` is remembered, and a household that connects meanwhile is awaited too.
 - `time` and `ready` round up: to seconds if only the clock is awaited, and otherwise to minutes.
-- A season's clock runs only while someone is connected. A restart of the server starts it again, and forgets who was ready. A household that leaves and comes back has to say `ready` again.
+- A household lives through a season if it changed something in it, said `ready` in it, or is connected at its end. Leaving or a restart doesn't undo the first two. Time stands still for any other household, so its children can fall behind the calendar.
+- `ready` is refused if it can't be saved, or if its season ends first.
+- A season's clock runs only while someone is connected. A restart of the server starts it again, and a household that comes back, after that or after leaving, has to say `ready` again.
 
 Offers
 - An offer stays open until it's accepted or either side declines it. It lapses if one of its coats changes hands, is cut up or has a panel replaced.

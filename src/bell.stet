@@ -73,21 +73,28 @@ fn leave(name: Surname) {
 pub fn mark_ready(visit: Visit) -> Text {
   today = database.state().today
   name = visit.name
+
+  // Once this is saved, the household lives through the season even if it leaves.
+  if database.state().household(name).last_active != today {
+    _ = changes.save(:command(name, :ready(today)))
+  }
+
   shared_state.change(Green, (green, _) => {
     edit attendance = green.present.get(name) else panic("a Visit was counted when it began")
     attendance.ready_for_end_of = today
   })
 
-  reply = "You're ready. {forecast()}"
+  reply = "You're ready. {forecast(today)}"
   ring_if_due()
   reply
 }
 
-pub fn forecast() -> Text {
-  today = database.state().today
+// The season may have run out while a `ready` was being saved.
+pub fn forecast(today: Date) -> Text {
+  has_ended = database.state().today != today
   season = calendar.season(today).name
   shared_state.read(Green, green => {
-    if green.is_due(today) { return "The {season} is ending." }
+    if has_ended or green.is_due(today) { return "The {season} is ending." }
     awaited = green.unready(today).map(name => capitalized(name)).join(", ")
     if awaited.is_empty() {
       seconds = rounded_up(min(green.shortest, green.longest) - green.clock(today), 1s)

@@ -5,6 +5,7 @@ import ./names { Surname }
 import ./news
 import ./protocol { Action, Query }
 import ./rags
+import ./refusal { Refusal }
 import ./sewing
 import ./state { Household, State }
 import ./suggest
@@ -54,5 +55,7 @@ pub fn act(edit state: State, player: Surname, action: Action) -> Text {
     :propose(proposal) => swaps.propose(edit state, player, proposal)
     :accept(offer) => swaps.accept(edit state, player, offer)
     :decline(offer) => swaps.decline(edit state, player, offer)
+    // All that this saves is `last_active`. The bell gives the reply.
+    :ready(date) => if date == state.today { "" } else { fail Refusal.season_over(date) }
   }
 }

@@ -349,6 +349,44 @@ test "a household that says `ready` and leaves has its winter, and one that only
   })
 }
 
+test "a household that comes back has to say `ready` again" {
+  with_server(() => {
+    way_back = join("ash")
+    _ = join("birch")
+    all_say_ready(1)
+    for line in ["ready", "quit"] { _ = send("ash", line) }
+    _ = send("again", way_back)
+    expect send("birch", "ready").ends_with("ready: Ash.")
+  })
+}
+
+test "a `ready` that can't be saved is refused, and doesn't count" {
+  with_server(() => {
+    for name in ["ash", "birch"] { _ = join(name) }
+    all_say_ready(1)
+    scenarios.set_disk_fault(:full)
+    expect send("ash", "ready") == "No: the server couldn't save that. Try again later."
+    expect send("ash", "time").ends_with("ready: Ash, Birch.")
+  })
+}
+
+test "a `ready` that comes while a season's end is being saved counts for neither season" {
+  with_server(() => {
+    way_back = join("ash")
+    _ = join("birch")
+    all_say_ready(1)
+    close("ash")
+    _ = send("birch", "cutup c6")
+    scenarios.set_disk_fault(:slow(1s))
+    _ = write_bytes("birch", "ready\n", 100ms)
+
+    _ = send("again", way_back)
+    expect write_bytes("again", "ready\n", 5s).bytes() == "No: the winter has just ended.\n\n"
+    expect send("again", "time").ends_with("ready: Birch, Ash.")
+    expect snug_winters("again", "Ash") == "0 of 0"
+  })
+}
+
 // No season runs out of time here, so whoever is connected at its end has said `ready` too.
 test "a household lives through just the seasons that it was ready for, however it comes and goes" {
   seed = each(0..4)

@@ -1,4 +1,5 @@
 // Turns a player's line into a request.
+import ./calendar { Date }
 import ./cloth { Cm }
 import ./measures { Seam }
 import ./names { ClothId, CoatId, OfferId, Part, Surname }
@@ -30,6 +31,7 @@ pub type Action =
   | propose(Proposal)
   | accept(OfferId)
   | decline(OfferId)
+  | ready(Date)  // The bell makes this one, as it knows which season was meant.
 
 pub type Request =
   | help

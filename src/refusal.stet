@@ -1,4 +1,5 @@
 // Why a command was refused. A refused command changes nothing.
+import ./calendar { Date }
 import ./measures { Seam }
 import ./names { capitalized, ClothId, CoatId, OfferId, Part, Surname }
 
@@ -34,6 +35,7 @@ pub type Refusal =
   | not_offered_to_you(OfferId)
   | snowed_in
   | no_free_peg(Surname)
+  | season_over(Date)
 
 pub fn Refusal.explain(self) -> Text {
   match self {
@@ -72,5 +74,6 @@ pub fn Refusal.explain(self) -> Text {
     :not_offered_to_you(id) => "offer {id} wasn't made to you."
     :snowed_in => "snow has closed the lanes until spring."
     :no_free_peg(name) => "the {capitalized(name)} household has no peg for another coat."
+    :season_over(date) => "the {calendar.season(date).name} has just ended."
   }
 }

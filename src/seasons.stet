@@ -28,7 +28,7 @@ table opening(season: Season) -> Str {
 }
 
 // Ends the season `date`, unless it has ended already. Time stands still for a household that isn't
-// `present` and did nothing all season, so that nobody comes back to a house full of rags.
+// `present` and wasn't active all season, so that nobody comes back to a house full of rags.
 pub fn end(edit state: State, date: Date, present: [Surname], edit rng: Rng) {
   claim conduct.keeps_stories(old state, state)
   claim conduct.accounts_for_cloth(old state, state)

@@ -13,8 +13,8 @@ pub data Household {
   key_hash: [u8; 32],
   children: List<Child>,  // eldest first
   evenings: Size,         // left for sewing this season
-  last_active: Date,
-  winters: Size = 0,  // one for each child in each winter
+  last_active: Date,      // when it last changed something, or said `ready`
+  winters: Size = 0,      // one for each child in each winter
   snug_winters: Size = 0,
 }
 

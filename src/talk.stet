@@ -179,7 +179,7 @@ fn respond(visit: Visit, line: Str) -> Text? {
     :help => protocol.help()
     :quit => none
     :ready => bell.mark_ready(visit)
-    :time => bell.forecast()
+    :time => bell.forecast(database.state().today)
     :query(query) => commands.answer(database.state(), player, query)
     :action(action) => changes.save(:command(player, action))
     :join(_) | :enter(_, _) => "No: you already have a household."
