@@ -478,6 +478,53 @@ test "a coat that's offered to two neighbours goes to just one, if both accept a
   })
 }
 
+// Birch asks for Ash's c1 and calls that off, 30 times.
+fn pester(first_offer: Int) {
+  for offer in first_offer..first_offer + 30 { _ = send("birch", "ask c1\ndecline {offer}") }
+}
+
+fn news_on_return(way_back: Str) -> Text {
+  _ = send("again", way_back)
+  heard = send("again", "news")
+  close("again")
+  heard
+}
+
+test "a neighbour's offers push out only older news of offers" {
+  with_server(() => {
+    way_back = join("ash")
+    _ = join("birch")
+    all_say_ready(2)
+    var expected = send("ash", "news")
+    _ = send("ash", "quit")
+    pester(1)
+
+    for offer in 11..=30 {
+      expected.add("\nOffer {offer}: Birch asks Ash for c1.")
+      expected.add(" Type `accept {offer}` or `decline {offer}`.")
+      expected.add("\nBirch has called off offer {offer}.")
+    }
+
+    expect news_on_return(way_back) == expected
+    start([])
+    expect news_on_return(way_back) == expected
+  })
+}
+
+test "that my offer was accepted outlasts any news of offers" {
+  with_server(() => {
+    way_back = join("ash")
+    _ = join("birch")
+    for line in ["give c3 birch", "quit"] { _ = send("ash", line) }
+    _ = send("birch", "accept 1")
+    pester(2)
+
+    heard = news_on_return(way_back)
+    expect heard.lines().size == 41
+    expect heard.lines()[0] == "Offer 1 is accepted. c3 goes to Birch."
+  })
+}
+
 // A test that calls this runs many times, each with a different crash, power loss or disk fault.
 fn send_through_faults(connection: Str, line: Str) -> Text {
   reply = simulate(() => send(connection, line))
