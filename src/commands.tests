@@ -3,6 +3,7 @@
 import ./cloth { Cloth, Wearer }
 import ./names { ClothId, CoatId }
 import ./playing { Game }
+import ./state { Offer }
 
 const surnames = ["bramble", "thistle", "nettle"]
 
@@ -87,12 +88,13 @@ fn check_wearers(state: State) {
   }
 }
 
+fn accepted_offer(before: State, line: Str) -> Offer? {
+  before.offers.get(names.OfferId(try line.strip_prefix("accept ")?.to_int()))
+}
+
 // The only thing of a neighbour's that a line may touch is a coat that they offered to the player.
 fn check_neighbours(before: State, after: State, player: Surname, line: Str) {
-  accepted = line.strip_prefix("accept ")
-      ?.to_int()
-      .map(number => before.offers.get(names.OfferId(number)))
-    else none
+  accepted = accepted_offer(before, line)
   for (id, kept) in before.coats.all().to_list() {
     if kept.owner == player or after.coats.get(id) == kept { continue }
     expect accepted is some(offer)
@@ -134,6 +136,36 @@ fn check_offers(before: State, after: State) {
   }
 }
 
+// A household's lines about offers being made, called off or lapsing, and then its other lines.
+fn news_by_kind(state: State, name: Surname) -> (List<Text>, List<Text>) {
+  var of_offers = List<Text>(), others = List<Text>()
+  for line in answer(state, name, :news).trim_prefix("There's no news yet.").lines() {
+    if ["Type `accept", "has called off", " is off, as "].any(words => line.contains(words)) {
+      of_offers.push(line)
+    } else {
+      others.push(line)
+    }
+  }
+
+  (of_offers, others)
+}
+
+// Each kind has the last 40 of its old lines and its new ones. Apart from news of offers, all that
+// a line can add is that it accepted one.
+fn check_news(before: State, after: State, line: Str, reply: Str) {
+  for name in before.households.all().keys() {
+    (old_offers, old_others) = news_by_kind(before, name)
+    (offers, others) = news_by_kind(after, name)
+    expect offers == (old_offers + offers.filter(told => not old_offers.has(told))).last_items(40)
+
+    if not reply.starts_with("No:") and accepted_offer(before, line)?.from == name {
+      expect others == (old_others + [reply]).last_items(40)
+    } else {
+      expect others == old_others
+    }
+  }
+}
+
 test "the rules hold through years of random play" {
   var game = playing.new(each(0..8), surnames), accepted = Set<Text>()
   for turn in 1..=800 {
@@ -146,6 +178,7 @@ test "the rules hold through years of random play" {
     check_neighbours(before, game.state, player, line)
     check_own_household(before, game.state, player, line, reply)
     check_offers(before, game.state)
+    check_news(before, game.state, line, reply)
     if turn % 25 == 0 { game.end_season(surnames) }
     check_wearers(game.state)
   }
