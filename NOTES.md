@@ -4,7 +4,6 @@
 SPEC.md is a brief, so the commands and the numbers are this program's choices. These are the ones that the owner may want to change.
 - **May cloth enter the village?** Alterations never make it, but it does wear out. So each household arrives with three coats, and each autumn the pedlar gives one of any size to a household that has fewer than three.
 - **Should a household ever be removed?** None is, and a lost key can't be replaced. So the village can fill up for good. A newcomer who is cut off, or meets a disk fault, as they join may never see their key, and that name is then used up. Households that have long been away could be cleared.
-- **Is a household's news one of its things?** Here it isn't. A neighbour who makes and calls off offers, again and again, can push your 40 lines out in under a second. So can the lapse of 40 offers for one coat, and then even a connected player gets only the last 40 lines. News of offers could be kept apart from the rest.
 - **Should an offer lapse when its coat gets worse?** Here it doesn't. A neighbour can keep your swap open while you're away, wear their coat to four holes, and then accept. It could lapse at a new hole, or after a year.
 
 ## What must always hold
@@ -15,6 +14,7 @@ SPEC.md is a brief, so the commands and the numbers are this program's choices. 
 5. Nobody else can touch my household's things (its key, children, evenings, coats and bag), and a coat leaves only when both households agree.
 6. What the server has confirmed is still there after a crash, and a swap is never half done.
 7. No season ends before its shortest time, whatever players type.
+8. Offers that are made, called off or lapse never cost me a line of my other news.
 
 ## Other rules
 Fit
@@ -46,7 +46,11 @@ Offers
 - An offer stays open until it's accepted or either side declines it. It lapses if one of its coats changes hands, is cut up or has a panel replaced.
 - A household may have 10 offers of its own open, and 12 coats. A coat that's handed over comes off its wearer.
 
+News
+- A household keeps its last 40 lines about offers being made, called off or lapsing, and separately its last 40 other lines. That its offer was accepted is one of the other lines, and so is all news that was saved before the two were kept apart.
+- `news` shows both kinds together, in the order they happened. If over 40 offers lapse at once, even a connected player hears of just the last 40.
+
 Connections
 - The village has 200 households. An Internet address, or an IPv6 /48, may try to found 10 a day, and a restart forgets the count. A local address has no limit.
 - Commands ignore case. A line may have 256 bytes, and a longer one closes the connection. So do 30 silent minutes, a wrong key, and a line that isn't a command from someone who hasn't joined or entered.
-- Anyone in the village may look at any household, coat or history. A household keeps its last 40 lines of news.
+- Anyone in the village may look at any household, coat or history.

@@ -7,6 +7,7 @@ import ./children { Child }
 import ./cloth { Cloth }
 import ./coats { Coat }
 import ./names { ChildId, ClothId, CoatId, OfferId, Surname }
+import ./news { Lines }
 import ./refusal { Refusal }
 
 pub data Household {
@@ -70,7 +71,8 @@ pub type State {
   pub coats: store.Table<CoatId, Kept, store.InMemory, CoatIndexes> = store.Table(),
   pub scraps: store.Table<ClothId, Scrap, store.InMemory, ScrapIndexes> = store.Table(),
   pub offers: store.Table<OfferId, Offer, store.InMemory, OfferIndexes> = store.Table(),
-  pub news: store.Table<(Surname, Int), Text> = store.Table(),
+  pub news: Lines = store.Table(),
+  pub offer_news: Lines = store.Table(),
   // The area of all the coats that ever came into the village, in square centimetres.
   pub readonly cloth_brought: Int = 0,
   last_child_id: Int = 0,

@@ -34,7 +34,11 @@ pub fn propose(edit state: State, player: Surname, proposal: Proposal) -> Text {
 
   id = state.new_offer_id()
   state.offers.insert(id, offer)
-  news.tell(edit state, offer.to, "{describe(id, offer)} Type `accept {id}` or `decline {id}`.")
+  news.tell_of_offer(
+    edit state,
+    offer.to,
+    "{describe(id, offer)} Type `accept {id}` or `decline {id}`.",
+  )
   describe(id, offer)
 }
 
@@ -103,7 +107,7 @@ pub fn decline(edit state: State, player: Surname, id: OfferId) -> Text {
   if player != offer.from and player != offer.to { fail Refusal.not_offered_to_you(id) }
   state.offers.remove(id)
   other = if player == offer.from { offer.to } else { offer.from }
-  news.tell(edit state, other, "{capitalized(player)} has called off offer {id}.")
+  news.tell_of_offer(edit state, other, "{capitalized(player)} has called off offer {id}.")
   "Offer {id} is off."
 }
 
@@ -123,7 +127,7 @@ pub fn drop_offers_of(edit state: State, coat: CoatId, reason: Str) {
 
     state.offers.remove(id)
     for name in [offer.from, offer.to] {
-      news.tell(edit state, name, "Offer {id} is off, as c{coat} {reason}.")
+      news.tell_of_offer(edit state, name, "Offer {id} is off, as c{coat} {reason}.")
     }
   }
 }
