@@ -1,3 +1,4 @@
+import ./names { Part }
 import ./playing { Game }
 
 fn new_game() -> Game { playing.new(1, ["bramble", "thistle", "nettle"]) }
@@ -46,6 +47,36 @@ test "an offer lapses if its coat goes elsewhere, is cut up or loses a panel" {
   _ = game.play("bramble", each("accept 2", "cutup c3", "replace c3 left s3"))
   expect game.play("thistle", "accept 1") == "No: offer 1 isn't open."
   expect game.play("thistle", "news").contains("Offer 1 is off, as c3 has")
+}
+
+// Leaves a panel of a coat 99% worn.
+fn wear_thin(edit game: Game, id: Int, part: Part) {
+  var coat = game.state.coats.get(CoatId(id))?.coat else panic("no such coat")
+  while coat.panel(part).wear() < 99 { coat.rub(part, 1) }
+  game.state.put_coat(coat)
+}
+
+test "an offer lapses when its coat gets a new hole" {
+  var game = playing.new(1, ["ash", "birch"])
+  wear_thin(edit game, 4, :left)
+  for line in ["undress lottie", "swap c1 c4"] { _ = game.play("ash", line) }
+  for _ in 0..2 {
+    game.end_season(["birch"])
+    for name in ["ash", "birch"] {
+      expect game.play(name, "news").count("Offer 1 is off, as c4 has a new hole.") == 1
+    }
+  }
+
+  expect game.play("birch", "accept 1") == "No: offer 1 isn't open."
+  expect owner(game, 1) == "ash"
+}
+
+test "old holes and a moved seam leave an offer open" {
+  var game = playing.new(1, ["ash", "birch"])
+  _ = game.play("ash", "swap c3 c6")
+  for _ in 0..4 { game.end_season(["ash", "birch"]) }
+  expect game.play("birch", "letout c6 hem 1").starts_with("The length of c6 is now")
+  expect game.play("birch", "accept 1") == "Offer 1 is accepted. c3 goes to Birch. c6 goes to Ash."
 }
 
 test "an offer waits out the winter" {
