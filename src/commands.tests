@@ -1,6 +1,7 @@
 // Plays long random games, and checks the rules in NOTES.md after every line. These checks look at
 // the whole village, and share no code with the store's rules.
 import ./cloth { Cloth, Wearer }
+import ./coats { Coat }
 import ./names { ClothId, CoatId }
 import ./playing { Game }
 import ./state { Offer }
@@ -124,14 +125,21 @@ fn check_own_household(before: State, after: State, player: Surname, line: Str, 
   expect now == Household { ..was, evenings: was.evenings - cost, last_active: now.last_active }
 }
 
-// What a neighbour agreed to is still on offer: each coat has the same owner and the same panels.
+fn holed_pieces(coat: Coat) -> List<ClothId> {
+  coat.pieces().filter(piece => piece.wear == 100).map(piece => piece.id)
+}
+
+// What a neighbour agreed to is still on offer: each coat has the same owner and the same panels,
+// and no piece of it has worn through.
 fn check_offers(before: State, after: State) {
   for (id, offer) in after.offers.all().to_list() {
     for (coat, owner) in [(offer.gives, offer.from), (offer.wants, offer.to)] {
       kept = after.coats.get(coat else continue) else panic("offer {id} has outlived its coat")
       expect kept.owner == owner
+      was = before.kept(kept.coat.id).coat
       expect kept.coat.panels.map(panel => panel.cloth.id)
-        == before.kept(kept.coat.id).coat.panels.map(panel => panel.cloth.id)
+        == was.panels.map(panel => panel.cloth.id)
+      expect holed_pieces(kept.coat) == holed_pieces(was)
     }
   }
 }
@@ -179,7 +187,12 @@ test "the rules hold through years of random play" {
     check_own_household(before, game.state, player, line, reply)
     check_offers(before, game.state)
     check_news(before, game.state, line, reply)
-    if turn % 25 == 0 { game.end_season(surnames) }
+    if turn % 25 == 0 {
+      last_evening = copy game.state
+      game.end_season(surnames)
+      check_offers(last_evening, game.state)
+    }
+
     check_wearers(game.state)
   }
 
