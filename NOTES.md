@@ -4,7 +4,6 @@
 SPEC.md is a brief, so the commands and the numbers are this program's choices. These are the ones that the owner may want to change.
 - **May cloth enter the village?** Alterations never make it, but it does wear out. So each household arrives with three coats, and each autumn the pedlar gives one of any size to a household that has fewer than three.
 - **Should a household ever be removed?** None is, and a lost key can't be replaced. So the village can fill up for good. A newcomer who is cut off, or meets a disk fault, as they join may never see their key, and that name is then used up. Households that have long been away could be cleared.
-- **Should an offer lapse when its coat gets worse?** Here it doesn't. A neighbour can keep your swap open while you're away, wear their coat to four holes, and then accept. It could lapse at a new hole, or after a year.
 
 ## What must always hold
 1. Sewing never makes cloth, and never loses any.
@@ -15,6 +14,7 @@ SPEC.md is a brief, so the commands and the numbers are this program's choices. 
 6. What the server has confirmed is still there after a crash, and a swap is never half done.
 7. No season ends before its shortest time, whatever players type.
 8. Offers that are made, called off or lapse never cost me a line of my other news.
+9. My offer never brings me a coat with a hole that was worn in it after I made the offer.
 
 ## Other rules
 Fit
@@ -43,7 +43,8 @@ Seasons
 - A season's clock runs only while someone is connected. A restart of the server starts it again, and a household that comes back, after that or after leaving, has to say `ready` again.
 
 Offers
-- An offer stays open until it's accepted or either side declines it. It lapses if one of its coats changes hands, is cut up or has a panel replaced.
+- An offer stays open until it's accepted or either side declines it. It lapses if one of its coats changes hands, is cut up, has a panel replaced or gets a new hole, also where a patch wears through. Both households are told once, even if they're away.
+- Lesser wear, old holes, turning, patching and moving a seam leave an offer open. In a village that was saved before offers lapsed at a hole, the holes that it already had count as old.
 - A household may have 10 offers of its own open, and 12 coats. A coat that's handed over comes off its wearer.
 
 News

@@ -82,6 +82,10 @@ pub fn rules_for(change: Change, before: State, after: State, edit tx: saved_sta
   )
   proved require kept_offers
 
+  kept_fresh =
+    tx.keeps_rule("no offer outlives a new hole", consent.holes_end_offers(before, after))
+  proved require kept_fresh
+
   kept_swap =
     tx.keeps_rule("a swap is never half done", consent.swap_is_whole(before, after, change))
   proved require kept_swap

@@ -1,7 +1,8 @@
 // Tests that a change touches only what its maker has a right to. Like audit's, they read only the
 // rows that changed, and don't rely on the code that carries out a command.
 import ./changes { Change }
-import ./names { CoatId, OfferId, Surname }
+import ./cloth
+import ./names { CoatId, OfferId, Part, Surname }
 import ./state { Kept, Offer, Scrap, State }
 
 // A household's row holds its key, its children and its evenings.
@@ -35,9 +36,15 @@ pub fn bags_are_respected(before: State, after: State, change: Change) -> Bool {
 }
 
 // An open offer stands for its maker's consent, so nobody else can make one, and its terms are
-// fixed. It's ended by one of its two households, or by a change to one of the player's coats.
+// fixed. It's ended by one of its two households, by a change to one of the player's coats, or by a
+// season that wears a hole in one of its coats.
 pub fn offers_are_respected(before: State, after: State, change: Change) -> Bool {
   after.offers.all_changes(before.offers, (_, was, now) => {
+    if change is :season_end(_, _) {
+      (some(offer), none) = (was, now) else return false
+      return gets_a_hole(offer.gives, before, after) or gets_a_hole(offer.wants, before, after)
+    }
+
     :command(player, _) = change else return false
     match (was, now) {
       (none, _) => now?.from == player
@@ -47,6 +54,13 @@ pub fn offers_are_respected(before: State, after: State, change: Change) -> Bool
         or is_owned_by(offer.gives, player, before, after)
         or is_owned_by(offer.wants, player, before, after)
     }
+  })
+}
+
+// Nobody agreed to a hole that came after their offer.
+pub fn holes_end_offers(before: State, after: State) -> Bool {
+  after.coats.all_changes(before.coats, (id, was, now) => {
+    was is none or not has_new_hole(was, now) or after.offers.count_by(it => it.coat, id) == 0
   })
 }
 
@@ -77,6 +91,18 @@ fn is_as_offered(offer: Offer, id: CoatId, earlier: Kept, later: Kept) -> Bool {
   (is_given or is_wanted)
     and later.coat.size == earlier.coat.size
     and later.coat.panels == earlier.coat.panels
+}
+
+fn gets_a_hole(coat: CoatId?, before: State, after: State) -> Bool {
+  coat is some(id) and has_new_hole(before.coats.get(id), after.coats.get(id))
+}
+
+pub fn has_new_hole(was: Kept?, now: Kept?) -> Bool {
+  Part.all.any(part => is_holed(now, part) and not is_holed(was, part))
+}
+
+pub fn is_holed(row: Kept?, part: Part) -> Bool {
+  row is some(kept) and kept.coat.panel(part).wear() == cloth.worn_through
 }
 
 fn is_in_bag_of(row: Scrap?, player: Surname) -> Bool {

@@ -141,3 +141,22 @@ test "an offer can't be forged, reworded or called off by an outsider" {
     expect broken_by(change, state => state.offers.remove(OfferId(1))) == offer_rule
   }
 }
+
+test "a season ends an offer if it wears a hole in one of its coats, and only then" {
+  (coat, is_offered) = each((2, true), (4, true), (1, false))
+  (amount, makes_hole) = each((100, true), (1, false))
+  is_ended = each(true, false)
+  broken = broken_by(playing.a_season(), state => {
+    _ = state.coats.update(CoatId(coat), kept => {
+      for part in Part.all { kept.coat.rub(part, amount) }
+    })
+
+    if is_ended { state.offers.remove(OfferId(1)) }
+  })
+
+  expect broken == match (is_offered and makes_hole, is_ended) {
+    (true, false) => "no offer outlives a new hole"
+    (false, true) => offer_rule
+    else => "nothing"
+  }
+}

@@ -525,6 +525,26 @@ test "that my offer was accepted outlasts any news of offers" {
   })
 }
 
+test "however many offers lapse at once, a connected player hears all of the other news" {
+  with_server(() => {
+    _ = join("ash")
+    for number, letter in "abcdefghijkl".char_list() {
+      name = "new{letter}"
+      _ = join(name)
+      for coat in 3 * number + 4..3 * number + 7 { _ = send(name, "swap c{coat} c1") }
+      _ = send(name, "ask c1\nquit")
+    }
+
+    // c1 has a panel that's 85% worn, so even the gentlest child holes it within two years.
+    var heard = ""
+    for _ in 0..8 { heard += "{send("ash", "ready")}\n" }
+    expect heard.count("is off, as c1 has a new hole.") == 40
+    expect heard.contains("of c1 is holed.") and heard.count(" of year ") == 8
+    for line in send("ash", "news").lines() { expect heard.contains("* {line}\n") }
+    expect send("ash", "offers") == "You have no offers open."
+  })
+}
+
 // A test that calls this runs many times, each with a different crash, power loss or disk fault.
 fn send_through_faults(connection: Str, line: Str) -> Text {
   reply = simulate(() => send(connection, line))

@@ -10,6 +10,7 @@ import ./measures
 import ./names { capitalized, Part, Surname }
 import ./news
 import ./state { Household, State }
+import ./swaps
 import ./views
 import ./cloth
 
@@ -112,7 +113,7 @@ fn pass_season(edit state: State, name: Surname, edit child: Child, season: Seas
   }
 
   var coat = state.coat_on(child) else return
-  wear_out(edit state, name, edit coat, child, season)
+  has_new_hole = wear_out(edit state, name, edit coat, child, season)
   if not measures.can_get_into(coat.size, child.size) {
     coat.take_off()
     news.tell(edit state, name, "{child.title()} can't get into c{coat.id} any more.")
@@ -125,16 +126,26 @@ fn pass_season(edit state: State, name: Surname, edit child: Child, season: Seas
   }
 
   state.put_coat(coat)
+  if has_new_hole { swaps.drop_offers_of(edit state, coat.id, "has a new hole") }
 }
 
-fn wear_out(edit state: State, name: Surname, edit coat: Coat, child: Child, season: Season) {
+// Returns whether a panel or a patch wore through.
+fn wear_out(
+  edit state: State,
+  name: Surname,
+  edit coat: Coat,
+  child: Child,
+  season: Season,
+) -> Bool {
   claim coat.holds_all_of(old coat)
   claim coat.id == old coat.id and coat.area() == (old coat).area()
 
+  var has_new_hole = false
   for part in Part.all {
     was = cloth.condition(coat.panel(part).wear())
     coat.rub(part, child.habit.rubs[Int(part)] * harshness(season) / 2)
     now = cloth.condition(coat.panel(part).wear())
+    if now != was and now is :holed { has_new_hole = true }
     if now != was and now is :threadbare | :holed {
       news.tell(
         edit state,
@@ -143,6 +154,8 @@ fn wear_out(edit state: State, name: Surname, edit coat: Coat, child: Child, sea
       )
     }
   }
+
+  has_new_hole
 }
 
 // A child who leaves makes room for a small one, so a household always has three.

@@ -71,6 +71,37 @@ test "an offer lapses when its coat gets a new hole" {
   expect owner(game, 1) == "ash"
 }
 
+test "an offer of any kind lapses just once, however many holes its coats get" {
+  var game = playing.new(1, ["ash", "birch"])
+  for part in Part.all {
+    for coat in [1, 4] { wear_thin(edit game, coat, part) }
+  }
+
+  _ = game.play("ash", each("give c1 birch", "ask c4", "swap c1 c4", "swap c1 c6"))
+  game.end_season([])
+  for name in ["ash", "birch"] { expect game.play(name, "news").count("Offer 1 is off") == 1 }
+  expect game.play("ash", "offers") == "You have no offers open."
+}
+
+test "turning, patching and lesser wear leave an offer open, until the patch wears through" {
+  var game = playing.new(1, ["ash", "birch"])
+  coat = game.state.kept(CoatId(2)).coat
+  holed = Part.all.first_where(part => coat.panel(part).wear() == 100) else panic("c2 has a hole")
+  for line in ["ask c1", "ask c2"] { _ = game.play("birch", line) }
+  for line in ["turn c1 front", "cutup c3", "patch c2 {holed.name} s11"] {
+    expect game.play("ash", line).starts_with("You ")
+  }
+
+  game.end_season(["ash"])
+  expect game.state.offers.size() == 2
+
+  wear_thin(edit game, 2, holed)
+  game.end_season(["ash"])
+  expect game.state.kept(CoatId(2)).coat.holes() == coat.holes()
+  expect game.play("birch", "offers") == "Offer 1: Birch asks Ash for c1."
+  expect game.play("birch", "news").ends_with("Offer 2 is off, as c2 has a new hole.")
+}
+
 test "old holes and a moved seam leave an offer open" {
   var game = playing.new(1, ["ash", "birch"])
   _ = game.play("ash", "swap c3 c6")
