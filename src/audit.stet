@@ -3,6 +3,7 @@
 import ./calendar
 import ./changes { Change }
 import ./cloth { Cloth }
+import ./news { Lines }
 import ./state { Kept, State }
 
 pub fn cloth_adds_up(before: State, after: State) -> Bool {
@@ -67,4 +68,20 @@ fn has_its_past(piece: Cloth, before: State, after: State) -> Bool {
 
 fn continues(later: Cloth, earlier: Cloth) -> Bool {
   later.story.first_items(earlier.story.size) == earlier.story
+}
+
+// News is only added at the end, and only pushes out the oldest lines of a kind that's full.
+pub fn news_is_kept(before: State, after: State) -> Bool {
+  lines_are_kept(before.news, after.news, before)
+    and lines_are_kept(before.offer_news, after.offer_news, before)
+}
+
+fn lines_are_kept(earlier: Lines, later: Lines, before: State) -> Bool {
+  later.all_changes(earlier, (key, was, now) => match (was, now) {
+    (none, _) => before.news.all().under(key.0).from(key).count() == 0
+      and before.offer_news.all().under(key.0).from(key).count() == 0
+    (some(_), some(_)) => false
+    (some(_), none) => later.all().under(key.0).before(key).count() == 0
+      and later.count_under(key.0) >= news.kept_lines
+  })
 }

@@ -8,7 +8,7 @@ import ./state { State }
 
 pub type Lines = store.Table<(Surname, Int), Text>
 
-const kept_lines = 40  // of each kind
+pub const kept_lines = 40  // of each kind
 
 pub fn latest_number(state: State, name: Surname) -> Int {
   max(latest_in(state.news, name), latest_in(state.offer_news, name))

@@ -32,3 +32,13 @@ test "a village saved with just one kind of news keeps it all, as other lines" {
   _ = game.play("thistle", "accept 31")
   expect game.play("bramble", "news").starts_with("{saved[1..].join("\n")}\nOffer 11: ")
 }
+
+test "a neighbour's donation leaves my news exactly as it was" {
+  var game = playing.new(1, ["ash", "birch"])
+  for _ in 0..2 { game.end_season(["ash", "birch"]) }
+  heard = game.play("ash", "news")
+  _ = game.play("birch", "cutup c6")
+  [scrap] = game.state.scraps.all_with_key(it => it.bag, "birch").keys() else panic("one scrap")
+  expect game.play("birch", "donate s{scrap}").contains("is in the village basket")
+  expect game.play("ash", "news") == heard
+}

@@ -1,4 +1,4 @@
-// These tests break the rules about cloth on purpose, which the commands never do.
+// These tests break the rules about cloth and news on purpose, which the commands never do.
 import ./changes { Change }
 import ./cloth { Wearer }
 import ./heirlooms
@@ -94,4 +94,45 @@ test "cloth that's added to an old coat can't be passed off as brought in" {
   ] {
     expect playing.broken_rule(change, before, after) == outside_rule
   }
+}
+
+// The Brambles have 40 lines of each kind, and the odd numbers are about offers.
+fn may_edit_news(make_edit: fn(edit State)) -> Bool {
+  var before = playing.new(1, ["bramble", "thistle"]).state
+  for _ in 0..40 {
+    news.tell_of_offer(edit before, "bramble", "An offer.")
+    news.tell(edit before, "bramble", "Snow.")
+  }
+
+  var after = copy before
+  make_edit(edit after)
+  playing.broken_rule(:command("thistle", :donate(ClothId(23))), before, after) is none
+}
+
+test "news can be added, however much comes at once" {
+  count = each(1, 40, 100)
+  expect may_edit_news(state => {
+    for _ in 0..count { news.tell_of_offer(edit state, "bramble", "Another offer.") }
+    news.tell(edit state, "bramble", "More snow.")
+  })
+}
+
+test "a line of news can't be deleted, reworded or slipped in among older ones" {
+  expect not may_edit_news(state => match each(0..6) {
+    0 => state.news.remove(("bramble", each(2, 40, 80)))
+    1 => state.offer_news.remove(("bramble", each(1, 41, 79)))
+    2 => _ = state.news.remove_range(:all)
+    3 => state.news.put(("bramble", 80), "Sun.")
+    4 => state.news.put(("bramble", 3), "Sun.")
+    else => state.offer_news.put(("bramble", 80), "Another offer.")
+  })
+}
+
+test "a new line pushes out only the oldest of its own kind" {
+  (lost, is_fair) = each((2, true), (4, false), (1, false))
+  expect may_edit_news(state => {
+    state.news.insert(("bramble", 81), "More snow.")
+    state.news.remove(("bramble", lost))
+    state.offer_news.remove(("bramble", lost))
+  }) == is_fair
 }
