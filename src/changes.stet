@@ -41,6 +41,8 @@ pub fn apply(change: Change, edit state: State, edit tx: saved_state.Tx, edit rn
     conduct.cloth_in(state) == conduct.cloth_in(old state)
   }
 
+  claim if succeeds { conduct.keeps_offers_fresh(old state, state) }
+
   // No command or arrival moves the calendar.
   claim if succeeds and change is not :season_end(_, _) { state.today == old state.today }
 
@@ -52,6 +54,7 @@ pub fn apply(change: Change, edit state: State, edit tx: saved_state.Tx, edit rn
     :season_end(date, present) => seasons.end(edit state, date, present, edit rng)
   }
 
+  prove conduct.keeps_offers_fresh(before, state)
   rules_for(change, before, state, edit tx)
   reply
 }

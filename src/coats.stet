@@ -102,7 +102,13 @@ pub fn Coat.alter(edit self, seam: Seam, cm: Int) {
 // Only the top layer takes any wear, so it decides a panel's condition.
 pub fn Panel.wear(self) -> Wear { @patches.last()?.wear else @cloth.wear }
 
+pub fn Coat.is_holed(self, part: Part) -> Bool { @panel(part).wear() == cloth.worn_through }
+
 pub fn Coat.holes(self) -> Size { @panels.count(panel => panel.wear() == cloth.worn_through) }
+
+pub spec fn Coat.has_no_new_hole(self, earlier: Coat) -> Bool {
+  every part: Part { earlier.is_holed(part) or not @is_holed(part) }
+}
 
 // The panel's own cloth, and then its patches from the bottom up.
 pub fn Panel.pieces(self) -> List<Cloth> { [@cloth] + @patches }
@@ -154,12 +160,14 @@ spec fn Panel.was_worn_by(self, wearer: Wearer) -> Bool {
 
 fn Panel.meet(edit self, wearer: Wearer, date: Date) {
   claim @remembers(old self) and @was_worn_by(wearer)
+  claim @wear() == (old self).wear()
 
   @cloth.meet(wearer, date)
   for edit patch in @patches { patch.meet(wearer, date) }
 }
 
 pub fn Coat.put_on(edit self, wearer: Wearer, date: Date) {
+  claim @has_no_new_hole(old self)
   claim @holds_all_of(old self)
   claim @area() == (old self).area()
   claim every i in 0..4 {
@@ -178,6 +186,7 @@ pub fn Coat.is_snug_on(self, child: Measures) -> Bool {
 
 // A patch wears half as fast again as a panel, since it stands proud.
 pub fn Coat.rub(edit self, part: Part, amount: Wear) {
+  claim @panel(part).wear() >= (old self).panel(part).wear()
   claim @holds_all_of(old self)
   claim @area() == (old self).area()
   claim @differs_only_at(old self, part) and @panel(part).remembers((old self).panel(part))
@@ -207,6 +216,7 @@ spec fn Coat.differs_only_at(self, earlier: Coat, part: Part) -> Bool {
 }
 
 pub fn Coat.turn(edit self, part: Part, date: Date) {
+  claim @has_no_new_hole(old self)
   claim @holds_all_of(old self)
   claim @area() == (old self).area()
   claim @differs_only_at(old self, part) and @panel(part).remembers((old self).panel(part))
@@ -226,6 +236,7 @@ pub fn Coat.patch(
   new_ids: (ClothId, ClothId),
   date: Date,
 ) -> List<Cloth> {
+  claim @has_no_new_hole(old self)
   claim if succeeds { @loses_nothing(result, old self, old scrap) }
   claim if succeeds {
     @area() + area_of(result) == (old self).area() + (old scrap).area()
@@ -261,6 +272,7 @@ pub fn Coat.patch(
 // Sews a whole scrap in as a panel, with its excess folded into the seams. Returns the pieces of
 // the panel that came out.
 pub fn Coat.replace_panel(edit self, part: Part, take scrap: Cloth, date: Date) -> List<Cloth> {
+  claim @has_no_new_hole(old self)
   claim if succeeds { @loses_nothing(result, old self, old scrap) }
   claim if succeeds {
     @area() + area_of(result) == (old self).area() + (old scrap).area()

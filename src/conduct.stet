@@ -3,7 +3,7 @@
 import ./cloth { Cloth }
 import ./coats { Coat }
 import ./measures { Seam }
-import ./names { ClothId, CoatId, OfferId, Surname }
+import ./names { ClothId, CoatId, OfferId, Part, Surname }
 import ./sewing { Job }
 import ./state { Kept, Offer, Scrap, State }
 
@@ -47,6 +47,47 @@ pub spec fn is_loose(piece: Cloth, state: State) -> Bool {
   }
 }
 
+// ## Holes
+
+// No coat in an offer that's still open has got a new hole.
+pub spec fn keeps_offers_fresh(before: State, after: State) -> Bool {
+  every coat: CoatId {
+    if before.coats.row(coat) is not none and gets_a_hole(coat, before, after) {
+      every id: OfferId { not is_about(after.offers.row(id), coat) }
+    }
+  }
+}
+
+// Holes only appear, and an offer ends just if a coat in it gets one.
+pub spec fn ends_offers_at_holes(before: State, after: State) -> Bool {
+  after.offers.has_same_origin(before.offers)
+    and mends_no_hole(before, after)
+    and keeps_offers_fresh(before, after)
+    and every id: OfferId {
+      match (before.offers.row(id), after.offers.row(id)) {
+        (some(ended), none) => (ended.gives is some(coat) and gets_a_hole(coat, before, after))
+          or (ended.wants is some(coat) and gets_a_hole(coat, before, after))
+        (was, now) => now == was
+      }
+    }
+}
+
+spec fn makes_no_hole(before: State, after: State) -> Bool {
+  every id: CoatId {
+    every part: Part { is_holed(before, id, part) or not is_holed(after, id, part) }
+  }
+}
+
+spec fn mends_no_hole(before: State, after: State) -> Bool { makes_no_hole(after, before) }
+
+spec fn gets_a_hole(id: CoatId, before: State, after: State) -> Bool {
+  any part: Part { is_holed(after, id, part) and not is_holed(before, id, part) }
+}
+
+spec fn is_holed(state: State, id: CoatId, part: Part) -> Bool {
+  state.coats.row(id) is some(kept) and kept.coat.is_holed(part)
+}
+
 // ## Commands
 
 // This is true of every command but `accept`.
@@ -57,6 +98,7 @@ pub spec fn minds_own_business(before: State, after: State, player: Surname) -> 
     and edits_own_coats(before, after, player)
     and edits_own_scraps(before, after, player)
     and edits_own_offers(before, after, player)
+    and makes_no_hole(before, after)
 }
 
 pub spec fn edits_own_household(before: State, after: State, player: Surname) -> Bool {

@@ -1,7 +1,7 @@
 // Tests that a change touches only what its maker has a right to. Like audit's, they read only the
 // rows that changed, and don't rely on the code that carries out a command.
 import ./changes { Change }
-import ./cloth
+import ./conduct
 import ./names { CoatId, OfferId, Part, Surname }
 import ./state { Kept, Offer, Scrap, State }
 
@@ -59,8 +59,12 @@ pub fn offers_are_respected(before: State, after: State, change: Change) -> Bool
 
 // Nobody agreed to a hole that came after their offer.
 pub fn holes_end_offers(before: State, after: State) -> Bool {
+  claim if after.coats.has_same_origin(before.coats) and conduct.keeps_offers_fresh(before, after) {
+    result
+  }
+
   after.coats.all_changes(before.coats, (id, was, now) => {
-    was is none or not has_new_hole(was, now) or after.offers.count_by(it => it.coat, id) == 0
+    was is none or not has_new_hole(was, now) or not is_on_offer(after, id)
   })
 }
 
@@ -97,12 +101,16 @@ fn gets_a_hole(coat: CoatId?, before: State, after: State) -> Bool {
   coat is some(id) and has_new_hole(before.coats.get(id), after.coats.get(id))
 }
 
-pub fn has_new_hole(was: Kept?, now: Kept?) -> Bool {
-  Part.all.any(part => is_holed(now, part) and not is_holed(was, part))
+fn is_on_offer(state: State, coat: CoatId) -> Bool {
+  claim if result {
+    any id: OfferId { conduct.is_about(state.offers.row(id), coat) }
+  }
+
+  state.offers.all_with_key(it => it.coat, coat).limit(1).keys().first() is not none
 }
 
-pub fn is_holed(row: Kept?, part: Part) -> Bool {
-  row is some(kept) and kept.coat.panel(part).wear() == cloth.worn_through
+fn has_new_hole(was: Kept?, now: Kept?) -> Bool {
+  Part.all.any(part => now?.coat.is_holed(part) == true and was?.coat.is_holed(part) != true)
 }
 
 fn is_in_bag_of(row: Scrap?, player: Surname) -> Bool {

@@ -35,6 +35,7 @@ pub fn end(edit state: State, date: Date, present: [Surname], edit rng: Rng) {
   claim conduct.accounts_for_cloth(old state, state)
   claim state.households.has_same_origin(old state.households)
     and conduct.keeps_keys(old state, state)
+  claim conduct.ends_offers_at_holes(old state, state)
   claim conduct.only_wears_coats(
     old state,
     state,
@@ -44,6 +45,9 @@ pub fn end(edit state: State, date: Date, present: [Surname], edit rng: Rng) {
   if state.today != date { return }
   state.today = calendar.next(date)
   for name, home in state.households.all().to_map() {
+    invariant conduct.only_wears_coats(old state, state, is_autumn(state))
+    invariant conduct.ends_offers_at_holes(old state, state)
+
     if home.last_active == date or present.has(name) {
       live_through(edit state, name, date, edit rng)
     }
@@ -57,6 +61,7 @@ fn live_through(edit state: State, name: Surname, date: Date, edit rng: Rng) {
   claim state.households.has_same_origin(old state.households)
     and conduct.keeps_keys(old state, state)
   claim conduct.only_wears_coats(old state, state, is_autumn(state))
+  claim conduct.ends_offers_at_holes(old state, state)
 
   var home = state.household(name)
   ended = calendar.season(date)
@@ -64,8 +69,16 @@ fn live_through(edit state: State, name: Surname, date: Date, edit rng: Rng) {
   if ended is :winter { judge_winter(edit state, name, edit home) }
 
   news.tell(edit state, name, "{capitalized(calendar.describe(state.today))}. {opening(begun)}")
-  for edit child in home.children { pass_season(edit state, name, edit child, ended, edit rng) }
+  for edit child in home.children {
+    invariant conduct.only_wears_coats(old state, state, false)
+    invariant conduct.ends_offers_at_holes(old state, state)
+
+    pass_season(edit state, name, edit child, ended, edit rng)
+  }
+
   see_off_the_grown(edit state, name, edit home, edit rng)
+  prove conduct.only_wears_coats(old state, state, false)
+  prove conduct.ends_offers_at_holes(old state, state)
 
   if begun is :autumn and state.coats_of(name).size < home.children.size {
     coat = heirlooms.from_pedlar(edit state, name, edit rng)
@@ -101,6 +114,7 @@ fn judge_winter(edit state: State, name: Surname, edit home: Household) {
 fn pass_season(edit state: State, name: Surname, edit child: Child, season: Season, edit rng: Rng) {
   claim conduct.accounts_for_cloth(old state, state)
   claim conduct.only_wears_coats(old state, state, false)
+  claim conduct.ends_offers_at_holes(old state, state)
 
   before = child.size
   had_spurt = child.grow(edit rng)
@@ -139,13 +153,14 @@ fn wear_out(
 ) -> Bool {
   claim coat.holds_all_of(old coat)
   claim coat.id == old coat.id and coat.area() == (old coat).area()
+  claim result != coat.has_no_new_hole(old coat)
+  claim (old coat).has_no_new_hole(coat)  // No hole is mended.
 
-  var has_new_hole = false
+  whole = Part.all.filter(part => not coat.is_holed(part))
   for part in Part.all {
     was = cloth.condition(coat.panel(part).wear())
     coat.rub(part, child.habit.rubs[Int(part)] * harshness(season) / 2)
     now = cloth.condition(coat.panel(part).wear())
-    if now != was and now is :holed { has_new_hole = true }
     if now != was and now is :threadbare | :holed {
       news.tell(
         edit state,
@@ -155,13 +170,14 @@ fn wear_out(
     }
   }
 
-  has_new_hole
+  whole.any(part => coat.is_holed(part))
 }
 
 // A child who leaves makes room for a small one, so a household always has three.
 fn see_off_the_grown(edit state: State, name: Surname, edit home: Household, edit rng: Rng) {
   claim conduct.accounts_for_cloth(old state, state)
   claim conduct.only_wears_coats(old state, state, false)
+  claim conduct.ends_offers_at_holes(old state, state)
 
   for child in home.children.filter(child => child.age == children.grown_up) {
     if state.coat_on(child) is some(worn) {
