@@ -43,6 +43,13 @@ pub fn apply(change: Change, edit state: State, edit tx: saved_state.Tx, edit rn
 
   claim if succeeds { conduct.keeps_offers_fresh(old state, state) }
 
+  // A command or an arrival only adds to anyone's news, and only `accept` adds to the lines that
+  // aren't about offers.
+  claim if succeeds and change is not :season_end(_, _) { conduct.only_adds_news(old state, state) }
+  claim if succeeds and change is not :season_end(_, _) | :command(_, :accept(_)) {
+    identical(state.news, old state.news)
+  }
+
   // No command or arrival moves the calendar.
   claim if succeeds and change is not :season_end(_, _) { state.today == old state.today }
 

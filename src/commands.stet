@@ -36,6 +36,8 @@ pub fn act(edit state: State, player: Surname, action: Action) -> Text {
   claim if succeeds and action is :sew(id, job) { conduct.does_the_job(old state, state, id, job) }
   claim if succeeds { conduct.keeps_stories(old state, state) }
   claim if succeeds { conduct.cloth_in(state) == conduct.cloth_in(old state) }
+  claim if succeeds { conduct.only_adds_news(old state, state) }
+  claim if succeeds and action is not :accept(_) { identical(state.news, old state.news) }
   claim if succeeds {
     if action is :accept(id) {
       conduct.does_as_offered(old state, state, player, id)

@@ -4,6 +4,7 @@ import ./cloth { Cloth }
 import ./coats { Coat }
 import ./measures { Seam }
 import ./names { ClothId, CoatId, OfferId, Part, Surname }
+import ./news { Lines }
 import ./sewing { Job }
 import ./state { Kept, Offer, Scrap, State }
 
@@ -86,6 +87,43 @@ spec fn gets_a_hole(id: CoatId, before: State, after: State) -> Bool {
 
 spec fn is_holed(state: State, id: CoatId, part: Part) -> Bool {
   state.coats.row(id) is some(kept) and kept.coat.is_holed(part)
+}
+
+// ## News
+
+// Each household's news is what it was, with any new lines at the end. A line is gone only if it
+// was the oldest of its kind, and 40 newer ones of that kind are there.
+pub spec fn only_adds_news(before: State, after: State) -> Bool {
+  only_adds_lines(before.news, after.news, before.offer_news)
+    and only_adds_lines(before.offer_news, after.offer_news, before.news)
+}
+
+// The same, where all of the new lines are about offers.
+pub spec fn only_adds_offer_news(before: State, after: State) -> Bool {
+  identical(after.news, before.news) and only_adds_news(before, after)
+}
+
+pub spec fn only_adds_lines(earlier: Lines, later: Lines, other_kind: Lines) -> Bool {
+  identical(later, earlier)
+    or every name: Surname { only_adds_for(name, earlier, later, other_kind) }
+}
+
+spec fn only_adds_for(name: Surname, earlier: Lines, later: Lines, other_kind: Lines) -> Bool {
+  count = later.count_in(:under(name))
+  count >= min(earlier.count_in(:under(name)), 40) and every number: Int {
+    match (earlier.row((name, number)), later.row((name, number))) {
+      (none, some(_)) =>
+        are_all_before(earlier, name, number) and are_all_before(other_kind, name, number)
+      (some(_), none) => count >= 40
+        and not are_all_before(later, name, number)
+        and every kept: Int { later.row((name, kept)) is none or kept > number }
+      (was, now) => now == was
+    }
+  }
+}
+
+pub spec fn are_all_before(lines: Lines, name: Surname, number: Int) -> Bool {
+  every other: Int { lines.row((name, other)) is none or other < number }
 }
 
 // ## Commands

@@ -30,6 +30,7 @@ pub fn work(edit state: State, player: Surname, id: CoatId, job: Job) -> Text {
   claim if succeeds { conduct.keeps_stories(old state, state) }
   claim if succeeds { conduct.cloth_in(state) == conduct.cloth_in(old state) }
   claim if succeeds { conduct.minds_own_business(old state, state, player) }
+  claim if succeeds { conduct.only_adds_offer_news(old state, state) }
 
   var coat = state.own_coat(player, id)
   done = match job {
@@ -65,6 +66,7 @@ pub fn cut_up(edit state: State, player: Surname, id: CoatId) -> Text {
   claim if succeeds { conduct.keeps_stories(old state, state) }
   claim if succeeds { conduct.cloth_in(state) == conduct.cloth_in(old state) }
   claim if succeeds { conduct.minds_own_business(old state, state, player) }
+  claim if succeeds { conduct.only_adds_offer_news(old state, state) }
 
   coat = state.own_coat(player, id)
 

@@ -13,6 +13,7 @@ pub type Proposal = give(CoatId, to: Surname) | ask(CoatId) | swap(mine: CoatId,
 
 pub fn propose(edit state: State, player: Surname, proposal: Proposal) -> Text {
   claim if succeeds { conduct.minds_own_business(old state, state, player) }
+  claim if succeeds { conduct.only_adds_offer_news(old state, state) }
 
   offer = match proposal {
     :give(mine, to) => Offer { from: player, to, gives: mine, wants: none }
@@ -65,6 +66,7 @@ pub fn accept(edit state: State, player: Surname, id: OfferId) -> Text {
   claim if succeeds { conduct.keeps_stories(old state, state) }
   claim if succeeds { conduct.cloth_in(state) == conduct.cloth_in(old state) }
   claim if succeeds { conduct.does_as_offered(old state, state, player, id) }
+  claim if succeeds { conduct.only_adds_news(old state, state) }
 
   offer = state.offers.get(id) else fail Refusal.no_such_offer(id)
   if offer.to != player { fail Refusal.not_offered_to_you(id) }
@@ -102,6 +104,7 @@ fn hand_over(edit state: State, id: CoatId, from: Surname, to: Surname) -> Text 
 // Either household may call an offer off.
 pub fn decline(edit state: State, player: Surname, id: OfferId) -> Text {
   claim if succeeds { conduct.minds_own_business(old state, state, player) }
+  claim if succeeds { conduct.only_adds_offer_news(old state, state) }
 
   offer = state.offers.get(id) else fail Refusal.no_such_offer(id)
   if player != offer.from and player != offer.to { fail Refusal.not_offered_to_you(id) }
@@ -114,6 +117,7 @@ pub fn decline(edit state: State, player: Surname, id: OfferId) -> Text {
 // Call this when a coat is no longer what a neighbour agreed to.
 pub fn drop_offers_of(edit state: State, coat: CoatId, reason: Str) {
   claim conduct.ends_offers_of(old state, state, coat)
+  claim conduct.only_adds_offer_news(old state, state)
 
   lapsed = state.offers.all_with_key(it => it.coat, coat).to_list()
   for done, (id, offer) in lapsed {
@@ -124,6 +128,7 @@ pub fn drop_offers_of(edit state: State, coat: CoatId, reason: Str) {
     }
 
     invariant every i in 0..done { state.offers.row(lapsed[i].0) is none }
+    invariant conduct.only_adds_offer_news(old state, state)
 
     state.offers.remove(id)
     for name in [offer.from, offer.to] {

@@ -54,7 +54,9 @@ fn play(edit connection: listener.Connection, visit: Visit) {
   var last_sent = news.latest_number(database.state(), player)
   loop {
     last_sent = send_news(edit connection, player, last_sent)
-    more_news = database.watch(state => news.latest_number(state, player) > last_sent) catch _ {
+    more_news = database.watch(
+      state => news.unsent(state, player, last_sent).1 > last_sent
+    ) catch _ {
       fail listener.EndReason.aborted
     }
 
