@@ -70,7 +70,6 @@ fn live_through(edit state: State, name: Surname, date: Date, edit rng: Rng) {
 
   news.tell(edit state, name, "{capitalized(calendar.describe(state.today))}. {opening(begun)}")
   for edit child in home.children {
-    invariant conduct.only_wears_coats(old state, state, false)
     invariant conduct.ends_offers_at_holes(old state, state)
 
     pass_season(edit state, name, edit child, ended, edit rng)

@@ -87,6 +87,8 @@ pub fn accept(edit state: State, player: Surname, id: OfferId) -> Text {
     if state.coats.count_by(it => it.owner, name) > max_coats { fail Refusal.no_free_peg(name) }
   }
 
+  // Without this step, the proof needs the longer search.
+  prove conduct.only_adds_offer_news(old state, state)
   done = "Offer {id} is accepted. {moves.join(" ")}"
   news.tell(edit state, offer.from, done)
   done
