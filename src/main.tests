@@ -535,7 +535,11 @@ test "however many offers lapse at once, a connected player hears all of the oth
       _ = send(name, "ask c1\nquit")
     }
 
-    // c1 has a panel that's 85% worn, so even the gentlest child holes it within two years.
+    // c1 has a panel that's 85% worn. In two years, any youngest child wears that through, and none
+    // outgrows the coat.
+    listing = send("ash", "look")
+    youngest = listing.lines().filter(line => not line.starts_with("* "))[4].cut(' ').0
+    expect send("ash", "dress {youngest} c1").contains("is wearing c1")
     var heard = ""
     for _ in 0..8 { heard += "{send("ash", "ready")}\n" }
     expect heard.count("is off, as c1 has a new hole.") == 40

@@ -25,7 +25,13 @@ fn Client.read_reply(edit self) -> Text {
 }
 
 pub fn Client.exchange(edit self, line: Str, expected: Str) -> Text {
-  @socket.add("{line}\n".bytes)
+  @send(line)
+  @reply_to(line, expected)
+}
+
+fn Client.send(edit self, line: Str) { @socket.add("{line}\n".bytes) }
+
+fn Client.reply_to(edit self, line: Str, expected: Str) -> Text {
   reply = @read_reply()
   if not reply.contains(expected) { panic("`{line}` got: {reply}") }
   reply
@@ -57,9 +63,11 @@ pub fn fill() -> List<Client> {
   clients
 }
 
+// All say `ready` at once, so that the server can save those together.
 pub fn pass_year(edit clients: List<Client>) {
   for _ in 0..4 {
-    for edit client in clients { _ = client.exchange("ready", "You're ready.") }
+    for edit client in clients { client.send("ready") }
+    for edit client in clients { _ = client.reply_to("ready", "You're ready.") }
   }
 }
 
