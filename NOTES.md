@@ -1,9 +1,7 @@
 # Notes
 
 ## Open questions
-SPEC.md is a brief, so the commands and the numbers are this program's choices. These are the ones that the owner may want to change.
-- **May cloth enter the village?** Alterations never make it, but it does wear out. So each household arrives with three coats, and each autumn the pedlar gives one of any size to a household that has fewer than three.
-- **Should a household ever be removed?** None is, and a lost key can't be replaced. So the village can fill up for good. A newcomer who is cut off, or meets a disk fault, as they join may never see their key, and that name is then used up. Households that have long been away could be cleared.
+- **Should the offers in an older saved village be called off?** One that was saved before offers lapsed at a hole doesn't say when its holes were worn. They count as old, and its offers stay open, so rule 9 holds only of the holes worn since.
 
 ## What must always hold
 1. Sewing never makes cloth, and never loses any.
@@ -15,6 +13,7 @@ SPEC.md is a brief, so the commands and the numbers are this program's choices. 
 7. No season ends before its shortest time, whatever players type.
 8. Offers that are made, called off or lapse never cost me a line of my other news.
 9. My offer never brings me a coat with a hole that was worn in it after I made the offer.
+10. A neighbour's command can only add to my news, pushing out just the oldest lines of the same kind.
 
 ## Other rules
 Fit
@@ -35,6 +34,7 @@ Mending
 
 Seasons
 - Children grow at a season's end, with a spurt about one time in four. At fourteen they leave, and a cousin of three arrives.
+- Each autumn, the pedlar gives a coat of any size to a household that has fewer than three.
 - A winter is judged as it ends, before its own growth and wear. Unused evenings don't carry over.
 - A season ends when its time runs out, or when its clock has run for the shortest time, give or take a second, and every connected household is ready. An early `ready` is remembered, and a household that connects meanwhile is awaited too.
 - `time` and `ready` round up: to seconds if only the clock is awaited, and otherwise to minutes.
@@ -44,7 +44,7 @@ Seasons
 
 Offers
 - An offer stays open until it's accepted or either side declines it. It lapses if one of its coats changes hands, is cut up, has a panel replaced or gets a new hole, also where a patch wears through. Both households are told once, even if they're away.
-- Lesser wear, old holes, turning, patching and moving a seam leave an offer open. In a village that was saved before offers lapsed at a hole, the holes that it already had count as old.
+- Lesser wear, old holes, turning, patching and moving a seam leave an offer open.
 - A household may have 10 offers of its own open, and 12 coats. A coat that's handed over comes off its wearer.
 
 News

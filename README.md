@@ -11,7 +11,12 @@ The village is saved in the folder `data`, or the one that `--data DIR` names. A
 
     nc 127.0.0.1 7000
 
-The connection isn't encrypted, so anyone who can watch it can learn a household's key.
+Whoever runs a village should know its limits:
+- **The connection isn't encrypted,** so anyone who can watch it can learn a household's key.
+- **No household is ever removed,** so the village can fill its 200 cottages for good.
+- **A key can't be replaced,** whether it's lost or stolen. A newcomer who is cut off as they join, or meets a disk fault, may never see theirs, and that name is then used up.
+- **Cloth keeps coming.** Each newcomer brings three coats, and each autumn the pedlar gives one to a household that has fewer than three.
+- **No story or scrap is ever dropped,** so the village takes more memory and disk as it ages, and a season's end takes longer. One with thousands of years of stories needed 500 MB, and stalled for two seconds at each. `--shortest` sets how fast players can get there.
 
 ## Playing
 
@@ -38,27 +43,31 @@ These hold of the whole saved village, for every command, arrival and season's e
 - **Sewing never makes or loses cloth.** No command changes the total area of the village's panels, patches and scraps. Cloth is only added as whole new coats, for a new household or as an autumn begins. How many come, and to whom the pedlar goes, are only tested.
 - **A seam is let out only by what's folded into it.** `letout` and `takein` move just the seam that's named, by just that much, and no coat is ever bigger than its panels. The rules never refuse one if the coat is yours, the seam can move that far and you have an evening left.
 - **Every patch keeps its full list of earlier wearers.** A patch lists all who wore its scrap, in order, and then the child in the coat if they're new to it. Offcuts keep the whole list too. No piece ever leaves the village, or loses any of its story or its wearers. Finding a piece for `history`, and printing it, are only tested.
-- **Nobody else can touch your things.** A neighbour's command or arrival can't change your key, children, evenings or bag, or make an offer in your name. It can't change your coats either, except by accepting your offer. It can end an offer that involves them or a coat of theirs. Two things are outside this rule. Your news isn't covered, and a neighbour's offers can push out its older lines. And a neighbour's `ready` can end the season, which makes your children grow and their coats wear. No other command moves the calendar, but when a season may end is only tested.
+- **Nobody else can touch your things.** A neighbour's command or arrival can't change your key, children, evenings or bag, or make an offer in your name. It can't change your coats either, except by accepting your offer. It can end an offer that involves them or a coat of theirs. A season's end is outside this rule: a neighbour's `ready` can bring it on, and it makes your children grow and their coats wear. No other command moves the calendar.
+- **A neighbour can only add to your news.** A command or an arrival puts any new lines at the end, and rewords none. A line goes only if it's the oldest of its kind, and 40 newer ones of that kind remain. No command but `accept` touches the lines that aren't about offers, and nor does the lapse of an offer. That `accept` adds just one of those, what a season's end does to news, and how it's shown are only tested.
+- **No coat in an open offer gets a new hole,** even where a patch wears through. No command makes a hole in a coat, and a season's end calls off just the offers whose coats it holes. That a panel's top layer decides whether it's holed, and that both households are told, are only tested.
 - **A coat leaves only when both households agree.** It changes hands only when one of them accepts the other's open offer. Then every coat in that offer moves, unaltered, and the offer is used up. A season's end takes no coat away. That an offer has the terms that you typed, and that a fair one can be accepted, are only tested.
 
 These hold of one function, for every input.
 
 - **A planned fitting works.** Its alterations are all allowed, and the coat then fits the child in all three measurements. If no plan is found, there's no way to move the three seams that would fit. Printing a plan as commands, and choosing which to show, are only tested, by typing back the rows of all three kinds of `suggest`.
 - **Putting a coat on records the child in every panel and patch.** That `dress` does so for the right child is only tested.
+- **A season isn't due until its own clock shows the shortest time,** or `--season` if that's less, whoever is connected or ready. That the clock keeps time, and that a season ends just when it's due, are only tested.
 - **A household is entered only by its key, or by founding it,** and until then a connection can change nothing else. After that, a command is made in the name of the connection's household. Passing that name from the one step to the other is only tested.
 
-The rules about cloth, stories and neighbours are also checked on every change as it's saved, by separate code, and nothing is saved if one is broken. That no child or piece is in two coats is only checked in that way. A proof says nothing of a command that panics, which saves nothing.
+The rules about cloth, stories, news, offers and neighbours are also checked on every change as it's saved, by separate code, and nothing is saved if one is broken. That no child or piece is in two coats is only checked in that way. A proof says nothing of a command that panics, which saves nothing.
 
 The rest is only tested:
 - reading a line as a command, and the wording of replies
 - that a fair command is accepted and takes effect, apart from `letout` and `takein`
 - how far a seam can be taken in, when a turn, a patch or a new panel is allowed, and what each job costs in evenings
 - that no child is left in a coat that they can't get into, and that a suggestion tells of a coat's holes
+- which households live through a season
 - growth, wear, the seasons' clock and the limits, including ten joins a day and 30 silent minutes
 - that a key is never shown to anyone else, logged or saved
 - that a confirmed change survives a crash, and that a crash never leaves one half made
 
-The tests include years of random play, and simulated races and disk faults. A script plays the built server up to 200 households and 2,391 coats, the most that a village can have. Measured by hand at that size, with short stories, a season's end took under 25 ms, `suggest` under 5 ms, and the server under 50 MB. Another script ends a season in a village with 80 MB of stories.
+The tests include years of random play, and simulated races and disk faults. A script plays the built server up to 200 households and 2,391 coats, the most that a village can have. Measured by hand at that size, with short stories, `suggest` took under 5 ms, and the server under 50 MB. With 200 households, a season's end took 15 to 30 ms, or up to 60 ms when hundreds of offers lapsed. Another script ends a season in a village with 80 MB of stories, and another has 2,000 offers lapse.
 
 ## The code
 
