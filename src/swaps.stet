@@ -79,6 +79,8 @@ pub fn accept(edit state: State, player: Surname, id: OfferId) -> Text {
     moves.push(hand_over(edit state, coat, offer.from, offer.to))
   }
 
+  // The proof is steadier if it follows the news one coat at a time.
+  prove conduct.only_adds_offer_news(old state, state)
   if offer.wants is some(coat) {
     moves.push(hand_over(edit state, coat, offer.to, offer.from))
   }
@@ -87,7 +89,6 @@ pub fn accept(edit state: State, player: Surname, id: OfferId) -> Text {
     if state.coats.count_by(it => it.owner, name) > max_coats { fail Refusal.no_free_peg(name) }
   }
 
-  // Without this step, the proof needs the longer search.
   prove conduct.only_adds_offer_news(old state, state)
   done = "Offer {id} is accepted. {moves.join(" ")}"
   news.tell(edit state, offer.from, done)
