@@ -1,7 +1,7 @@
 # Notes
 
 ## Open questions
-- **Should the offers in an older saved village be called off?** One that was saved before offers lapsed at a hole doesn't say when its holes were worn. They count as old, and its offers stay open, so rule 9 holds only of the holes worn since.
+- **Should one line be able to hold two commands?** A plan "typed as shown" is taken to mean one command to a line, as with the alterations that `suggest` already lists. So `cutup c1; sew una s1 s2 s3 s4` on a single line is refused, and changes nothing.
 
 ## What must always hold
 1. Sewing never makes cloth, and never loses any.
@@ -14,6 +14,9 @@
 8. Offers that are made, called off or lapse never cost me a line of my other news.
 9. My offer never brings me a coat with a hole that was worn in it after I made the offer.
 10. A neighbour's command can only add to my news, pushing out just the oldest lines of the same kind.
+11. A newly sewn coat fits its child in every measurement.
+12. Its panels and offcuts are exactly the cloth of its four scraps, and each lists all who wore its scrap.
+13. A suggested plan, typed as shown and with evenings enough, leaves that child snug.
 
 ## Other rules
 Fit
@@ -32,6 +35,20 @@ Mending
 - A bag holds 40 scraps, and more spill into the village basket, which shows its 40 highest numbers.
 - A child becomes a wearer on putting a coat on, or when a piece is sewn into the coat that they're in, and is listed once.
 
+New coats
+- `sew` is refused for the first of these that applies: the child isn't mine, a scrap is named twice, one isn't in my bag, one is too small, I have 12 coats, or I have fewer than 4 evenings. A refusal uses up no number.
+- The front and back each need the child's length by their chest, and each sleeve their sleeve by 24 cm. No scrap is laid sideways.
+- Each measurement is the largest that fits the child and that both panels at that seam can give.
+- A panel keeps its scrap's number, and up to a full fold beyond the coat's size. A sleeve keeps 24 cm of width. The rest is cut from the end, across the whole width, and then from the side.
+- Offcuts take the next numbers as they're cut, from the front to the right sleeve, and are put away once all four scraps have left the bag.
+- Every piece keeps its scrap's wear and story, and stays turned if that was. Only the panels gain the child as a wearer.
+- The coat is named for its cloth if all four scraps match, and otherwise "patchwork". The child puts it on, and hangs up any other.
+
+Plans
+- `suggest` gives a plan for each child of mine who isn't snug, if there is one: a `sew`, perhaps after one `cutup`, that only a lack of evenings would stop. So it counts on no piece that unpicking would hole, or that would spill into the basket.
+- It never cuts up a coat that fits one of my children, or could by moving seams, however holed that is. It may cut one up just to free a peg, or one that's in an open offer.
+- The best plan has no `cutup`, then the least total wear in the new coat (with what unpicking adds), then the lowest coat number, and then the lowest scrap numbers, front first. Two children's plans may name the same scrap.
+
 Seasons
 - Children grow at a season's end, with a spurt about one time in four. At fourteen they leave, and a cousin of three arrives.
 - Each autumn, the pedlar gives a coat of any size to a household that has fewer than three.
@@ -45,6 +62,7 @@ Seasons
 Offers
 - An offer stays open until it's accepted or either side declines it. It lapses if one of its coats changes hands, is cut up, has a panel replaced or gets a new hole, also where a patch wears through. Both households are told once, even if they're away.
 - Lesser wear, old holes, turning, patching and moving a seam leave an offer open.
+- In a village saved before offers lapsed at a hole, the holes that it had then count as old, so its offers stay open.
 - A household may have 10 offers of its own open, and 12 coats. A coat that's handed over comes off its wearer.
 
 News
