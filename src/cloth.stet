@@ -168,3 +168,30 @@ pub fn cut_patch(take scrap: Cloth, patch_id: ClothId, strip_id: ClothId, date: 
   strip = Cloth { ..patch, id: strip_id, width: spare_width }
   Cutting { patch, offcuts: [rest, strip] }
 }
+
+pub data Trimming { kept: Cloth, offcuts: List<Cloth> }
+
+// Cuts off whatever is beyond that length, across the whole width, and then whatever is beyond that
+// width. What's kept has the scrap's id.
+pub fn trim(
+  scrap: Cloth,
+  length: Int,
+  width: Int,
+  date: Date,
+  new_id: fn() -> ClothId,
+) -> Trimming {
+  require length > 0, width > 0
+
+  kept = Cloth { ..scrap, length: min(scrap.length, length), width: min(scrap.width, width) }
+  story = scrap.story + [Chapter { date, event: :cut_from(scrap.id) }]
+  var offcuts = List<Cloth>()
+  if scrap.length > length {
+    offcuts.push(Cloth { ..scrap, id: new_id(), length: scrap.length - length, story })
+  }
+
+  if scrap.width > width {
+    offcuts.push(Cloth { ..kept, id: new_id(), width: scrap.width - width, story })
+  }
+
+  Trimming { kept, offcuts }
+}

@@ -34,3 +34,37 @@ test "cloth wears to a hole, and turning it undoes most of the wear" {
   back.rub(90)
   expect back.is_holed() and not back.can_give_patch()
 }
+
+// Returns what's kept, and then the offcuts, which are numbered from 2.
+fn trimmed(scrap: Cloth, length: Cm, width: Cm) -> List<Cloth> {
+  var last_id = 1
+  Trimming { kept, offcuts } = trim(scrap, length, width, today, () => {
+    last_id += 1
+    ClothId(last_id)
+  })
+
+  [kept] + offcuts
+}
+
+fn trimmed_sizes(length: Cm, width: Cm) -> List<(Int, Int, Int)> {
+  trimmed(piece(50, 30), length, width)
+    .map(cloth => (Int(cloth.id), Int(cloth.length), Int(cloth.width)))
+}
+
+expect trimmed_sizes(40, 24) == [(1, 40, 24), (2, 10, 30), (3, 40, 6)]
+expect trimmed_sizes(49, 30) == [(1, 49, 30), (2, 1, 30)]
+expect trimmed_sizes(60, 29) == [(1, 50, 29), (2, 50, 1)]
+expect trimmed_sizes(50, 31) == [(1, 50, 30)]
+
+test "an offcut has its scrap's wear, side and story, and gains only where it was cut from" {
+  var back = piece(50, 30)
+  back.meet(pip, today)
+  back.rub(90)
+  back.turn(today)
+  pieces = trimmed(back, 40, 24)
+  expect pieces.all(cloth => cloth.wear == 30 and cloth.is_turned and cloth.fabric == back.fabric)
+  expect pieces[0].story == back.story
+  for offcut in pieces[1..] {
+    expect offcut.story == back.story + [Chapter { date: today, event: :cut_from(back.id) }]
+  }
+}
