@@ -41,7 +41,7 @@ pub fn cloth_needed(size: Measures, part: Part) -> (Cm, Cm) {
   }
 }
 
-fn covers(piece: Cloth, size: Measures, part: Part) -> Bool {
+pub fn covers(piece: Cloth, size: Measures, part: Part) -> Bool {
   (length, width) = cloth_needed(size, part)
   piece.length >= length and piece.width >= width
 }
