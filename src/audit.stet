@@ -12,10 +12,12 @@ pub fn cloth_adds_up(before: State, after: State) -> Bool {
   in_coats + loose == i128(after.cloth_brought) - before.cloth_brought
 }
 
-// `cloth_adds_up` lets a change bring in a whole coat. This says which changes may.
+// `cloth_adds_up` lets a change bring in a whole coat. This says which changes may. `sew` adds a
+// coat too, but brings no cloth for it.
 pub fn cloth_comes_from_outside(before: State, after: State, change: Change) -> Bool {
   if change is :command(_, _) and after.cloth_brought != before.cloth_brought { return false }
   after.coats.all_changes(before.coats, (_, was, now) => match (change, was, now) {
+    (:command(player, :sew_coat(_, _)), none, _) => now?.owner == player
     (:command(_, _), _, _) => was is not none
     (:arrival(name, _), _, _) => now?.owner == name and not before.households.has(name)
     (:season_end(_, _), none, _) =>

@@ -52,6 +52,7 @@ pub fn act(edit state: State, player: Surname, action: Action) -> Text {
     :undress(child) => wardrobe.undress(edit state, player, child)
     :sew(coat, job) => sewing.work(edit state, player, coat, job)
     :cut_up(coat) => sewing.cut_up(edit state, player, coat)
+    :sew_coat(child, scraps) => sewing.sew_coat(edit state, player, child, scraps)
     :donate(scrap) => rags.donate(edit state, player, scrap)
     :pick(scrap) => rags.pick(edit state, player, scrap)
     :propose(proposal) => swaps.propose(edit state, player, proposal)

@@ -26,6 +26,7 @@ pub type Action =
   | undress(child: Text)
   | sew(CoatId, Job)
   | cut_up(CoatId)
+  | sew_coat(child: Text, scraps: [ClothId; 4])  // in the order of Part
   | donate(ClothId)
   | pick(ClothId)
   | propose(Proposal)
@@ -57,6 +58,7 @@ pub table Verb | form: Str               | purpose: Str {
   patch        | "patch c1 PANEL s1"     | "cut a patch from a scrap and sew it on (1 evening)"
   replace      | "replace c1 PANEL s1"   | "sew a whole scrap in as a panel (2 evenings)"
   cutup        | "cutup c1"              | "unpick a hopeless coat into scraps (1 evening)"
+  sew          | "sew CHILD s1 s2 s3 s4" | "make a coat from a front, back, left and right (4 evenings)"
   bag          | "bag"                   | "see your scraps"
   basket       | "basket"                | "see the scraps that anyone may have"
   donate       | "donate s1"             | "put a scrap in the village basket"
@@ -100,6 +102,12 @@ fn parse_arguments(verb: Verb, words: [Str]) -> Request? {
     (:dress, [child, coat]) => :action(:dress(child, try parse_coat(coat)))
     (:undress, [child]) => :action(:undress(child))
     (:cutup, [coat]) => :action(:cut_up(try parse_coat(coat)))
+    (:sew, [child, front, back, left, right]) => :action(:sew_coat(child, [
+      try parse_scrap(front),
+      try parse_scrap(back),
+      try parse_scrap(left),
+      try parse_scrap(right),
+    ]))
     (:bag, []) => :query(:bag)
     (:basket, []) => :query(:basket)
     (:donate, [scrap]) => :action(:donate(try parse_scrap(scrap)))

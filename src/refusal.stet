@@ -24,6 +24,7 @@ pub type Refusal =
   | useless_scrap(ClothId)
   | no_sounder(ClothId, Part)
   | scrap_too_small(Part, needed: (Int, Int))
+  | named_twice(ClothId)
   | being_worn(by: Text)
   | not_in_bag(ClothId)
   | not_in_basket(ClothId)
@@ -63,6 +64,7 @@ pub fn Refusal.explain(self) -> Text {
     :no_sounder(id, part) => "s{id} is no sounder than the {part.title}."
     :scrap_too_small(part, (length, width)) =>
       "that {part.title} needs {length} x {width} cm of cloth."
+    :named_twice(id) => "s{id} is named twice, and each panel needs its own scrap."
     :being_worn(by) => "{by} is still in it."
     :not_in_bag(id) => "s{id} isn't in your bag."
     :not_in_basket(id) => "s{id} isn't in the village basket."

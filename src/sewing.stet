@@ -6,9 +6,11 @@ import ./measures { Seam }
 import ./names { ClothId, CoatId, Part, Surname }
 import ./rags
 import ./refusal { Refusal }
-import ./state { State }
+import ./state { Kept, State }
 import ./swaps
+import ./tailoring { Making }
 import ./views
+import ./wardrobe
 
 pub type Job =
   | let_out(Seam, Cm)
@@ -82,6 +84,38 @@ pub fn cut_up(edit state: State, player: Surname, id: CoatId) -> Text {
 
   stowed = rags.stow_all(edit state, player, pieces)
   "You cut up {views.coat_title(coat)}.{stowed} {spend_evenings(edit state, player, 1)}"
+}
+
+pub fn sew_coat(edit state: State, player: Surname, name: Str, ids: [ClothId; 4]) -> Text {
+  child = state.child(player, name)
+  for at, id in ids {
+    if ids[..at].has(id) { fail Refusal.named_twice(id) }
+  }
+
+  scraps = [
+    rags.take_from_bag(edit state, player, ids[0]),
+    rags.take_from_bag(edit state, player, ids[1]),
+    rags.take_from_bag(edit state, player, ids[2]),
+    rags.take_from_bag(edit state, player, ids[3]),
+  ]
+  (id, today) = (state.new_coat_id(), state.today)
+  Making { coat, offcuts } = tailoring.make_coat(
+    id,
+    scraps,
+    child.size,
+    child.as_wearer(player),
+    today,
+    () => state.new_cloth_id(),
+  )
+  if state.coats.count_by(it => it.owner, player) >= swaps.max_coats {
+    fail Refusal.no_free_peg(player)
+  }
+
+  if state.coat_on(child) is some(previous) { wardrobe.take_off(edit state, player, previous.id) }
+  title = views.coat_title(coat)
+  state.coats.insert(id, Kept { owner: player, coat })
+  stowed = rags.stow_all(edit state, player, offcuts)
+  "You sew {title} for {child.title()}.{stowed} {spend_evenings(edit state, player, 4)}"
 }
 
 fn alter(edit coat: Coat, seam: Seam, cm: Int) -> Text {

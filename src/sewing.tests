@@ -1,4 +1,6 @@
-import ./playing
+import ./ash
+import ./playing { Game }
+import ./calendar
 
 // With this seed, Lottie wears c1 and Ida wears c2, and Peg has no coat.
 fn new_game() -> playing.Game { playing.new(1, ["bramble", "thistle"]) }
@@ -82,4 +84,127 @@ test "a coat that's taken in until its child can't get into it comes off" {
   expect game.play("bramble", "takein c3 hem 1")
     == "The length of c3 is now 40 cm, with 6 cm folded in. Peg can't get into c3 any more. 3 evenings left."
   expect game.play("bramble", "undress peg") == "No: Peg isn't wearing a coat."
+}
+
+// ## New coats
+
+fn piece(game: Game, number: Int) -> Cloth {
+  game.state.piece(ClothId(number)) else panic("there's no s{number}")
+}
+
+fn sizes(game: Game, numbers: [Int]) -> Text {
+  numbers.map(number => "{piece(game, number).length} x {piece(game, number).width}").join(", ")
+}
+
+test "a big coat's panels make a small coat, and six offcuts" {
+  var game = ash.after_cutting_up()
+  expect game.play("ash", "sew una s1 s2 s3 s4")
+    == "You sew c7 (russet twill) for Una. To your bag: s25 s26 s27 s28 s29 s30. 1 evening left."
+  expect game.state.own_coat("ash", CoatId(7)).size == ash.size(47, 33, 37)
+  expect game.state.is_snug(game.state.child("ash", "una"))
+  expect sizes(game, [1, 2, 3, 4]) == "55 x 37, 55 x 37, 43 x 24, 43 x 24"
+  expect sizes(game, [25, 26, 27, 28, 29, 30])
+    == "15 x 47, 55 x 10, 15 x 47, 55 x 10, 11 x 24, 11 x 24"
+}
+
+test "odd scraps make a patchwork coat, and its child hangs up their other one" {
+  var game = ash.after_cutting_up()
+  ash.put_scrap(edit game, 1, 57, 50, fabric: "moss wool")
+  _ = game.state.scraps.update(ClothId(1), scrap => {
+    scrap.cloth.turn(calendar.long_ago)
+    scrap.cloth.rub(60)
+  })
+
+  ash.put_scrap(edit game, 2, 70, 38)
+  ash.put_scrap(edit game, 3, 44, 24)
+  ash.put_scrap(edit game, 4, 60, 40)
+
+  expect game.play("ash", "sew elsie s1 s2 s3 s4")
+    == "You sew c7 (patchwork) for Elsie. To your bag: s25 s27 s28. To the village quilt: s26. 1 evening left."
+  coat = game.state.own_coat("ash", CoatId(7))
+  expect coat.size == ash.size(57, 38, 44) and Seam.all.all(seam => coat.folded(seam) == 0)
+  expect sizes(game, [1, 2, 3, 4]) == "57 x 42, 65 x 38, 44 x 24, 50 x 24"
+  expect sizes(game, [25, 26, 27, 28]) == "57 x 8, 5 x 38, 10 x 40, 50 x 16"
+  expect piece(game, 1).wear == 60 and piece(game, 25).wear == 60 and piece(game, 25).is_turned
+  expect game.play("ash", "turn c7 front") == "No: the front has been turned once already."
+  expect game.state.own_coat("ash", CoatId(2)).wearer is none
+}
+
+test "the smallest scraps, the last peg and the last four evenings are enough" {
+  var game = ash.with_exact_scraps(11)
+  ash.set_evenings(edit game, 4)
+  expect game.play("ash", "SEW Una S1 s2 s3 s4")
+    == "You sew c7 (russet twill) for Una. 0 evenings left."
+  expect game.state.own_coat("ash", CoatId(7)).size == ash.una
+  expect game.state.new_cloth_id() == ClothId(25)
+}
+
+fn expect_refusal(take game: Game, line: Str, reason: Str) {
+  queries = ["look", "bag", "basket", "coat c2", "history s1"]
+  seen = queries.map(query => game.play("ash", query))
+  expect game.play("ash", line) == "No: {reason}"
+  expect queries.map(query => game.play("ash", query)) == seen
+  expect game.state.new_coat_id() == CoatId(7) and game.state.new_cloth_id() == ClothId(25)
+}
+
+test "a coat isn't sewn without a peg, four evenings and four big enough scraps in the bag" {
+  var game = ash.with_exact_scraps(11)
+  ash.set_evenings(edit game, 4)
+  reason = match each(0..5) {
+    0 => {
+      ash.add_coat(edit game.state, 99, ash.flo, ash.flo, [0; 4])
+      "the Ash household has no peg for another coat."
+    }
+    1 => {
+      ash.set_evenings(edit game, 3)
+      "that takes 4 evenings, and you have 3 left."
+    }
+    2 => {
+      ash.put_scrap(edit game, 1, 41, 60)
+      "that front needs 42 x 30 cm of cloth."
+    }
+    3 => {
+      ash.put_scrap(edit game, 4, 33, 23)
+      "that right sleeve needs 33 x 24 cm of cloth."
+    }
+    else => {
+      _ = game.play("ash", "donate s3")
+      "s3 isn't in your bag."
+    }
+  }
+
+  expect_refusal(game, "sew una s1 s2 s3 s4", reason)
+}
+
+test "a coat isn't sewn for a neighbour's child, from their scrap, or from one scrap twice" {
+  var game = ash.with_exact_scraps(11)
+  cousin = game.state.household("birch").children[0].name
+  for line in ["undress {cousin}", "cutup c4"] { _ = game.play("birch", line) }
+  expect_refusal(copy game, "sew {cousin} s1 s2 s3 s4", "none of your children has that name.")
+  expect_refusal(copy game, "sew una s13 s2 s3 s4", "s13 isn't in your bag.")
+  expect_refusal(
+    game,
+    "sew una {each("s1 s1 s3 s4", "s1 s2 s3 s01")}",
+    "s1 is named twice, and each panel needs its own scrap.",
+  )
+}
+
+test "a refusal at the last moment leaves the old coat on, and the offcuts' numbers unused" {
+  var game = ash.after_cutting_up()
+  ash.set_evenings(edit game, 0)
+  expect_refusal(game, "sew elsie s1 s2 s3 s4", "you have no evenings left this season.")
+}
+
+test "`sew` needs a child and just four scraps" {
+  words =
+    each("", "una s1 s2 s3", "una s1 s2 s3 s4 s5", "una s1 s2 s3 c4", "s1 s2 s3 s4", "c2 hem 1")
+  var game = ash.after_cutting_up()
+  expect game.play("ash", "sew {words}").starts_with("No: type `sew CHILD s1 s2 s3 s4` to ")
+}
+
+test "offcuts take the room that all four scraps left in the bag, and the rest spill" {
+  var game = ash.after_cutting_up()
+  ash.add_squares(edit game, 36)
+  expect game.play("ash", "sew una s1 s2 s3 s4")
+    == "You sew c7 (russet twill) for Una. To your bag: s25 s26 s27 s28. To the village basket, as your bag is full: s29 s30. 1 evening left."
 }

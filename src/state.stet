@@ -156,7 +156,7 @@ pub fn State.own_coat(self, player: Surname, id: CoatId) -> Coat {
 
 // Saves an edited coat, which stays with its household.
 pub fn State.put_coat(edit self, take coat: Coat) {
-  owner = @coats.get(coat.id)?.owner else panic("a new coat comes by `bring_coat`")
+  owner = @coats.get(coat.id)?.owner else panic("a new coat is brought or sewn")
   @coats.put(coat.id, Kept { owner, coat })
 }
 

@@ -1,8 +1,10 @@
 // These tests break the rules about cloth and news on purpose, which the commands never do.
+import ./ash
 import ./changes { Change }
 import ./cloth { Wearer }
 import ./heirlooms
 import ./playing
+import ./protocol { Action }
 
 // The Brambles have cut up c3, and Peg has worn its one good panel, s11.
 fn is_allowed(make_edit: fn(edit State)) -> Bool {
@@ -77,6 +79,19 @@ test "a new coat comes only with a new household or the autumn" {
   expect broken_by_new_coat(playing.a_season(), each(0..4)) == outside_rule
   expect broken_by_new_coat(:command("bramble", :sew(CoatId(1), :turn(:front))), 4) == outside_rule
   expect broken_by_new_coat(:arrival(each("bramble", "thistle"), "key"), 4) == outside_rule
+}
+
+test "`sew` can't bring cloth, and nothing else makes scraps into a coat, or one for a neighbour" {
+  sewing: Action = :sew_coat("una", [ClothId(1), ClothId(2), ClothId(3), ClothId(4)])
+  expect broken_by_new_coat(:command("bramble", sewing), 0) == outside_rule
+
+  var game = ash.after_cutting_up()
+  before = copy game.state
+  _ = game.play("ash", "sew una s1 s2 s3 s4")
+  expect playing.broken_rule(:command("ash", sewing), before, game.state) is none
+  expect playing.broken_rule(:command("ash", :undress("una")), before, game.state) == outside_rule
+  _ = game.state.coats.update(CoatId(7), kept => kept.owner = "birch")
+  expect playing.broken_rule(:command("ash", sewing), before, game.state) == outside_rule
 }
 
 test "cloth that's added to an old coat can't be passed off as brought in" {

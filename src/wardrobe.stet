@@ -38,7 +38,7 @@ pub fn undress(edit state: State, player: Surname, name: Str) -> Text {
   "{child.title()} hangs up c{coat.id}."
 }
 
-fn take_off(edit state: State, player: Surname, id: CoatId) {
+pub fn take_off(edit state: State, player: Surname, id: CoatId) {
   var coat = state.own_coat(player, id)
   coat.take_off()
   state.put_coat(coat)
