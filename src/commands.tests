@@ -51,6 +51,22 @@ fn random_line(edit game: Game, player: Surname) -> Text {
   ])
 }
 
+// `sew` uses up the big scraps that `replace` needs, so only some games have it. It mostly names
+// the four biggest in the bag, since few others would make a coat.
+fn next_line(edit game: Game, player: Surname, may_sew: Bool) -> Text {
+  bag = game.state.scraps.all_with_key(it => it.bag, player).values()
+  home = game.state.household(player)
+  odds = if home.evenings >= 4 { 0.5 } else { 0.1 }
+  if not may_sew or bag.size < 4 or not game.rng.chance(odds) {
+    return random_line(edit game, player)
+  }
+
+  var scraps = bag.sorted_by(scrap => -scrap.cloth.area()).map(scrap => "s{scrap.cloth.id}")
+  any_scrap = one_of(edit game, game.state.scraps.all().keys().map(id => "s{id}"))
+  if game.rng.below(6) == 0 { scraps[game.rng.below(4)] = any_scrap }
+  "sew {one_of(edit game, home.children.map(child => child.name))} {scraps[..4].join(" ")}"
+}
+
 fn all_pieces(state: State) -> List<Cloth> {
   state.coats.all().values().flat_map(kept => kept.coat.pieces())
     + state.scraps.all().values().map(scrap => scrap.cloth)
@@ -58,20 +74,34 @@ fn all_pieces(state: State) -> List<Cloth> {
 
 fn area(pieces: [Cloth]) -> Int { pieces.sum(piece => piece.length * piece.width) }
 
+// The scrap that each new piece came from, worked out from the line and not from any story. `sew`
+// makes an offcut for each way in which a scrap shrank. Any other line cuts the scrap it ends with.
+fn sources(before: State, after: State, line: Str) -> Map<ClothId, ClothId> {
+  named = line.words().filter_map(word => ClothId(try word.strip_prefix("s")?.to_int()))
+  made = all_pieces(after).map(piece => piece.id).filter(id => before.piece(id) is none).sorted()
+  if not line.starts_with("sew ") {
+    return Map.of(made, id => (id, named.last() else ClothId(0)))
+  }
+
+  var cut = List<ClothId>()
+  for id in named {
+    if after.piece(id)?.length != before.piece(id)?.length { cut.push(id) }
+    if after.piece(id)?.width != before.piece(id)?.width { cut.push(id) }
+  }
+
+  expect made.size == cut.size
+  Map.of_pairs(List.filled_by(made.size, i => (made[i], cut[i])))
+}
+
 fn check_cloth(before: State, after: State, line: Str) {
   earlier = Map.of(all_pieces(before), piece => (piece.id, piece))
   pieces = all_pieces(after)
   expect area(pieces) == area(earlier.values())
   expect Set.of(pieces.map(piece => piece.id)).size == pieces.size
 
-  // A new piece can only have come from the scrap that the line ends with.
+  source_ids = sources(before, after, line)
   for piece in pieces {
-    source_id = if earlier.has(piece.id) {
-      piece.id
-    } else {
-      ClothId(line.cut_last('s').1?.to_int() else 0)
-    }
-
+    source_id = source_ids.get(piece.id) else piece.id
     source = earlier.get(source_id) else panic("s{piece.id} came from nowhere")
     expect piece.wearers().first_items(source.wearers().size) == source.wearers()
   }
@@ -87,6 +117,16 @@ fn check_wearers(state: State) {
     expect child.size.sleeve - kept.coat.size.sleeve <= 10
     expect kept.coat.pieces().all(piece => piece.wearers().has(wearer))
   }
+}
+
+fn check_new_coat(after: State, player: Surname, line: Str, reply: Str) {
+  if not reply.starts_with("You sew c") { return }
+  name = line.words().list()[1]
+  row = answer(after, player, :look(none))
+    .lines()
+    .map(row => row.lower_ascii())
+    .first_where(row => row.starts_with("{name} "))
+  expect row?.ends_with(" {reply.words().list()[2]}: snug") == true
 }
 
 fn accepted_offer(before: State, line: Str) -> Offer? {
@@ -118,6 +158,7 @@ fn check_own_household(before: State, after: State, player: Surname, line: Str, 
     _ if reply.starts_with("No:") => 0
     "letout" | "takein" | "turn" | "patch" | "cutup" => 1
     "replace" => 2
+    "sew" => 4
     else => 0
   }
 
@@ -175,16 +216,18 @@ fn check_news(before: State, after: State, line: Str, reply: Str) {
 }
 
 test "the rules hold through years of random play" {
+  may_sew = each(false, true)
   var game = playing.new(each(0..8), surnames), accepted = Set<Text>()
   for turn in 1..=800 {
     player = Surname(surnames[turn % surnames.size])
-    line = random_line(edit game, player)
+    line = next_line(edit game, player, may_sew)
     before = copy game.state
     reply = game.play(player, line)
     if not reply.starts_with("No:") { accepted.add(line.cut(' ').0) }
     check_cloth(before, game.state, line)
     check_neighbours(before, game.state, player, line)
     check_own_household(before, game.state, player, line, reply)
+    check_new_coat(game.state, player, line, reply)
     check_offers(before, game.state)
     check_news(before, game.state, line, reply)
     if turn % 25 == 0 {
@@ -196,7 +239,14 @@ test "the rules hold through years of random play" {
     check_wearers(game.state)
   }
 
-  for verb in ["letout", "turn", "patch", "replace", "cutup", "accept"] {
+  for verb in [
+    "letout",
+    "turn",
+    "patch",
+    if may_sew { "sew" } else { "replace" },
+    "cutup",
+    "accept",
+  ] {
     expect accepted.has(verb)
   }
 }
@@ -204,10 +254,10 @@ test "the rules hold through years of random play" {
 // Who has worn each piece, worked out from who is seen in which coat and not from any story.
 type Register { wearers: Map<ClothId, List<Wearer>> = Map() }
 
-fn Register.observe(edit self, state: State, line: Str) {
-  source = copy @wearers.get(ClothId(line.cut_last('s').1?.to_int() else 0)) else []
+fn Register.observe(edit self, before: State, state: State, line: Str) {
+  source_ids = sources(before, state, line)
   for piece in all_pieces(state) {
-    if @wearers.has(piece.id) { continue }
+    source = copy @wearers.get(source_ids.get(piece.id) else continue) else []
 
     // A coat arrives having been worn by one elder, whom nobody saw in it.
     @wearers[piece.id] = if line.is_empty() { copy piece.wearers()[..1] } else { copy source }
@@ -220,16 +270,19 @@ fn Register.observe(edit self, state: State, line: Str) {
 }
 
 test "`history` names just the children who were seen in a piece's cloth, in order" {
+  may_sew = each(false, true)
   var game = playing.new(each(0..4), surnames), register = Register {}
-  register.observe(game.state, "")
+  register.observe(State.new(), game.state, "")
   for turn in 1..=800 {
     player = Surname(surnames[turn % surnames.size])
-    line = random_line(edit game, player)
+    line = next_line(edit game, player, may_sew)
+    before = copy game.state
     _ = game.play(player, line)
-    register.observe(game.state, line)
+    register.observe(before, game.state, line)
     if turn % 25 == 0 {
+      last_evening = copy game.state
       game.end_season(surnames)
-      register.observe(game.state, "")
+      register.observe(last_evening, game.state, "")
     }
   }
 

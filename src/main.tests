@@ -3,7 +3,9 @@ import fake_net
 import net
 import random { Rng }
 import tasks
+import server/rules
 import server/scenarios { close, kill, power_loss, start, wait, write_bytes }
+import ./ash
 import ./calendar { Season }
 import ./names { capitalized }
 
@@ -77,6 +79,7 @@ test "a newcomer is told how to begin" {
   with_server(() => {
     expect send("new", "look").contains("No: you have no household yet.")
     expect send("new", "help").contains("\nletout c1 SEAM CM")
+    expect send("new", "help").contains("\nsew CHILD s1 s2 s3 s4  make a coat")
     expect send("new", "join bramble").contains("Begin with `look` and `suggest`")
   })
 }
@@ -698,5 +701,81 @@ test "whatever fails, a season ends for a household once or not at all" {
     expect has_ended or seen.contains("in the autumn of year 1. 5 evenings left.")
     expect has_ended or not reply.contains("* Winter")
     expect send("again", "news").count("Winter of year 1.") == if has_ended { 1 } else { 0 }
+  })
+}
+
+fn save_village_of_ash() {
+  with saved_state.Store = database.open_in("data") {
+    database.change(rules.no_caller(), (state, _) => {
+      var rng = random.new(1)
+      ash.settle(edit state, edit rng)
+    })
+  }
+}
+
+// Saves Ash's village before the server starts, and then has Ash cut up c1.
+fn with_scraps_to_sew(scenario: fn()) {
+  scenarios.run(main, autostart: false, settings: ["--listen", "127.0.0.1:8090"], () => {
+    scenarios.main_host().run_function(() => save_village_of_ash() catch _ { panic("not saved") })
+    start([])
+    for line in ["enter ash key", "undress flo", "cutup c1"] { _ = send("ash", line) }
+    scenario()
+  })
+}
+
+test "a new coat's panels and offcuts keep their stories and folds when the server is killed" {
+  with_scraps_to_sew(() => {
+    _ = send("ash", "sew una s1 s2 s3 s4")
+    kill()
+    start([])
+    _ = send("again", "enter ash key")
+
+    past = """
+      Long ago          Woven, and made into the front of c1.
+        Autumn of year 1  Worn by Flo Ash.
+        Autumn of year 1  Unpicked from c1.
+      """
+    expect send("again", "history s1") == """
+      s1 is 55 x 37 cm of worn russet twill, now the front of the Ash coat c7.
+        {past}
+        Autumn of year 1  Sewn in as the front of c7.
+        Autumn of year 1  Worn by Una Ash.
+      It remembers Flo Ash, Una Ash.
+      """
+    expect send("again", "history s26") == """
+      s26 is 55 x 10 cm of worn russet twill, in the Ash rag bag.
+        {past}
+        Autumn of year 1  Cut from s1.
+      It remembers Flo Ash.
+      """
+    expect send("again", "letout c7 hem 9") == "No: there's only 8 cm folded into the hem."
+    expect send("again", "letout c7 hem 8").starts_with("The length of c7 is now 55 cm")
+  })
+}
+
+test "whatever fails, a coat is sewn whole or not at all, and a confirmed one is kept" {
+  with_scraps_to_sew(() => {
+    reply = send_through_faults("ash", "sew elsie s1 s2 s3 s4")
+
+    _ = send("again", "enter ash key")
+    is_sewn = send("again", "coat c7").contains("Elsie Ash wears it")
+    expect is_sewn or not reply.contains("You sew")
+    expect send("again", "coat c2").contains("Nobody is wearing it") == is_sewn
+    expect send("again", "look").contains(if is_sewn { "1 evening" } else { "5 evenings" })
+    expect (send("again", "bag") == "Your rag bag is empty.") == is_sewn
+    expect send("again", "history s28").contains("in the village quilt") == is_sewn
+  })
+}
+
+test "when two connections sew the same scraps at once, only one coat is made" {
+  with_scraps_to_sew(() => {
+    _ = send("second", "enter ash key")
+    jobs = [("ash", "una"), ("second", "elsie")]
+    replies = simulate(
+      only: [],
+      () => tasks.map(jobs, ((connection, child)) => send(connection, "sew {child} s1 s2 s3 s4")),
+    )
+    expect replies.count(reply => reply.starts_with("You sew c7 ")) == 1
+    expect replies.count(reply => reply == "No: s1 isn't in your bag.") == 1
   })
 }
