@@ -8,17 +8,20 @@ import ./state { Place, Scrap, State }
 
 pub const bag_size = 40
 
-// Puts a loose piece in the player's rag bag, or in the village basket if that's full. A piece that
-// can't even give a patch goes into the village quilt.
-pub fn stow(edit state: State, player: Surname, take piece: Cloth) -> Place {
-  place: Place = if not piece.can_give_patch() {
+// A loose piece goes in the player's rag bag, which has `held` scraps, or in the village basket if
+// that's full. A piece that can't even give a patch goes into the village quilt.
+pub fn place_for(piece: Cloth, player: Surname, held: Int) -> Place {
+  if not piece.can_give_patch() {
     :quilt
-  } else if is_bag_full(state, player) {
+  } else if held >= bag_size {
     :basket
   } else {
     :bag(player)
   }
+}
 
+pub fn stow(edit state: State, player: Surname, take piece: Cloth) -> Place {
+  place = place_for(piece, player, state.scraps.count_by(it => it.bag, player))
   state.scraps.insert(piece.id, Scrap { place, cloth: piece })
   place
 }

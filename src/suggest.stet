@@ -3,6 +3,7 @@ import ./children { Child }
 import ./coats { Coat }
 import ./fitting { Plan }
 import ./names { capitalized, CoatId, Surname }
+import ./salvage
 import ./state { Kept, State }
 import ./views
 
@@ -20,8 +21,11 @@ data Row { trouble: Int, cells: List<Text> }
 pub fn suggest(state: State, player: Surname, subject: Subject) -> Text {
   match subject {
     :household => overview(state, player)
-    :child(name) =>
-      coats_for(state.child(player, name), player, state.coats.all().values(), rows_for_one)
+    :child(name) => {
+      child = state.child(player, name)
+      coats_for(child, player, state.coats.all().values(), rows_for_one)
+        + new_coat_for(state, player, child)
+    }
     :coat(id) => children_for(state.kept(id), all_cousins(state), rows_for_one)
   }
 }
@@ -37,7 +41,10 @@ fn overview(state: State, player: Surname) -> Text {
   var sections = List<Text>()
   for cousin in family {
     if not cousin.is_snug {
-      sections.push(coats_for(cousin.child, player, all_coats, rows_in_overview))
+      sections.push(
+        coats_for(cousin.child, player, all_coats, rows_in_overview)
+          + new_coat_for(state, player, cousin.child)
+      )
     }
   }
 
@@ -79,6 +86,15 @@ fn coats_for(child: Child, player: Surname, all_coats: [Kept], max_rows: Size) -
   }
 
   "{child.title()} could wear:\n{best_of(rows, max_rows)}"
+}
+
+// Returns a line to add to the part about this child, or nothing.
+fn new_coat_for(state: State, player: Surname, child: Child) -> Text {
+  if state.is_snug(child) { return "" }
+  plan = salvage.plan(state, player, child.size) else return ""
+  cutting = plan.cut_up.map(id => "cutup c{id}; ") else ""
+  scraps = plan.choice.scraps.map(id => "s{id}").join(" ")
+  "\nTo sew {child.title()} a coat: {cutting}sew {child.name} {scraps}"
 }
 
 fn children_for(kept: Kept, cousins: [Cousin], max_rows: Size) -> Text {

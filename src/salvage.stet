@@ -1,0 +1,89 @@
+// Works out which of a household's cloth would make a child a new coat.
+import ./children { Child }
+import ./cloth { Cloth, Wear }
+import ./coats { Coat }
+import ./fitting
+import ./measures { Measures }
+import ./names { ClothId, CoatId, Part, Surname }
+import ./rags
+import ./state { State }
+import ./swaps
+import ./tailoring
+
+// `scraps` are in the order of Part, and `wear` is their total.
+pub data Choice { wear: Int, scraps: [ClothId; 4] }
+
+pub data Plan { cut_up: CoatId?, choice: Choice }
+
+// Evenings aren't counted, since the next season brings more.
+pub fn plan(state: State, player: Surname, child: Measures) -> Plan? {
+  var bag = state.scraps.all_with_key(it => it.bag, player).values().map(scrap => scrap.cloth)
+  own_coats = state.coats_of(player)
+  if own_coats.size < swaps.max_coats and best_four(bag, child) is some(choice) {
+    return Plan { cut_up: none, choice }
+  }
+
+  // Cutting a coat up frees its peg, so it can help even if none of its cloth is used.
+  family = state.household(player).children
+  held = bag.size
+  var options = List<(CoatId, Choice)>()
+  for coat in own_coats {
+    if not can_be_spared(coat, family) { continue }
+    for piece in coat.cut_up(state.today).flat_map(part => part) {
+      if rags.place_for(piece, player, bag.size) is :bag(_) { bag.push(piece) }
+    }
+
+    if best_four(bag, child) is some(choice) { options.push((coat.id, choice)) }
+    bag.truncate(held)
+  }
+
+  (id, choice) = try options.min_by(((coat, option)) => (option.wear, coat))
+  Plan { cut_up: id, choice }
+}
+
+fn can_be_spared(coat: Coat, family: [Child]) -> Bool {
+  coat.wearer is none and family.all(child => fitting.plan(coat, child.size) is none)
+}
+
+// The least worn in all, and then the lowest numbers, front first.
+fn best_four(scraps: [Cloth], child: Measures) -> Choice? {
+  bodies = shortlist(scraps, child, :front)
+  sleeves = shortlist(scraps, child, :left)
+  var choices = List<Choice>()
+  for (front, back) in pairs(bodies) {
+    for (left, right) in pairs(
+      sleeves.filter(sleeve => sleeve.id != front.id and sleeve.id != back.id)
+    ) {
+      choices.push(Choice {
+        wear: front.wear + back.wear + left.wear + right.wear,
+        scraps: [front.id, back.id, left.id, right.id],
+      })
+    }
+  }
+
+  choices.min_by(choice => (choice.wear, choice.scraps))
+}
+
+data Candidate { id: ClothId, wear: Wear }
+
+// Only a part's best four scraps matter. The other parts can take just three of them, so one is
+// always left that beats any fifth.
+fn shortlist(scraps: [Cloth], child: Measures, part: Part) -> List<Candidate> {
+  var candidates = List<Candidate>()
+  for scrap in scraps {
+    if tailoring.objection(scrap, child, part) is none {
+      candidates.push(Candidate { id: scrap.id, wear: scrap.wear })
+    }
+  }
+
+  candidates.sort_by(candidate => (candidate.wear, candidate.id))
+  candidates.truncate(4)
+  candidates
+}
+
+// Any two, in either order.
+fn pairs(candidates: [Candidate]) -> List<(Candidate, Candidate)> {
+  candidates.flat_map(
+    first => candidates.filter(other => other.id != first.id).map(second => (first, second))
+  )
+}
