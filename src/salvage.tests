@@ -1,4 +1,6 @@
+import random
 import ./ash
+import ./measures { Seam }
 import ./playing { Game }
 
 // The commands in the line that ends `suggest CHILD`.
@@ -93,4 +95,121 @@ test "a plan with no `cutup` beats any other, and then the least wear and the lo
 
   for number in [93, 92, 91, 90] { ash.put_scrap(edit game, number, 50, 40, wear: 99) }
   expect_plan(game, "sew una s90 s91 s92 s93")
+}
+
+// ## A slow model
+// It really cuts each coat up, and then tries every four scraps that are in the bag.
+
+fn moving_seams_fits(coat: Coat, child: Child) -> Bool {
+  [(Seam.hem, 5), (Seam.sides, 3), (Seam.cuffs, 4)].all(((seam, room)) => {
+    for spare in 0..=room {
+      var altered = copy coat
+      altered.alter(seam, child.size.at(seam) + spare - coat.size.at(seam)) catch _ { continue }
+      return true
+    }
+
+    false
+  })
+}
+
+// Each way's total wear, and its scraps' numbers.
+fn ways_to_sew(state: State, child: Measures) -> List<(Int, List<Int>)> {
+  if state.coats_of("ash").size >= 12 { return [] }
+  bag = state.scraps.all()
+    .values()
+    .filter(scrap => scrap.place == :bag("ash"))
+    .map(scrap => scrap.cloth)
+  body = (Int(child.length), Int(child.chest))
+  sleeve = (Int(child.sleeve), 24)
+  var ways: List<(Int, List<Int>)> = [(0, [])]
+  for (length, width) in [body, body, sleeve, sleeve] {
+    ways = ways.flat_map(((wear, used)) => {
+      bag
+        .filter(
+          piece => piece.length >= length and piece.width >= width and not used.has(Int(piece.id))
+        )
+        .map(piece => (wear + piece.wear, used + [Int(piece.id)]))
+    })
+  }
+
+  ways
+}
+
+fn slow_plan(game: Game, child: Child) -> Text? {
+  var plans = ways_to_sew(game.state, child.size).map(((wear, used)) => (false, wear, 0, used))
+  for coat in game.state.coats_of("ash") {
+    if game.state.household("ash").children.any(other => moving_seams_fits(coat, other)) {
+      continue
+    }
+
+    var trial = copy game
+    if trial.play("ash", "cutup c{coat.id}").starts_with("No:") { continue }
+    for (wear, used) in ways_to_sew(trial.state, child.size) {
+      plans.push((true, wear, Int(coat.id), used))
+    }
+  }
+
+  (is_cut, _, number, scraps) = try plans.min()
+  sewing = "sew {child.name} {scraps.map(id => "s{id}").join(" ")}"
+  if is_cut { "cutup c{number}; {sewing}" } else { sewing }
+}
+
+// Few amounts, so that there are many ties, and some on either side of fraying to a hole.
+fn any_wear(edit game: Game) -> Wear { [0, 0, 5, 5, 10, 50, 94, 95][game.rng.below(8)] }
+
+fn near_a_child(edit game: Game) -> Measures {
+  var size = [ash.una, ash.elsie, ash.flo][game.rng.below(3)]
+  for seam in Seam.all {
+    size = size.changed(seam, size.at(seam) + [-1, 0, 0, 4, 14][game.rng.below(5)])
+  }
+
+  size
+}
+
+fn random_household(seed: Int) -> Game {
+  var game = with_c1_spare()
+  game.rng = random.new(seed)
+  for number in 50..50 + [0, 2, 8, 9][game.rng.below(4)] {
+    size = near_a_child(edit game)
+    wear = [any_wear(edit game), any_wear(edit game), any_wear(edit game), any_wear(edit game)]
+    ash.add_coat(edit game.state, number, size, size, wear)
+    if game.rng.chance(0.3) {
+      ash.put_scrap(edit game, number, 8, 8)
+      _ = game.play("ash", "patch c{number} {Part.all[game.rng.below(4)].name} s{number}")
+    }
+  }
+
+  // Some are numbered below the coats' panels, and some above.
+  for number in [90, 400, 91, 401, 92, 402, 93, 403][..game.rng.between(0, 8)] {
+    size = near_a_child(edit game)
+    (length, width) = coats.cloth_needed(size, Part.all[game.rng.below(3)])
+    wear = any_wear(edit game)
+    ash.put_scrap(edit game, number, length, width, wear)
+  }
+
+  if game.rng.chance(0.5) {
+    free = game.rng.between(0, 5)
+    ash.add_squares(edit game, 40 - free - game.state.scraps.count_by(it => it.bag, "ash"))
+  }
+
+  ash.set_evenings(edit game, 1)
+  game
+}
+
+test "the plan is the best that trying everything finds, and typing it makes the child snug" {
+  first_seed = each(0, 100, 200)
+  var kinds = Map<Text, Int>()
+  for seed in first_seed..first_seed + 100 {
+    var game = random_household(seed)
+    overview = game.play("ash", "suggest")
+    for child in copy game.state.household("ash").children {
+      expected = slow_plan(game, child)
+      expect suggested(edit game, child.name) == expected
+      expect overview.cut_text("To sew {child.title()} a coat: ").1?.cut('\n').0 == expected
+      if expected is some(commands) { expect makes_snug(copy game, child.name, commands) }
+      kinds.increment(expected?.cut(' ').0 else "none")
+    }
+  }
+
+  expect kinds.size == 3 and kinds.all((_, count) => count >= 20)
 }
