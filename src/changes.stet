@@ -33,6 +33,10 @@ pub fn apply(change: Change, edit state: State, edit tx: saved_state.Tx, edit rn
     conduct.does_the_job(old state, state, id, job)
   }
 
+  claim if succeeds and change is :command(player, :sew_coat(child, scraps)) {
+    conduct.sews_a_coat(old state, state, player, child, scraps)
+  }
+
   claim if succeeds { conduct.keeps_stories(old state, state) }
 
   // The village's cloth adds up, and no command changes how much there is.

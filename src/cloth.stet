@@ -171,6 +171,13 @@ pub fn cut_patch(take scrap: Cloth, patch_id: ClothId, strip_id: ClothId, date: 
 
 pub data Trimming { kept: Cloth, offcuts: List<Cloth> }
 
+// It has the scrap's story and just its wearers, and says that it was cut from it.
+pub spec fn is_offcut_of(offcut: Cloth, scrap: Cloth) -> Bool {
+  remembers(offcut, scrap)
+    and wearers_in(offcut.story) == wearers_in(scrap.story)
+    and offcut.story.last()?.event == :cut_from(scrap.id)
+}
+
 // Cuts off whatever is beyond that length, across the whole width, and then whatever is beyond that
 // width. What's kept has the scrap's id.
 pub fn trim(
@@ -181,6 +188,8 @@ pub fn trim(
   new_id: fn() -> ClothId,
 ) -> Trimming {
   require length > 0, width > 0
+  claim result.kept.area() + result.offcuts.sum(offcut => offcut.area()) == scrap.area()
+  claim every offcut in result.offcuts { is_offcut_of(offcut, scrap) }
 
   kept = Cloth { ..scrap, length: min(scrap.length, length), width: min(scrap.width, width) }
   story = scrap.story + [Chapter { date, event: :cut_from(scrap.id) }]

@@ -161,6 +161,7 @@ spec fn Panel.was_worn_by(self, wearer: Wearer) -> Bool {
 fn Panel.meet(edit self, wearer: Wearer, date: Date) {
   claim @remembers(old self) and @was_worn_by(wearer)
   claim @wear() == (old self).wear()
+  claim gained_only(@cloth, old @cloth, wearer)
 
   @cloth.meet(wearer, date)
   for edit patch in @patches { patch.meet(wearer, date) }
@@ -173,6 +174,8 @@ pub fn Coat.put_on(edit self, wearer: Wearer, date: Date) {
   claim every i in 0..4 {
     @panels[i].remembers(old @panels[i]) and @panels[i].was_worn_by(wearer)
   }
+
+  claim every i in 0..4 { gained_only(@panels[i].cloth, old @panels[i].cloth, wearer) }
 
   for edit panel in @panels { panel.meet(wearer, date) }
   @wearer = wearer

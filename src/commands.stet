@@ -34,6 +34,15 @@ pub fn act(edit state: State, player: Surname, action: Action) -> Text {
   }
 
   claim if succeeds and action is :sew(id, job) { conduct.does_the_job(old state, state, id, job) }
+  claim if action is :sew_coat(child, scraps)
+      and conduct.is_fair_sewing(old state, player, child, scraps) {
+    succeeds
+  }
+
+  claim if succeeds and action is :sew_coat(child, scraps) {
+    conduct.sews_a_coat(old state, state, player, child, scraps)
+  }
+
   claim if succeeds { conduct.keeps_stories(old state, state) }
   claim if succeeds { conduct.cloth_in(state) == conduct.cloth_in(old state) }
   claim if succeeds { conduct.only_adds_news(old state, state) }
@@ -41,6 +50,8 @@ pub fn act(edit state: State, player: Surname, action: Action) -> Text {
   claim if succeeds {
     if action is :accept(id) {
       conduct.does_as_offered(old state, state, player, id)
+    } else if action is :sew_coat(_, _) {
+      conduct.only_gains_a_coat(old state, state, player)
     } else {
       conduct.minds_own_business(old state, state, player)
     }

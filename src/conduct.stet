@@ -1,5 +1,6 @@
 // What each kind of change does to the whole village, in the words that its claims use. None of
 // this runs. `changes.apply` proves from it that no change can break a rule in consent or audit.
+import ./children { Child }
 import ./cloth { Cloth }
 import ./coats { Coat }
 import ./measures { Seam }
@@ -7,6 +8,7 @@ import ./names { ClothId, CoatId, OfferId, Part, Surname }
 import ./news { Lines }
 import ./sewing { Job }
 import ./state { Kept, Offer, Scrap, State }
+import ./tailoring
 
 // Both are drafts of the same change, which is all that the store can compare.
 pub spec fn is_same_draft(before: State, after: State) -> Bool {
@@ -128,7 +130,7 @@ pub spec fn are_all_before(lines: Lines, name: Surname, number: Int) -> Bool {
 
 // ## Commands
 
-// This is true of every command but `accept`.
+// This is true of every command but `accept` and `sew`.
 pub spec fn minds_own_business(before: State, after: State, player: Surname) -> Bool {
   is_same_draft(before, after)
     and after.cloth_brought == before.cloth_brought
@@ -231,6 +233,89 @@ spec fn offcuts_remember(before: State, after: State, source: Cloth) -> Bool {
       before.scraps.row(id) == scrap or cloth.remembers(scrap.cloth, source)
     }
   }
+}
+
+// ## New coats
+
+// This is `minds_own_business` for `sew`, which adds a coat and changes no other but to hang it up.
+pub spec fn only_gains_a_coat(before: State, after: State, player: Surname) -> Bool {
+  is_same_draft(before, after)
+    and after.cloth_brought == before.cloth_brought
+    and edits_own_household(before, after, player)
+    and edits_own_scraps(before, after, player)
+    and identical(after.offers, before.offers)
+    and only_adds_or_hangs_up(before, after, player)
+}
+
+pub spec fn only_adds_or_hangs_up(before: State, after: State, player: Surname) -> Bool {
+  after.coats.has_same_origin(before.coats) and makes_no_hole(before, after) and every id: CoatId {
+    (was, now) = (before.coats.row(id), after.coats.row(id))
+    now == was
+      or changes_hands(was, now, player, player)
+      or (was is none and owns(after, player, id))
+  }
+}
+
+// The child is snug in a new coat of the player's, whose panels are from those scraps.
+pub spec fn sews_a_coat(
+  before: State,
+  after: State,
+  player: Surname,
+  name: Str,
+  ids: [ClothId; 4],
+) -> Bool {
+  child = child_named(before, player, name) else return false
+  leaves_only_offcuts(before, after, ids) and any id: CoatId {
+    before.coats.row(id) is none
+      and after.coats.row(id) is some(kept)
+      and kept.owner == player
+      and kept.coat.is_on(child.id)
+      and kept.coat.is_snug_on(child.size)
+      and every i in 0..4 {
+        before.scraps.row(ids[i]) is some(scrap)
+          and tailoring.is_panel_from(kept.coat.panels[i], scrap.cloth, kept.coat.wearer)
+      }
+  }
+}
+
+// No other scrap is touched, and each new one was cut from one of those four.
+spec fn leaves_only_offcuts(before: State, after: State, ids: [ClothId; 4]) -> Bool {
+  every id: ClothId {
+    if before.scraps.row(id) is not none and not ids.has(id) {
+      after.scraps.row(id) == before.scraps.row(id)
+    } else if after.scraps.row(id) is some(offcut) {
+      any i in 0..4 {
+        before.scraps.row(ids[i]) is some(scrap) and cloth.is_offcut_of(offcut.cloth, scrap.cloth)
+      }
+    } else {
+      true
+    }
+  }
+}
+
+// The player has that child, a free peg, four evenings, and four different scraps that will do.
+pub spec fn is_fair_sewing(state: State, player: Surname, name: Str, ids: [ClothId; 4]) -> Bool {
+  (some(home), some(child)) =
+    (state.households.row(player), child_named(state, player, name)) else return false
+  home.evenings >= 4
+    and has_room_for_a_coat(state, player, child)
+    and tailoring.are_different(ids)
+    and every part: Part {
+      state.scraps.row(ids[Int(part)]) is some(scrap)
+        and scrap.place == :bag(player)
+        and tailoring.will_do(scrap.cloth, child.size, part)
+    }
+}
+
+// Play never puts a child in a neighbour's coat, but the proofs start from any saved rows at all.
+pub spec fn has_room_for_a_coat(state: State, player: Surname, child: Child) -> Bool {
+  worn = state.coats.find(it => it.wearer, child.id)
+  state.coats.count_by(it => it.owner, player) < 12
+    and (worn is none or (worn is some((_, kept)) and kept.owner == player))
+}
+
+pub spec fn child_named(state: State, player: Surname, name: Str) -> Child? {
+  (try state.households.row(player)).children.first_where(child => child.name == name)
 }
 
 // ## Swaps

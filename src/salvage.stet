@@ -47,13 +47,19 @@ fn can_be_spared(coat: Coat, family: [Child]) -> Bool {
 
 // The least worn in all, and then the lowest numbers, front first.
 fn best_four(scraps: [Cloth], child: Measures) -> Choice? {
+  // They're four different scraps of these, and `sew` would take each for its part.
+  claim if result is some(choice) { would_be_sewn(choice, scraps, child) }
+
   bodies = shortlist(scraps, child, :front)
   sleeves = shortlist(scraps, child, :left)
   var choices = List<Choice>()
   for (front, back) in pairs(bodies) {
-    for (left, right) in pairs(
-      sleeves.filter(sleeve => sleeve.id != front.id and sleeve.id != back.id)
-    ) {
+    invariant every choice in choices { would_be_sewn(choice, scraps, child) }
+
+    unused = sleeves.filter(sleeve => sleeve.id != front.id and sleeve.id != back.id)
+    for (left, right) in pairs(unused) {
+      invariant every choice in choices { would_be_sewn(choice, scraps, child) }
+
       choices.push(Choice {
         wear: front.wear + back.wear + left.wear + right.wear,
         scraps: [front.id, back.id, left.id, right.id],
@@ -64,11 +70,22 @@ fn best_four(scraps: [Cloth], child: Measures) -> Choice? {
   choices.min_by(choice => (choice.wear, choice.scraps))
 }
 
+spec fn would_be_sewn(choice: Choice, scraps: [Cloth], child: Measures) -> Bool {
+  tailoring.are_different(choice.scraps)
+    and every part: Part { names_one_for(part, choice.scraps[Int(part)], scraps, child) }
+}
+
+spec fn names_one_for(part: Part, id: ClothId, scraps: [Cloth], child: Measures) -> Bool {
+  any scrap in scraps { scrap.id == id and tailoring.will_do(scrap, child, part) }
+}
+
 data Candidate { id: ClothId, wear: Wear }
 
 // Only a part's best four scraps matter. The other parts can take just three of them, so one is
 // always left that beats any fifth.
 fn shortlist(scraps: [Cloth], child: Measures, part: Part) -> List<Candidate> {
+  claim every candidate in result { names_one_for(part, candidate.id, scraps, child) }
+
   var candidates = List<Candidate>()
   for scrap in scraps {
     if tailoring.objection(scrap, child, part) is none {
@@ -83,6 +100,10 @@ fn shortlist(scraps: [Cloth], child: Measures, part: Part) -> List<Candidate> {
 
 // Any two, in either order.
 fn pairs(candidates: [Candidate]) -> List<(Candidate, Candidate)> {
+  claim every pair in result {
+    candidates.has(pair.0) and candidates.has(pair.1) and pair.0.id != pair.1.id
+  }
+
   candidates.flat_map(
     first => candidates.filter(other => other.id != first.id).map(second => (first, second))
   )

@@ -6,7 +6,7 @@ import ./measures { Seam }
 import ./names { ClothId, CoatId, Part, Surname }
 import ./rags
 import ./refusal { Refusal }
-import ./state { Kept, State }
+import ./state { State }
 import ./swaps
 import ./tailoring { Making }
 import ./views
@@ -87,17 +87,14 @@ pub fn cut_up(edit state: State, player: Surname, id: CoatId) -> Text {
 }
 
 pub fn sew_coat(edit state: State, player: Surname, name: Str, ids: [ClothId; 4]) -> Text {
-  child = state.child(player, name)
-  for at, id in ids {
-    if ids[..at].has(id) { fail Refusal.named_twice(id) }
-  }
+  claim if conduct.is_fair_sewing(old state, player, name, ids) { succeeds }
+  claim if succeeds { conduct.sews_a_coat(old state, state, player, name, ids) }
+  claim if succeeds { conduct.keeps_stories(old state, state) }
+  claim if succeeds { conduct.cloth_in(state) == conduct.cloth_in(old state) }
+  claim if succeeds { conduct.only_gains_a_coat(old state, state, player) }
 
-  scraps = [
-    rags.take_from_bag(edit state, player, ids[0]),
-    rags.take_from_bag(edit state, player, ids[1]),
-    rags.take_from_bag(edit state, player, ids[2]),
-    rags.take_from_bag(edit state, player, ids[3]),
-  ]
+  child = state.child(player, name)
+  scraps = take_four(edit state, player, ids)
   (id, today) = (state.new_coat_id(), state.today)
   Making { coat, offcuts } = tailoring.make_coat(
     id,
@@ -107,15 +104,63 @@ pub fn sew_coat(edit state: State, player: Surname, name: Str, ids: [ClothId; 4]
     today,
     () => state.new_cloth_id(),
   )
-  if state.coats.count_by(it => it.owner, player) >= swaps.max_coats {
-    fail Refusal.no_free_peg(player)
+
+  prove every piece: Cloth {
+    if conduct.is_in_village(piece, old state) {
+      conduct.is_in_village(piece, state) or cloth.is_among(piece, scraps)
+    }
   }
 
-  if state.coat_on(child) is some(previous) { wardrobe.take_off(edit state, player, previous.id) }
   title = views.coat_title(coat)
-  state.coats.insert(id, Kept { owner: player, coat })
+  wardrobe.add_new_coat(edit state, player, child, coat)
+  prove conduct.keeps_stories(old state, state)
+  prove conduct.cloth_in(state) + coats.area_of(offcuts) == conduct.cloth_in(old state)
+  prove conduct.is_same_draft(old state, state)
+  prove conduct.only_gains_a_coat(old state, state, player)
+  prove conduct.sews_a_coat(old state, state, player, name, ids)
   stowed = rags.stow_all(edit state, player, offcuts)
+  prove identical(state.households, old state.households)
+  prove conduct.child_named(old state, player, name) == child
+  prove conduct.sews_a_coat(old state, state, player, name, ids)
+  prove conduct.only_gains_a_coat(old state, state, player)
   "You sew {title} for {child.title()}.{stowed} {spend_evenings(edit state, player, 4)}"
+}
+
+fn take_four(edit state: State, player: Surname, ids: [ClothId; 4]) -> [Cloth; 4] {
+  claim if tailoring.are_different(ids)
+      and every i in 0..4 { (old state).scraps.row(ids[i])?.place == :bag(player) } {
+    succeeds
+  }
+
+  claim if succeeds {
+    every i in 0..4 {
+      (old state).scraps.row(ids[i]) is some(scrap)
+        and scrap.place == :bag(player)
+        and identical(scrap.cloth, result[i])
+    }
+  }
+
+  claim if succeeds {
+    every id: ClothId {
+      identical(state.scraps.row(id), if ids.has(id) { none } else { (old state).scraps.row(id) })
+    }
+  }
+
+  claim state.scraps.has_same_origin(old state.scraps)
+  claim if succeeds {
+    conduct.cloth_in(state) + tailoring.area_of_four(result) == conduct.cloth_in(old state)
+  }
+
+  for at, id in ids {
+    if ids[..at].has(id) { fail Refusal.named_twice(id) }
+  }
+
+  [
+    rags.take_from_bag(edit state, player, ids[0]),
+    rags.take_from_bag(edit state, player, ids[1]),
+    rags.take_from_bag(edit state, player, ids[2]),
+    rags.take_from_bag(edit state, player, ids[3]),
+  ]
 }
 
 fn alter(edit coat: Coat, seam: Seam, cm: Int) -> Text {
@@ -136,6 +181,10 @@ fn try_on(state: State, player: Surname, edit coat: Coat) -> Text {
 
 // Returns a sentence about how many are left.
 fn spend_evenings(edit state: State, player: Surname, count: Size) -> Text {
+  claim if (old state).households.row(player) is some(was) and was.evenings >= count { succeeds }
+  claim state.households.has_same_origin(old state.households)
+    and conduct.edits_own_household(old state, state, player)
+
   var home = state.household(player)
   if count > home.evenings { fail Refusal.out_of_evenings(count, home.evenings) }
   home.evenings -= count

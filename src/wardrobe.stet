@@ -1,9 +1,12 @@
 // Who wears which coat.
+import ./children { Child }
+import ./coats { Coat }
 import ./conduct
 import ./measures
 import ./names { CoatId, Surname }
 import ./refusal { Refusal }
-import ./state { State }
+import ./state { Kept, State }
+import ./swaps
 import ./views
 
 // A coat needn't fit to be worn, since a poor one is better than none.
@@ -38,7 +41,34 @@ pub fn undress(edit state: State, player: Surname, name: Str) -> Text {
   "{child.title()} hangs up c{coat.id}."
 }
 
-pub fn take_off(edit state: State, player: Surname, id: CoatId) {
+// The coat has just been sewn and is on the child, who hangs up any other.
+pub fn add_new_coat(edit state: State, player: Surname, child: Child, take coat: Coat) {
+  claim if conduct.has_room_for_a_coat(old state, player, child) { succeeds }
+  claim if succeeds { conduct.keeps_stories(old state, state) }
+  claim if succeeds {
+    conduct.cloth_in(state) == conduct.cloth_in(old state) + (old coat).area()
+  }
+
+  claim if succeeds and (old coat).holes() == 0 {
+    conduct.only_adds_or_hangs_up(old state, state, player)
+  }
+
+  claim if succeeds {
+    (old state).coats.row(old coat.id) is none
+      and state.coats.row(old coat.id) is some(kept)
+      and kept.owner == player
+      and identical(kept.coat, old coat)
+  }
+
+  if state.coats.count_by(it => it.owner, player) >= swaps.max_coats {
+    fail Refusal.no_free_peg(player)
+  }
+
+  if state.coat_on(child) is some(previous) { take_off(edit state, player, previous.id) }
+  state.coats.insert(coat.id, Kept { owner: player, coat })
+}
+
+fn take_off(edit state: State, player: Surname, id: CoatId) {
   var coat = state.own_coat(player, id)
   coat.take_off()
   state.put_coat(coat)
