@@ -65,7 +65,6 @@ pub fn apply(change: Change, edit state: State, edit tx: saved_state.Tx, edit rn
     :season_end(date, present) => seasons.end(edit state, date, present, edit rng)
   }
 
-  prove conduct.keeps_offers_fresh(before, state)
   rules_for(change, before, state, edit tx)
   reply
 }

@@ -168,6 +168,7 @@ fn Panel.meet(edit self, wearer: Wearer, date: Date) {
 }
 
 pub fn Coat.put_on(edit self, wearer: Wearer, date: Date) {
+  claim @wearer == wearer
   claim @has_no_new_hole(old self)
   claim @holds_all_of(old self)
   claim @area() == (old self).area()

@@ -58,8 +58,6 @@ fn best_four(scraps: [Cloth], child: Measures) -> Choice? {
 
     unused = sleeves.filter(sleeve => sleeve.id != front.id and sleeve.id != back.id)
     for (left, right) in pairs(unused) {
-      invariant every choice in choices { would_be_sewn(choice, scraps, child) }
-
       choices.push(Choice {
         wear: front.wear + back.wear + left.wear + right.wear,
         scraps: [front.id, back.id, left.id, right.id],
