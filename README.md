@@ -34,6 +34,12 @@ Whoever runs a village should know its limits:
 
 A child is **snug** in a coat that fits and has no holes, and `village` counts each household's snug winters. You have six evenings of sewing a season. `give`, `ask` and `swap` make offers to neighbours, who can't `accept` them in winter. `help` lists every command, and NOTES.md has the finer rules.
 
+If no coat will do, make one. `sew una s1 s2 s3 s4` takes four evenings, and makes four scraps from your bag into the front, back, left sleeve and right sleeve of a coat that fits Una. The front and back each need her length by her chest, and each sleeve her sleeve by 24 cm. What's left over comes back as offcuts. For each child who isn't snug, `suggest` gives a plan if there is one, so you know what will work before you cut anything up:
+
+    To sew Una a coat: cutup c1; sew una s1 s2 s3 s4
+
+Type each of a suggestion's commands on its own line.
+
 Each reply ends with an empty line, and a refusal begins with `No:`. News arrives between replies, in lines that begin with `* `.
 
 ## What's proved
@@ -43,6 +49,7 @@ These hold of the whole saved village, for every command, arrival and season's e
 - **Sewing never makes or loses cloth.** No command changes the total area of the village's panels, patches and scraps. Cloth is only added as whole new coats, for a new household or as an autumn begins. How many come, and to whom the pedlar goes, are only tested.
 - **A seam is let out only by what's folded into it.** `letout` and `takein` move just the seam that's named, by just that much, and no coat is ever bigger than its panels. The rules never refuse one if the coat is yours, the seam can move that far and you have an evening left.
 - **Every patch keeps its full list of earlier wearers.** A patch lists all who wore its scrap, in order, and then the child in the coat if they're new to it. Offcuts keep the whole list too. No piece ever leaves the village, or loses any of its story or its wearers. Finding a piece for `history`, and printing it, are only tested.
+- **A newly sewn coat fits its child, and is just the cloth of its four scraps.** After `sew`, the child is in a new coat of yours that fits in all three measurements and has no holes. No other scrap is touched, and the panels and offcuts have just the area of those four. Each lists all who wore its scrap, and only the panels add the child. The rules never refuse it if the child is yours, and you have a free peg, four evenings, and four different scraps in your bag that are big enough and not holed. That also supposes that the child isn't in a neighbour's coat, which is only tested. So are the coat's exact size and name, the pieces' shapes and wear, the offcuts' numbers and places, and the refusals.
 - **Nobody else can touch your things.** A neighbour's command or arrival can't change your key, children, evenings or bag, or make an offer in your name. It can't change your coats either, except by accepting your offer. It can end an offer that involves them or a coat of theirs. A season's end is outside this rule: a neighbour's `ready` can bring it on, and it makes your children grow and their coats wear. No other command moves the calendar.
 - **A neighbour can only add to your news.** A command or an arrival puts any new lines at the end, and rewords none. A line goes only if it's the oldest of its kind, and 40 newer ones of that kind remain. No command but `accept` touches the lines that aren't about offers, and nor does the lapse of an offer. That `accept` adds just one of those, what a season's end does to news, and how it's shown are only tested.
 - **No coat in an open offer gets a new hole,** even where a patch wears through. No command makes a hole in a coat, and a season's end calls off just the offers whose coats it holes. That a panel's top layer decides whether it's holed, and that both households are told, are only tested.
@@ -51,6 +58,7 @@ These hold of the whole saved village, for every command, arrival and season's e
 These hold of one function, for every input.
 
 - **A planned fitting works.** Its alterations are all allowed, and the coat then fits the child in all three measurements. If no plan is found, there's no way to move the three seams that would fit. Printing a plan as commands, and choosing which to show, are only tested, by typing back the rows of all three kinds of `suggest`.
+- **The scraps that are chosen for a plan to sew will do.** They're four different ones, of those that the search was given, and each is big enough for its part and not holed. The rest of a plan is only tested: what the bag would hold after a `cutup`, that there's a peg, which coats are spared, that the best plan is found whenever there's one, and how it's printed. That test compares it with a slow model that tries everything, and then types it in.
 - **Putting a coat on records the child in every panel and patch.** That `dress` does so for the right child is only tested.
 - **A season isn't due until its own clock shows the shortest time,** or `--season` if that's less, whoever is connected or ready. That the clock keeps time, and that a season ends just when it's due, are only tested.
 - **A household is entered only by its key, or by founding it,** and until then a connection can change nothing else. After that, a command is made in the name of the connection's household. Passing that name from the one step to the other is only tested.
@@ -59,7 +67,7 @@ The rules about cloth, stories, news, offers and neighbours are also checked on 
 
 The rest is only tested:
 - reading a line as a command, and the wording of replies
-- that a fair command is accepted and takes effect, apart from `letout` and `takein`
+- that a fair command is accepted and takes effect, apart from `letout`, `takein` and `sew`
 - how far a seam can be taken in, when a turn, a patch or a new panel is allowed, and what each job costs in evenings
 - that no child is left in a coat that they can't get into, and that a suggestion tells of a coat's holes
 - which households live through a season
@@ -67,17 +75,17 @@ The rest is only tested:
 - that a key is never shown to anyone else, logged or saved
 - that a confirmed change survives a crash, and that a crash never leaves one half made
 
-The tests include years of random play, and simulated races and disk faults. A script plays the built server up to 200 households and 2,391 coats, the most that a village can have. Measured by hand at that size, with short stories, `suggest` took under 5 ms, and the server under 50 MB. With 200 households, a season's end took 15 to 30 ms, or up to 60 ms when hundreds of offers lapsed. Another script ends a season in a village with 80 MB of stories, and another has 2,000 offers lapse.
+The tests include years of random play, and simulated races and disk faults. A script plays the built server up to 200 households and 2,400 coats, the most that a village can have. Measured by hand at about that size, with short stories, `suggest` took under 5 ms even with a full bag and 12 coats, `sew` about 1 ms, and the server under 50 MB. With 200 households, a season's end took 15 to 30 ms, or up to 60 ms when hundreds of offers lapsed. Another script ends a season in a village with 80 MB of stories, and another has 2,000 offers lapse.
 
 ## The code
 
 | In src/ | |
 |-|-|
-| cloth, coats, measures, fitting | one scrap or coat, and the proved rules |
+| cloth, coats, measures, fitting, tailoring | one scrap or coat, and the proved rules |
 | state, changes | the saved village, and the one way to change it |
 | audit, consent | the checks on every change |
 | conduct | the terms that the proofs about the whole village use |
 | households, children, heirlooms, seasons | arriving, growing and wearing out |
 | commands, wardrobe, sewing, rags, swaps | what players do |
-| views, suggest, history, news | what they're told |
+| views, suggest, salvage, history, news | what they're told |
 | main, talk, protocol, bell | connections, and when a season ends |
