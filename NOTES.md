@@ -37,7 +37,7 @@ Mending
 
 New coats
 - `sew` is refused for the first of these that applies: the child isn't mine, a scrap is named twice, one isn't in my bag, one is too small, I have 12 coats, or I have fewer than 4 evenings. A refusal uses up no number.
-- The front and back each need the child's length by their chest, and each sleeve their sleeve by 24 cm. No scrap is laid sideways.
+- No scrap is laid sideways.
 - Each measurement is the largest that fits the child and that both panels at that seam can give.
 - A panel keeps its scrap's number, and up to a full fold beyond the coat's size. A sleeve keeps 24 cm of width. The rest is cut from the end, across the whole width, and then from the side.
 - Offcuts take the next numbers as they're cut, from the front to the right sleeve, and are put away once all four scraps have left the bag.
