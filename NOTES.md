@@ -1,7 +1,7 @@
 # Notes
 
 ## Open questions
-- **Should one line be able to hold two commands?** A plan "typed as shown" is taken to mean one command to a line, as with the alterations that `suggest` already lists. So `cutup c1; sew una s1 s2 s3 s4` on a single line is refused, and changes nothing.
+- **How much of the second scrap's past should a stitched scrap tell?** The ticket gives only the last line of its story. Rule 4 needs the wearers of both, so it gains those. The rest is told by `history` of the second number, which is all that the number is still good for.
 
 ## What must always hold
 1. Sewing never makes cloth, and never loses any.
@@ -17,6 +17,8 @@
 11. A newly sewn coat fits its child in every measurement.
 12. Its panels and offcuts are exactly the cloth of its four scraps, and each lists all who wore its scrap.
 13. A suggested plan, typed as shown and with evenings enough, leaves that child snug.
+14. A stitched scrap and its offcut have exactly the area of the two scraps.
+15. Stitching never makes any cloth less worn.
 
 ## Other rules
 Fit
@@ -44,8 +46,15 @@ New coats
 - Every piece keeps its scrap's wear and story, and stays turned if that was. Only the panels gain the child as a wearer.
 - The coat is named for its cloth if all four scraps match, and otherwise "patchwork". The child puts it on, and hangs up any other.
 
+Stitching
+- `stitch` is refused for the first of these that applies: a scrap is named twice, one isn't in my bag, the result would be over 120 cm either way, or I have no evening left. A refusal uses up no number.
+- The overhang is cut off first, in one piece, so it has only its own scrap's cloth, wear, side and story. It takes the next number, and is put away once the second scrap has left the bag.
+- The stitched scrap is as worn as the more worn of the two, and turned if either was. It's named for their cloth if they match, and otherwise "patchwork".
+- Its story is the first scrap's, then the "Worn by" lines of the second's other wearers, with their own dates, and then "Stitched to s2." Anything that's cut from it lists them all.
+- The second scrap's story ends with "Stitched to s1." `history` gives the size and condition that it had then, without its overhang.
+
 Plans
-- `suggest` gives a plan for each child of mine who isn't snug, if there is one: a `sew`, perhaps after one `cutup`, that only a lack of evenings would stop. So it counts on no piece that unpicking would hole, or that would spill into the basket.
+- `suggest` gives a plan for each child of mine who isn't snug, if there is one: a `sew`, perhaps after one `cutup`, that only a lack of evenings would stop. So it counts on no piece that unpicking would hole, or that would spill into the basket. It never has a `stitch`.
 - It never cuts up a coat that fits one of my children, or could by moving seams, however holed that is. It may cut one up just to free a peg, or one that's in an open offer.
 - The best plan has no `cutup`, then the least total wear in the new coat (with what unpicking adds), then the lowest coat number, and then the lowest scrap numbers, front first. Two children's plans may name the same scrap.
 
@@ -71,5 +80,5 @@ News
 
 Connections
 - The village has 200 households. An Internet address, or an IPv6 /48, may try to found 10 a day, and a restart forgets the count. A local address has no limit.
-- Commands ignore case. A line may have 256 bytes, and a longer one closes the connection. So do 30 silent minutes, a wrong key, and a line that isn't a command from someone who hasn't joined or entered.
+- Commands ignore case, and a line holds just one. A line may have 256 bytes, and a longer one closes the connection. So do 30 silent minutes, a wrong key, and a line that isn't a command from someone who hasn't joined or entered.
 - Anyone in the village may look at any household, coat or history.
