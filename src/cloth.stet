@@ -3,11 +3,15 @@
 import server/store
 import ./calendar { Date }
 import ./names { ChildId, ClothId, CoatId, Part }
+import ./refusal { Refusal }
 
 pub const patch_side = 8
 pub const worn_through = 100
 
-// What unpicking its stitches costs a piece. It also keeps a story from growing without end.
+// The longest or widest that a stitched scrap may be.
+pub const max_stitched = 120
+
+// What unpicking its stitches costs a piece, so that it can't go from coat to coat without end.
 const fraying = 5
 
 pub type Cm = Int where 1 <= it <= 400
@@ -32,6 +36,7 @@ pub type Event =
   | cut_from(ClothId)
   | sewn_in(CoatId, Part)
   | patched_onto(CoatId, Part)
+  | stitched_to(ClothId)
 
 pub data Chapter { date: Date, event: Event }
 
@@ -96,7 +101,7 @@ pub fn Cloth.can_give_patch(self) -> Bool {
   @length >= patch_side and @width >= patch_side and not @is_holed()
 }
 
-// Earliest first.
+// In the order of its story.
 pub fn Cloth.wearers(self) -> List<Wearer> {
   claim result == wearers_in(@story)
 
@@ -203,4 +208,49 @@ pub fn trim(
   }
 
   Trimming { kept, offcuts }
+}
+
+pub type Edge = end | side
+
+// `used_up` is only a record of the second scrap, whose cloth is now part of `whole`.
+pub data Stitching { whole: Cloth, used_up: Cloth, offcuts: List<Cloth> }
+
+// Cuts off any overhang, and sews the two together along that edge. The whole has the first's id.
+pub fn stitch(
+  first: Cloth,
+  second: Cloth,
+  edge: Edge,
+  date: Date,
+  new_id: fn() -> ClothId,
+) -> Stitching {
+  (length, width) = match edge {
+    :end => (first.length + second.length, min(first.width, second.width))
+    :side => (min(first.length, second.length), first.width + second.width)
+  }
+
+  if max(length, width) > max_stitched { fail Refusal.too_big_to_stitch(length, width) }
+
+  one = trim(first, length, width, date, new_id)
+  var other = trim(second, length, width, date, new_id)
+  var whole = Cloth {
+    id: first.id,
+    fabric: if first.fabric == second.fabric { first.fabric } else { "patchwork" },
+    length,
+    width,
+    wear: max(first.wear, second.wear),
+    is_turned: first.is_turned or second.is_turned,
+    story: story_of_both(first, second),
+  }
+
+  whole.record(date, :stitched_to(second.id))
+  other.kept.record(date, :stitched_to(first.id))
+  Stitching { whole, used_up: other.kept, offcuts: one.offcuts + other.offcuts }
+}
+
+// The second adds only the wearers who are new to the first. If it added its whole story, that
+// would double each time a scrap was stitched to its own offcut.
+fn story_of_both(first: Cloth, second: Cloth) -> List<Chapter> {
+  listed = Set.of(first.wearers())
+  first.story
+    + second.story.filter(chapter => chapter.event is :worn(wearer) and not listed.has(wearer))
 }

@@ -68,3 +68,64 @@ test "an offcut has its scrap's wear, side and story, and gains only where it wa
     expect offcut.story == back.story + [Chapter { date: today, event: :cut_from(back.id) }]
   }
 }
+
+// ## Stitching
+
+fn other_piece(length: Cm, width: Cm) -> Cloth { Cloth { ..piece(length, width), id: ClothId(2) } }
+
+fn stitched(first: Cloth, second: Cloth, edge: Edge) -> Stitching {
+  stitch(first, second, edge, today, () => ClothId(3))
+}
+
+// Stitches a piece of that size to one of 50 x 30. The whole comes first, and then any offcut.
+fn stitched_sizes(length: Cm, width: Cm, edge: Edge) -> List<(Int, Int, Int)> {
+  made = stitched(piece(50, 30), other_piece(length, width), edge)
+  ([made.whole] + made.offcuts).map(cloth => (Int(cloth.id), Int(cloth.length), Int(cloth.width)))
+}
+
+expect stitched_sizes(70, 30, :end) == [(1, 120, 30)]
+expect stitched_sizes(20, 29, :end) == [(1, 70, 29), (3, 50, 1)]
+expect stitched_sizes(20, 130, :end) == [(1, 70, 30), (3, 20, 100)]
+expect stitched_sizes(50, 90, :side) == [(1, 50, 120)]
+expect stitched_sizes(20, 10, :side) == [(1, 20, 40), (3, 30, 30)]
+expect stitched_sizes(51, 10, :side) == [(1, 50, 40), (3, 1, 10)]
+expect stitched_sizes(71, 30, :end) fails :too_big_to_stitch(121, 30)
+expect stitched_sizes(50, 91, :side) fails :too_big_to_stitch(50, 121)
+expect stitched_sizes(400, 400, :end) fails :too_big_to_stitch(450, 30)
+expect stitched(piece(8, 121), other_piece(8, 121), :end) fails :too_big_to_stitch(16, 121)
+
+test "a stitched scrap has the worse of each scrap, and its offcut has only its own scrap's" {
+  plain = Cloth { ..piece(50, 30), wear: each(20, 60), is_turned: each(false, true) }
+  narrow = Cloth { ..other_piece(50, 20), fabric: "felt", wear: 40, is_turned: each(false, true) }
+  made = if each(false, true) {
+    stitched(plain, narrow, :end)
+  } else {
+    stitched(narrow, plain, :end)
+  }
+
+  expect made.whole.fabric == "patchwork"
+  expect made.whole.wear == if plain.wear == 20 { 40 } else { 60 }
+  expect made.whole.is_turned == (plain.is_turned or narrow.is_turned)
+
+  story = plain.story + [Chapter { date: today, event: :cut_from(plain.id) }]
+  expect made.offcuts == [Cloth { ..plain, id: ClothId(3), width: 10, story }]
+}
+
+test "a patch from a stitched scrap lists the wearers of both scraps, once each" {
+  var first = piece(50, 30), second = other_piece(50, 30)
+  first.meet(wren, today)
+  for wearer in [pip, wren] { second.meet(wearer, today) }
+  whole = stitched(first, second, :end).whole
+  expect cut_patch(whole, ClothId(4), ClothId(5), today).patch.wearers() == [wren, pip]
+}
+
+test "a scrap that's stitched to its own offcut, over and over, gains one line each time" {
+  var whole = piece(20, 20), offcut = other_piece(10, 10)
+  whole.meet(pip, today)
+  for count in 1..=12 {
+    made = stitched(whole, offcut, Edge.all[count % 2])
+    whole = made.whole
+    offcut = made.offcuts[0]
+    expect whole.story.size == 2 + count
+  }
+}

@@ -28,6 +28,7 @@ fn describe(event: Event) -> Text {
     :cut_from(source) => "Cut from s{source}."
     :sewn_in(coat, part) => "Sewn in as the {part.title} of c{coat}."
     :patched_onto(coat, part) => "Patched onto the {part.title} of c{coat}."
+    :stitched_to(other) => "Stitched to s{other}."
   }
 }
 
