@@ -4,11 +4,11 @@ import ./calendar
 import ./changes { Change }
 import ./cloth { Cloth }
 import ./news { Lines }
-import ./state { Kept, State }
+import ./state { Kept, Scrap, State }
 
 pub fn cloth_adds_up(before: State, after: State) -> Bool {
   in_coats = after.coats.total_change(before.coats, coat_area)
-  loose = after.scraps.total_change(before.scraps, scrap => area(scrap.cloth))
+  loose = after.scraps.total_change(before.scraps, scrap_area)
   in_coats + loose == i128(after.cloth_brought) - before.cloth_brought
 }
 
@@ -31,6 +31,11 @@ fn coat_area(kept: Kept) -> Int {
   claim result == kept.coat.area()
 
   kept.coat.pieces().sum(area)
+}
+
+// The cloth of a scrap that was stitched into another is counted there.
+fn scrap_area(scrap: Scrap) -> Int {
+  if scrap.place is :stitched_into(_) { 0 } else { area(scrap.cloth) }
 }
 
 fn area(piece: Cloth) -> Int { piece.length * piece.width }

@@ -64,6 +64,7 @@ pub fn act(edit state: State, player: Surname, action: Action) -> Text {
     :sew(coat, job) => sewing.work(edit state, player, coat, job)
     :cut_up(coat) => sewing.cut_up(edit state, player, coat)
     :sew_coat(child, scraps) => sewing.sew_coat(edit state, player, child, scraps)
+    :stitch(first, second, edge) => sewing.stitch(edit state, player, first, second, edge)
     :donate(scrap) => rags.donate(edit state, player, scrap)
     :pick(scrap) => rags.pick(edit state, player, scrap)
     :propose(proposal) => swaps.propose(edit state, player, proposal)

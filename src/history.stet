@@ -12,8 +12,9 @@ pub fn tell(state: State, id: ClothId) -> Text {
     ["  {capitalized(calendar.describe(chapter.date))}", describe(chapter.event)]
   })
 
+  verb = if state.scraps.get(id)?.place is some(:stitched_into(_)) { "was" } else { "is" }
   """
-    s{id} is {piece.length} x {piece.width} cm of {cloth.condition(piece.wear).name} {piece.fabric}, {whereabouts(state, id)}.
+    s{id} {verb} {piece.length} x {piece.width} cm of {cloth.condition(piece.wear).name} {piece.fabric}, {whereabouts(state, id)}.
     {views.columns(chapters)}
     It remembers {piece.wearers().map(wearer => wearer.name).join(", ")}.
     """
@@ -38,6 +39,7 @@ fn whereabouts(state: State, id: ClothId) -> Text {
       :bag(owner) => "in the {capitalized(owner)} rag bag"
       :basket => "in the village basket"
       :quilt => "at rest in the village quilt"
+      :stitched_into(other) => "until it became part of s{other}"
     }
   }
 

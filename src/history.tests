@@ -1,3 +1,4 @@
+import ./ash
 import ./playing
 
 test "a patch tells of each coat and child before it" {
@@ -28,4 +29,30 @@ test "a piece can be found wherever it is" {
   expect game.play("bramble", "history s9").contains("at rest in the village quilt.")
   expect game.play("bramble", "history s11").contains("in the Bramble rag bag.")
   expect game.play("bramble", "history s13") == "No: there's no scrap s13."
+}
+
+test "a stitched scrap remembers the wearers of both, and the second's story can still be told" {
+  var game = ash.after_cutting_up()
+  for line in ["undress elsie", "cutup c2", "stitch s4 s7 side"] { _ = game.play("ash", line) }
+  expect game.play("birch", "history s4") == """
+    s4 is 50 x 48 cm of sound russet twill, in the Ash rag bag.
+      Long ago          Woven, and made into the right sleeve of c1.
+      Autumn of year 1  Worn by Flo Ash.
+      Autumn of year 1  Unpicked from c1.
+      Autumn of year 1  Worn by Elsie Ash.
+      Autumn of year 1  Stitched to s7.
+    It remembers Flo Ash, Elsie Ash.
+    """
+  expect game.play("birch", "history s7") == """
+    s7 was 50 x 24 cm of sound russet twill, until it became part of s4.
+      Long ago          Woven, and made into the left sleeve of c2.
+      Autumn of year 1  Worn by Elsie Ash.
+      Autumn of year 1  Unpicked from c2.
+      Autumn of year 1  Stitched to s4.
+    It remembers Elsie Ash.
+    """
+  expect game.play("birch", "history s25").ends_with("Cut from s4.\nIt remembers Flo Ash.")
+
+  expect game.play("ash", "patch c3 back s4").starts_with("You patch the back of c3 with s26")
+  expect game.play("birch", "history s26").ends_with("It remembers Flo Ash, Elsie Ash.")
 }

@@ -1,6 +1,6 @@
 // Turns a player's line into a request.
 import ./calendar { Date }
-import ./cloth { Cm }
+import ./cloth { Cm, Edge }
 import ./measures { Seam }
 import ./names { ClothId, CoatId, OfferId, Part, Surname }
 import ./refusal { Refusal }
@@ -27,6 +27,7 @@ pub type Action =
   | sew(CoatId, Job)
   | cut_up(CoatId)
   | sew_coat(child: Text, scraps: [ClothId; 4])  // in the order of Part
+  | stitch(first: ClothId, second: ClothId, Edge)
   | donate(ClothId)
   | pick(ClothId)
   | propose(Proposal)
@@ -59,6 +60,7 @@ pub table Verb | form: Str               | purpose: Str {
   replace      | "replace c1 PANEL s1"   | "sew a whole scrap in as a panel (2 evenings)"
   cutup        | "cutup c1"              | "unpick a hopeless coat into scraps (1 evening)"
   sew          | "sew CHILD s1 s2 s3 s4" | "make a coat from a front, back, left and right (4 evenings)"
+  stitch       | "stitch s1 s2 EDGE"     | "make two scraps into one, at the end or side (1 evening)"
   bag          | "bag"                   | "see your scraps"
   basket       | "basket"                | "see the scraps that anyone may have"
   donate       | "donate s1"             | "put a scrap in the village basket"
@@ -108,6 +110,8 @@ fn parse_arguments(verb: Verb, words: [Str]) -> Request? {
       try parse_scrap(left),
       try parse_scrap(right),
     ]))
+    (:stitch, [first, second, edge]) =>
+      :action(:stitch(try parse_scrap(first), try parse_scrap(second), try Edge.from_name(edge)))
     (:bag, []) => :query(:bag)
     (:basket, []) => :query(:basket)
     (:donate, [scrap]) => :action(:donate(try parse_scrap(scrap)))

@@ -46,6 +46,7 @@ pub fn stow_all(edit state: State, player: Surname, take pieces: List<Cloth>) ->
       :bag(_) => "To your bag"
       :basket => "To the village basket, as your bag is full"
       :quilt => "To the village quilt"
+      :stitched_into(_) => panic("a piece that's stowed is loose")
     }
 
     ids_at.get_or_insert(place, []).push(id)

@@ -26,6 +26,7 @@ pub type Refusal =
   | no_sounder(ClothId, Part)
   | scrap_too_small(Part, needed: (Int, Int))
   | named_twice(ClothId)
+  | stitched_to_itself(ClothId)
   | too_big_to_stitch(length: Int, width: Int)
   | being_worn(by: Text)
   | not_in_bag(ClothId)
@@ -67,6 +68,7 @@ pub fn Refusal.explain(self) -> Text {
     :scrap_too_small(part, (length, width)) =>
       "that {part.title} needs {length} x {width} cm of cloth."
     :named_twice(id) => "s{id} is named twice, and each panel needs its own scrap."
+    :stitched_to_itself(id) => "s{id} is named twice, and can't be stitched to itself."
     :too_big_to_stitch(length, width) => "that would be {length} x {width} cm, and a scrap can't be over {cloth.max_stitched} cm either way."
     :being_worn(by) => "{by} is still in it."
     :not_in_bag(id) => "s{id} isn't in your bag."

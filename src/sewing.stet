@@ -1,12 +1,12 @@
-// A household's work on its own coats. Each job takes some of the season's evenings.
-import ./cloth { Cloth, Cm }
+// A household's work on its own coats and scraps. Each job takes some of the season's evenings.
+import ./cloth { Cloth, Cm, Edge, Stitching }
 import ./coats { Coat }
 import ./conduct
 import ./measures { Seam }
 import ./names { ClothId, CoatId, Part, Surname }
 import ./rags
 import ./refusal { Refusal }
-import ./state { State }
+import ./state { Scrap, State }
 import ./swaps
 import ./tailoring { Making }
 import ./views
@@ -161,6 +161,27 @@ fn take_four(edit state: State, player: Surname, ids: [ClothId; 4]) -> [Cloth; 4
     rags.take_from_bag(edit state, player, ids[2]),
     rags.take_from_bag(edit state, player, ids[3]),
   ]
+}
+
+pub fn stitch(
+  edit state: State,
+  player: Surname,
+  first: ClothId,
+  second: ClothId,
+  edge: Edge,
+) -> Text {
+  if first == second { fail Refusal.stitched_to_itself(first) }
+  one = rags.take_from_bag(edit state, player, first)
+  other = rags.take_from_bag(edit state, player, second)
+  today = state.today
+  Stitching { whole, used_up, offcuts } =
+    cloth.stitch(one, other, edge, today, () => state.new_cloth_id())
+
+  done = "You stitch s{second} to s{first}, which is now {whole.length} x {whole.width} cm."
+  state.scraps.insert(first, Scrap { place: :bag(player), cloth: whole })
+  state.scraps.insert(second, Scrap { place: :stitched_into(first), cloth: used_up })
+  stowed = rags.stow_all(edit state, player, offcuts)
+  "{done}{stowed} {spend_evenings(edit state, player, 1)}"
 }
 
 fn alter(edit coat: Coat, seam: Seam, cm: Int) -> Text {

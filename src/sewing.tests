@@ -208,3 +208,137 @@ test "offcuts take the room that all four scraps left in the bag, and the rest s
   expect game.play("ash", "sew una s1 s2 s3 s4")
     == "You sew c7 (russet twill) for Una. To your bag: s25 s26 s27 s28. To the village basket, as your bag is full: s29 s30. 1 evening left."
 }
+
+// ## Stitching
+
+fn last_chapter(edit game: Game, number: Int) -> Text {
+  told = game.play("ash", "history s{number}")
+  told.lines().last_items(2)[0].trim_prefix("  Autumn of year 1  ")
+}
+
+test "two scraps of one size are stitched with no offcut" {
+  (edge, size) = each(("side", "54 x 48"), ("END", "108 x 24"))
+  var game = ash.after_cutting_up()
+  ash.put_scrap(edit game, 3, 54, 24, wear: 30)
+  ash.put_scrap(edit game, 4, 54, 24, wear: 40)
+  expect game.play("ash", "stitch s3 s4 {edge}")
+    == "You stitch s4 to s3, which is now {size} cm. 4 evenings left."
+  expect game.play("ash", "bag").ends_with("\ns3     russet twill  {size} cm  40% worn")
+  expect game.state.new_cloth_id() == ClothId(25)
+}
+
+// s1 is 70 x 47 and 20% worn, and s3 is 30 x 24, 60% worn and turned.
+fn with_odd_scraps() -> Game {
+  var game = ash.after_cutting_up()
+  ash.put_scrap(edit game, 1, 70, 47, wear: 20)
+  ash.put_scrap(edit game, 3, 30, 24)
+  _ = game.state.scraps.update(ClothId(3), scrap => {
+    scrap.cloth.turn(calendar.long_ago)
+    scrap.cloth.rub(60)
+  })
+
+  game
+}
+
+test "the second scrap's overhang is cut off, and has room even in a bag that was full" {
+  var game = with_odd_scraps()
+  ash.add_squares(edit game, each(0, 36))
+  expect game.play("ash", "stitch s3 s1 end")
+    == "You stitch s1 to s3, which is now 100 x 24 cm. To your bag: s25. 4 evenings left."
+  expect piece(game, 3).wear == 60 and piece(game, 3).is_turned
+  expect sizes(game, [25]) == "70 x 23"
+  expect piece(game, 25).wear == 20 and not piece(game, 25).is_turned
+  expect last_chapter(edit game, 25) == "Cut from s1."
+}
+
+test "the first scrap's overhang is cut off before the stitching" {
+  var game = with_odd_scraps()
+  _ = game.play("ash", "stitch s1 s3 side")
+  expect sizes(game, [1, 25]) == "30 x 71, 40 x 47"
+  expect piece(game, 1).wear == 60 and piece(game, 1).is_turned
+  expect piece(game, 25).wear == 20 and not piece(game, 25).is_turned
+  expect last_chapter(edit game, 25) == "Cut from s1."
+  expect not game.play("ash", "history s25").contains("Stitched")
+}
+
+test "a thin offcut goes to the quilt, and a stitched scrap can be stitched again" {
+  var game = ash.after_cutting_up()
+  ash.put_scrap(edit game, 1, 40, 30)
+  ash.put_scrap(edit game, 2, 20, 25)
+  ash.put_scrap(edit game, 3, 60, 24)
+  expect game.play("ash", "stitch s1 s2 end")
+    == "You stitch s2 to s1, which is now 60 x 25 cm. To the village quilt: s25. 4 evenings left."
+  expect sizes(game, [25]) == "40 x 5"
+  expect game.play("ash", "stitch s3 s1 side")
+    == "You stitch s1 to s3, which is now 60 x 49 cm. 3 evenings left."
+}
+
+// s1 and s2 come to just 120 cm, and one evening is left.
+fn with_longest_scraps() -> Game {
+  var game = ash.after_cutting_up()
+  ash.put_scrap(edit game, 2, 50, 47)
+  ash.set_evenings(edit game, 1)
+  game
+}
+
+test "the last evening is enough to stitch a scrap of 120 cm" {
+  var game = with_longest_scraps()
+  expect game.play("ash", "stitch s1 s2 end")
+    == "You stitch s2 to s1, which is now 120 x 47 cm. 0 evenings left."
+}
+
+test "nothing is stitched without an evening, and two scraps in the bag that aren't too big" {
+  var game = with_longest_scraps()
+  reason = match each(0..3) {
+    0 => {
+      ash.put_scrap(edit game, 2, 51, 40)
+      "that would be 121 x 40 cm, and a scrap can't be over 120 cm either way."
+    }
+    1 => {
+      id = ClothId(each(1, 2))
+      _ = game.state.scraps.update(id, scrap => scrap.place = each(:basket, :bag("birch"), :quilt))
+      "s{id} isn't in your bag."
+    }
+    else => {
+      ash.put_scrap(edit game, 2, 50, each(47, 40))
+      ash.set_evenings(edit game, 0)
+      "you have no evenings left this season."
+    }
+  }
+
+  expect_refusal(game, "stitch s1 s2 end", reason)
+}
+
+test "a scrap isn't stitched to itself, to a coat's panel or to a number that's not in use" {
+  (scrap, reason) = each(
+    ("s1", "s1 is named twice, and can't be stitched to itself."),
+    ("s5", "s5 isn't in your bag."),
+    ("s25", "s25 isn't in your bag."),
+  )
+  expect_refusal(with_longest_scraps(), "stitch s1 {scrap} {each("end", "side")}", reason)
+}
+
+test "`stitch` needs two scraps and an edge, on a line of its own" {
+  words = each("s1 s2", "s1 end", "s1 s2 hem", "c2 s2 end", "s1 s2 s3 end", "s1 s2 end; bag")
+  usage = "type `stitch s1 s2 EDGE` to make two scraps into one, at the end or side (1 evening)."
+  expect_refusal(with_longest_scraps(), "stitch {words}", usage)
+}
+
+test "`suggest` plans no stitching, but plans a coat from scraps that have been stitched" {
+  var game = ash.after_cutting_up()
+  game.state.coats.remove(CoatId(3))
+  ash.set_evenings(edit game, 6)
+  for number in [1, 2] {
+    ash.put_scrap(edit game, number, 60, 46)
+    strip = game.state.new_cloth_id()
+    ash.put_scrap(edit game, Int(strip), 15, 46)
+  }
+
+  expect not game.play("ash", "suggest flo").contains("To sew")
+  for line in ["stitch s1 s25 end", "stitch s2 s26 end"] { _ = game.play("ash", line) }
+  expect game.play("ash", "suggest flo").ends_with("\nTo sew Flo a coat: sew flo s1 s2 s3 s4")
+  expect game.play("ash", "sew flo s1 s2 s3 s4")
+    == "You sew c7 (russet twill) for Flo. 0 evenings left."
+  expect game.state.own_coat("ash", CoatId(7)).size == ash.size(75, 46, 54)
+  expect game.state.is_snug(game.state.child("ash", "flo"))
+}

@@ -35,7 +35,8 @@ pub CoatIndexes is store.Indexes<CoatId, Kept> {
   }
 }
 
-pub type Place = bag(Surname) | basket | quilt
+// A scrap that was stitched into another is kept only for its history.
+pub type Place = bag(Surname) | basket | quilt | stitched_into(ClothId)
 
 pub data Scrap { place: Place, cloth: Cloth }
 
@@ -46,7 +47,7 @@ pub ScrapIndexes is store.Indexes<ClothId, Scrap> {
     match scrap.place {
       :bag(owner) => @bag.add(owner)
       :basket => @basket.add(id)
-      :quilt => {}
+      :quilt | :stitched_into(_) => {}
     }
   }
 }
