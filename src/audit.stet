@@ -77,6 +77,20 @@ fn continues(later: Cloth, earlier: Cloth) -> Bool {
   later.story.first_items(earlier.story.size) == earlier.story
 }
 
+// A scrap that was stitched into another has passed on its wear and all of its wearers.
+pub fn stitching_hides_nothing(before: State, after: State) -> Bool {
+  after.scraps.all_changes(before.scraps, (id, _, now) => {
+    some(:stitched_into(whole_id)) = now?.place else return true
+    whole = after.piece(whole_id) else return false
+    listed = Set.of(whole.wearers())
+    [id, whole_id].all(part_id => {
+      before.piece(part_id) is some(part)
+        and whole.wear >= part.wear
+        and part.wearers().all(wearer => listed.has(wearer))
+    })
+  })
+}
+
 // News is only added at the end, and only pushes out the oldest lines of a kind that's full.
 pub fn news_is_kept(before: State, after: State) -> Bool {
   lines_are_kept(before.news, after.news, before)

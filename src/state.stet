@@ -93,6 +93,7 @@ pub State is saved_state.Stored {
   fn rules(before: State, after: State, edit tx: saved_state.Tx) {
     tx.guard_rule("sewing neither makes nor loses cloth", audit.cloth_adds_up(before, after))
     tx.guard_rule("every piece keeps its whole story", audit.stories_are_kept(before, after))
+    tx.guard_rule("stitching hides no wear or wearer", audit.stitching_hides_nothing(before, after))
     tx.guard_rule("news only pushes out older news of its kind", audit.news_is_kept(before, after))
   }
 }

@@ -63,6 +63,29 @@ test "a new patch can't leave its wearers behind" {
   })
 }
 
+// Flo wore s4, which is 20% worn, and Elsie wore s7, which is 35% worn.
+test "stitching can't count the second scrap twice, or hide its wear or its wearer" {
+  stitching: Change = :command("ash", :stitch(ClothId(4), ClothId(7), :end))
+  var game = ash.after_cutting_up()
+  for line in ["undress elsie", "cutup c2"] { _ = game.play("ash", line) }
+  before = copy game.state
+  _ = game.change(stitching)
+  expect playing.broken_rule(stitching, before, game.state) is none
+
+  var doubled = copy game.state
+  _ = doubled.scraps.update(ClothId(7), scrap => scrap.place = :quilt)
+  expect playing.broken_rule(stitching, before, doubled) == "sewing neither makes nor loses cloth"
+
+  (wear, last_wearer) = each((34, "elsie"), (35, "una"))
+  var faulty = cloth.weave(ClothId(4), "russet twill", 104, 24, CoatId(1), :right)
+  faulty.meet(before.child("ash", "flo").as_wearer("ash"), before.today)
+  faulty.record(before.today, :unpicked(CoatId(1)))
+  faulty.meet(before.child("ash", last_wearer).as_wearer("ash"), before.today)
+  faulty.rub(wear)
+  put(edit game.state, faulty)
+  expect playing.broken_rule(stitching, before, game.state) == "stitching hides no wear or wearer"
+}
+
 const outside_rule = "only a newcomer or the autumn pedlar brings cloth"
 
 // The rule that's broken if the Brambles get a whole new coat, as that many seasons end.
