@@ -1,5 +1,6 @@
 // Plays long random games, and checks the rules in NOTES.md after every line. These checks look at
 // the whole village, and share no code with the store's rules.
+import ./calendar
 import ./cloth { Cloth, Wearer }
 import ./coats { Coat }
 import ./names { ClothId, CoatId }
@@ -51,13 +52,35 @@ fn random_line(edit game: Game, player: Surname) -> Text {
   ])
 }
 
-// `sew` uses up the big scraps that `replace` needs, so only some games have it. It mostly names
-// the four biggest in the bag, since few others would make a coat.
-fn next_line(edit game: Game, player: Surname, may_sew: Bool) -> Text {
+// `sew` and `stitch` use up the scraps that `replace` needs, so only some games have them.
+table Style | may_sew: Bool | may_stitch: Bool | verb: Str {
+  mending   | false         | false            | "replace"
+  sewing    | true          | false            | "sew"
+  stitching | true          | true             | "stitch"
+}
+
+// Stitching needs scraps with different pasts, so its games begin by cutting up all but one coat.
+fn opening_line(state: State, player: Surname) -> Text? {
+  own_coats = state.coats_of(player)
+  if state.today != calendar.first_autumn or own_coats.size < 2 { return none }
+  wearer = state.household(player).children.first_where(child => own_coats[0].is_on(child.id))
+  wearer.map(child => "undress {child.name}") else "cutup c{own_coats[0].id}"
+}
+
+// `sew` mostly names the four biggest in the bag, since few others would make a coat.
+fn next_line(edit game: Game, player: Surname, style: Style) -> Text {
+  if style.may_stitch and opening_line(game.state, player) is some(line) { return line }
   bag = game.state.scraps.all_with_key(it => it.bag, player).values()
+  if style.may_stitch and bag.size >= 2 and game.rng.chance(0.2) {
+    choices = if game.rng.below(6) == 0 { game.state.scraps.all().values() } else { copy bag }
+    ids = choices.map(scrap => "s{scrap.cloth.id}")
+    edge = one_of(edit game, ["end", "side"])
+    return "stitch {one_of(edit game, ids)} {one_of(edit game, ids)} {edge}"
+  }
+
   home = game.state.household(player)
   odds = if home.evenings >= 4 { 0.5 } else { 0.1 }
-  if not may_sew or bag.size < 4 or not game.rng.chance(odds) {
+  if not style.may_sew or bag.size < 4 or not game.rng.chance(odds) {
     return random_line(edit game, player)
   }
 
@@ -68,25 +91,32 @@ fn next_line(edit game: Game, player: Surname, may_sew: Bool) -> Text {
 }
 
 fn all_pieces(state: State) -> List<Cloth> {
-  state.coats.all().values().flat_map(kept => kept.coat.pieces())
-    + state.scraps.all().values().map(scrap => scrap.cloth)
+  loose = state.scraps.all().values().filter(scrap => scrap.place is not :stitched_into(_))
+  state.coats.all().values().flat_map(kept => kept.coat.pieces()) + loose.map(scrap => scrap.cloth)
 }
 
 fn area(pieces: [Cloth]) -> Int { pieces.sum(piece => piece.length * piece.width) }
 
+fn scraps_named(line: Str) -> List<ClothId> {
+  line.words().filter_map(word => ClothId(try word.strip_prefix("s")?.to_int()))
+}
+
 // The scrap that each new piece came from, worked out from the line and not from any story. `sew`
-// makes an offcut for each way in which a scrap shrank. Any other line cuts the scrap it ends with.
+// and `stitch` make an offcut for each way in which a scrap shrank. Any other line cuts the scrap
+// it ends with.
 fn sources(before: State, after: State, line: Str) -> Map<ClothId, ClothId> {
-  named = line.words().filter_map(word => ClothId(try word.strip_prefix("s")?.to_int()))
+  named = scraps_named(line)
   made = all_pieces(after).map(piece => piece.id).filter(id => before.piece(id) is none).sorted()
-  if not line.starts_with("sew ") {
+  if line.cut(' ').0 is not "sew" | "stitch" {
     return Map.of(made, id => (id, named.last() else ClothId(0)))
   }
 
   var cut = List<ClothId>()
   for id in named {
-    if after.piece(id)?.length != before.piece(id)?.length { cut.push(id) }
-    if after.piece(id)?.width != before.piece(id)?.width { cut.push(id) }
+    // Stitching at the end adds length, and at the side adds width, which isn't a cut.
+    (was, now) = (before.piece(id), after.piece(id))
+    if now?.length != was?.length and not line.ends_with(" end") { cut.push(id) }
+    if now?.width != was?.width and not line.ends_with(" side") { cut.push(id) }
   }
 
   expect made.size == cut.size
@@ -129,6 +159,37 @@ fn check_new_coat(after: State, player: Surname, line: Str, reply: Str) {
   expect row?.ends_with(" {reply.words().list()[2]}: snug") == true
 }
 
+// A piece's size across the seam, and then along it.
+fn laid_out(piece: Cloth, line: Str) -> (Int, Int) {
+  if line.ends_with(" end") { (piece.length, piece.width) } else { (piece.width, piece.length) }
+}
+
+fn check_stitching(before: State, after: State, player: Surname, line: Str, reply: Str) {
+  if not line.starts_with("stitch ") { return }
+  held = scraps_named(line)
+    .filter_map(id => before.scraps.get(id))
+    .filter(scrap => scrap.place == :bag(player))
+    .map(scrap => scrap.cloth)
+  across = held.sum(piece => laid_out(piece, line).0)
+  is_fair = held.size == 2
+    and held[0].id != held[1].id
+    and across <= 120
+    and before.household(player).evenings > 0
+  expect reply.starts_with("You stitch") == is_fair
+  if not is_fair { return }
+
+  bag = after.scraps.all_with_key(it => it.bag, player).keys()
+  expect bag.has(held[0].id) and not bag.has(held[1].id)
+  whole = after.piece(held[0].id) else panic("it's in the bag")
+  expect laid_out(whole, line)
+    == (across, min(laid_out(held[0], line).1, laid_out(held[1], line).1))
+  expect whole.wear == held.map(piece => piece.wear).max()
+  expect whole.is_turned == held.any(piece => piece.is_turned)
+  for offcut, source in sources(before, after, line) {
+    expect after.piece(offcut)?.wear == before.piece(source)?.wear
+  }
+}
+
 fn accepted_offer(before: State, line: Str) -> Offer? {
   before.offers.get(names.OfferId(try line.strip_prefix("accept ")?.to_int()))
 }
@@ -156,7 +217,7 @@ fn check_neighbours(before: State, after: State, player: Surname, line: Str) {
 fn check_own_household(before: State, after: State, player: Surname, line: Str, reply: Str) {
   cost = match line.cut(' ').0 {
     _ if reply.starts_with("No:") => 0
-    "letout" | "takein" | "turn" | "patch" | "cutup" => 1
+    "letout" | "takein" | "turn" | "patch" | "cutup" | "stitch" => 1
     "replace" => 2
     "sew" => 4
     else => 0
@@ -216,11 +277,11 @@ fn check_news(before: State, after: State, line: Str, reply: Str) {
 }
 
 test "the rules hold through years of random play" {
-  may_sew = each(false, true)
+  style = each(Style.all)
   var game = playing.new(each(0..8), surnames), accepted = Set<Text>()
   for turn in 1..=800 {
     player = Surname(surnames[turn % surnames.size])
-    line = next_line(edit game, player, may_sew)
+    line = next_line(edit game, player, style)
     before = copy game.state
     reply = game.play(player, line)
     if not reply.starts_with("No:") { accepted.add(line.cut(' ').0) }
@@ -228,6 +289,7 @@ test "the rules hold through years of random play" {
     check_neighbours(before, game.state, player, line)
     check_own_household(before, game.state, player, line, reply)
     check_new_coat(game.state, player, line, reply)
+    check_stitching(before, game.state, player, line, reply)
     check_offers(before, game.state)
     check_news(before, game.state, line, reply)
     if turn % 25 == 0 {
@@ -239,20 +301,13 @@ test "the rules hold through years of random play" {
     check_wearers(game.state)
   }
 
-  for verb in [
-    "letout",
-    "turn",
-    "patch",
-    if may_sew { "sew" } else { "replace" },
-    "cutup",
-    "accept",
-  ] {
+  for verb in ["letout", "turn", "patch", style.verb, "cutup", "accept"] {
     expect accepted.has(verb)
   }
 }
 
 // Who has worn each piece, worked out from who is seen in which coat and not from any story.
-type Register { wearers: Map<ClothId, List<Wearer>> = Map() }
+type Register { wearers: Map<ClothId, List<Wearer>> = Map(), gained_by_stitching: Int = 0 }
 
 fn Register.observe(edit self, before: State, state: State, line: Str) {
   source_ids = sources(before, state, line)
@@ -269,16 +324,28 @@ fn Register.observe(edit self, before: State, state: State, line: Str) {
   }
 }
 
+fn Register.stitch(edit self, first: ClothId, second: ClothId) {
+  (some(listed), some(others)) =
+    (@wearers.get(first), @wearers.get(second)) else panic("both scraps have been seen")
+  gained = others.filter(wearer => not listed.has(wearer))
+  @gained_by_stitching += gained.size
+  @wearers[first] = listed + gained
+}
+
 test "`history` names just the children who were seen in a piece's cloth, in order" {
-  may_sew = each(false, true)
+  style = each(Style.all)
   var game = playing.new(each(0..4), surnames), register = Register {}
   register.observe(State.new(), game.state, "")
   for turn in 1..=800 {
     player = Surname(surnames[turn % surnames.size])
-    line = next_line(edit game, player, may_sew)
+    line = next_line(edit game, player, style)
     before = copy game.state
-    _ = game.play(player, line)
+    reply = game.play(player, line)
     register.observe(before, game.state, line)
+    if reply.starts_with("You stitch") and scraps_named(line) is [first, second] {
+      register.stitch(first, second)
+    }
+
     if turn % 25 == 0 {
       last_evening = copy game.state
       game.end_season(surnames)
@@ -294,6 +361,7 @@ test "`history` names just the children who were seen in a piece's cloth, in ord
   }
 
   expect longest_of_a_patch >= 3
+  expect (register.gained_by_stitching >= 3) == style.may_stitch
 }
 
 // The two villages differ only in their keys, so any difference in a reply would give one away.
