@@ -780,3 +780,54 @@ test "when two connections sew the same scraps at once, only one coat is made" {
     expect replies.count(reply => reply == "No: s1 isn't in your bag.") == 1
   })
 }
+
+test "a stitched scrap is kept when the server is killed, and its second number stays used up" {
+  with_scraps_to_sew(() => {
+    _ = send("ash", "stitch s3 s4 side")
+    kill()
+    start([])
+    _ = send("again", "enter ash key")
+
+    told = send("again", "history s3")
+    expect told.starts_with("s3 is 54 x 48 cm")
+    expect told.ends_with("  Stitched to s4.\nIt remembers Flo Ash.")
+    expect send("again", "history s4").contains("until it became part of s3.")
+    expect send("again", "pick s4") == "No: s4 isn't in the village basket."
+    for line in [
+      "donate s4",
+      "stitch s1 s4 end",
+      "stitch s4 s1 side",
+      "patch c2 back s4",
+      "replace c2 left s4",
+      "sew una s1 s2 s3 s4",
+    ] {
+      expect send("again", line) == "No: s4 isn't in your bag."
+    }
+  })
+}
+
+test "whatever fails, scraps are stitched whole or not at all, and a confirmed stitch is kept" {
+  with_scraps_to_sew(() => {
+    reply = send_through_faults("ash", "stitch s1 s3 side")
+
+    _ = send("again", "enter ash key")
+    bag = send("again", "bag")
+    is_stitched = bag.contains("\ns1     russet twill  54 x 71 cm")
+    expect is_stitched or not reply.contains("You stitch")
+    expect bag.contains("\ns1     russet twill  70 x 47 cm") != is_stitched
+    expect bag.contains("\ns3 ") != is_stitched
+    expect bag.contains("\ns25    russet twill  16 x 47 cm") == is_stitched
+    expect send("again", "look").contains(if is_stitched { "4 evenings" } else { "5 evenings" })
+  })
+}
+
+test "when three connections stitch or donate the same scrap at once, only one gets it" {
+  with_scraps_to_sew(() => {
+    for connection in ["second", "third"] { _ = send(connection, "enter ash key") }
+    jobs = [("ash", "stitch s3 s4 side"), ("second", "stitch s1 s4 side"), ("third", "donate s4")]
+    replies =
+      simulate(only: [], () => tasks.map(jobs, ((connection, line)) => send(connection, line)))
+    expect replies.count(reply => not reply.starts_with("No:")) == 1
+    expect replies.count(reply => reply == "No: s4 isn't in your bag.") == 2
+  })
+}
