@@ -176,9 +176,10 @@ pub fn cut_patch(take scrap: Cloth, patch_id: ClothId, strip_id: ClothId, date: 
 
 pub data Trimming { kept: Cloth, offcuts: List<Cloth> }
 
-// It has the scrap's story and just its wearers, and says that it was cut from it.
+// It has the scrap's wear, its story and just its wearers, and says that it was cut from it.
 pub spec fn is_offcut_of(offcut: Cloth, scrap: Cloth) -> Bool {
   remembers(offcut, scrap)
+    and offcut.wear == scrap.wear
     and wearers_in(offcut.story) == wearers_in(scrap.story)
     and offcut.story.last()?.event == :cut_from(scrap.id)
 }
@@ -215,6 +216,31 @@ pub type Edge = end | side
 // `used_up` is only a record of the second scrap, whose cloth is now part of `whole`.
 pub data Stitching { whole: Cloth, used_up: Cloth, offcuts: List<Cloth> }
 
+// The two would make a scrap of at most 120 cm each way.
+pub spec fn can_be_stitched(first: Cloth, second: Cloth, edge: Edge) -> Bool {
+  match edge {
+    :end => first.length + second.length <= 120 and (first.width <= 120 or second.width <= 120)
+    :side => first.width + second.width <= 120 and (first.length <= 120 or second.length <= 120)
+  }
+}
+
+// It's no less worn than either scrap, and can't be turned a second time to get round that. It
+// lists just those who wore one or the other.
+pub spec fn is_stitched_from(whole: Cloth, first: Cloth, second: Cloth) -> Bool {
+  lives_on_as(first, whole)
+    and whole.wear >= first.wear
+    and whole.wear >= second.wear
+    and whole.is_turned == (first.is_turned or second.is_turned)
+    and lists_wearers_of_both(whole.story, first, second)
+}
+
+spec fn lists_wearers_of_both(story: [Chapter], first: Cloth, second: Cloth) -> Bool {
+  every wearer: Wearer {
+    wearers_in(story).has(wearer)
+      == (wearers_in(first.story).has(wearer) or wearers_in(second.story).has(wearer))
+  }
+}
+
 // Cuts off any overhang, and sews the two together along that edge. The whole has the first's id.
 pub fn stitch(
   first: Cloth,
@@ -223,6 +249,20 @@ pub fn stitch(
   date: Date,
   new_id: fn() -> ClothId,
 ) -> Stitching {
+  claim succeeds == can_be_stitched(first, second, edge)
+  claim if succeeds {
+    result.whole.area() + result.offcuts.sum(offcut => offcut.area())
+      == first.area() + second.area()
+  }
+
+  claim if succeeds { is_stitched_from(result.whole, first, second) }
+  claim if succeeds { lives_on_as(second, result.used_up) }
+  claim if succeeds {
+    result.offcuts.size <= 1 and every offcut in result.offcuts {
+      is_offcut_of(offcut, first) or is_offcut_of(offcut, second)
+    }
+  }
+
   (length, width) = match edge {
     :end => (first.length + second.length, min(first.width, second.width))
     :side => (min(first.length, second.length), first.width + second.width)
@@ -250,6 +290,8 @@ pub fn stitch(
 // The second adds only the wearers who are new to the first. If it added its whole story, that
 // would double each time a scrap was stitched to its own offcut.
 fn story_of_both(first: Cloth, second: Cloth) -> List<Chapter> {
+  claim first.story.is_prefix_of(result) and lists_wearers_of_both(result, first, second)
+
   listed = Set.of(first.wearers())
   first.story
     + second.story.filter(chapter => chapter.event is :worn(wearer) and not listed.has(wearer))

@@ -43,6 +43,14 @@ pub fn act(edit state: State, player: Surname, action: Action) -> Text {
     conduct.sews_a_coat(old state, state, player, child, scraps)
   }
 
+  claim if action is :stitch(first, second, edge) {
+    succeeds == conduct.is_fair_stitching(old state, player, first, second, edge)
+  }
+
+  claim if succeeds and action is :stitch(first, second, _) {
+    conduct.stitches(old state, state, player, first, second)
+  }
+
   claim if succeeds { conduct.keeps_stories(old state, state) }
   claim if succeeds { conduct.cloth_in(state) == conduct.cloth_in(old state) }
   claim if succeeds { conduct.only_adds_news(old state, state) }

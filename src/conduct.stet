@@ -1,7 +1,7 @@
 // What each kind of change does to the whole village, in the words that its claims use. None of
 // this runs. `changes.apply` proves from it that no change can break a rule in consent or audit.
 import ./children { Child }
-import ./cloth { Cloth }
+import ./cloth { Cloth, Edge }
 import ./coats { Coat }
 import ./measures { Seam }
 import ./names { ClothId, CoatId, OfferId, Part, Surname }
@@ -22,7 +22,15 @@ pub spec fn is_same_draft(before: State, after: State) -> Bool {
 
 // The area of every panel, patch and scrap in the village, in square centimetres.
 pub spec fn cloth_in(state: State) -> Int {
-  state.coats.sum(kept => kept.coat.area()) + state.scraps.sum(scrap => scrap.cloth.area())
+  state.coats.sum(kept => kept.coat.area()) + state.scraps.sum(scrap => loose_area(scrap))
+}
+
+// A scrap that was stitched into another has no cloth of its own.
+pub spec fn loose_area(scrap: Scrap) -> Int {
+  match scrap.place {
+    :bag(_) | :basket | :quilt => scrap.cloth.area()
+    :stitched_into(_) => 0
+  }
 }
 
 // The village has gained just as much cloth as was brought in.
@@ -169,7 +177,7 @@ spec fn edits_own_scraps(before: State, after: State, player: Surname) -> Bool {
 }
 
 spec fn may_take(row: Scrap?, player: Surname) -> Bool {
-  may_leave(row, player) and row?.place is not some(:quilt)
+  may_leave(row, player) and row?.place is not some(:quilt | :stitched_into(_))
 }
 
 pub spec fn may_leave(row: Scrap?, player: Surname) -> Bool {
@@ -316,6 +324,51 @@ pub spec fn has_room_for_a_coat(state: State, player: Surname, child: Child) -> 
 
 pub spec fn child_named(state: State, player: Surname, name: Str) -> Child? {
   (try state.households.row(player)).children.first_where(child => child.name == name)
+}
+
+// ## Stitching
+
+// Two scraps from the player's bag are now one, and the second is used up. No other scrap is
+// touched, and a new one was cut from one of those two.
+pub spec fn stitches(
+  before: State,
+  after: State,
+  player: Surname,
+  first: ClothId,
+  second: ClothId,
+) -> Bool {
+  (some(one), some(other)) = (before.scraps.row(first), before.scraps.row(second)) else return false
+  one.place == :bag(player)
+    and other.place == :bag(player)
+    and after.scraps.row(first) is some(whole)
+    and whole.place == :bag(player)
+    and cloth.is_stitched_from(whole.cloth, one.cloth, other.cloth)
+    and after.scraps.row(second)?.place == :stitched_into(first)
+    and identical(after.coats, before.coats)
+    and every id: ClothId {
+      match (before.scraps.row(id), after.scraps.row(id)) {
+        (none, some(offcut)) => cloth.is_offcut_of(offcut.cloth, one.cloth)
+          or cloth.is_offcut_of(offcut.cloth, other.cloth)
+        (was, now) => id == first or id == second or now == was
+      }
+    }
+}
+
+// The player has an evening, and two different scraps in their bag that aren't too big together.
+pub spec fn is_fair_stitching(
+  state: State,
+  player: Surname,
+  first: ClothId,
+  second: ClothId,
+  edge: Edge,
+) -> Bool {
+  (some(one), some(other)) = (state.scraps.row(first), state.scraps.row(second)) else return false
+  first != second
+    and one.place == :bag(player)
+    and other.place == :bag(player)
+    and cloth.can_be_stitched(one.cloth, other.cloth, edge)
+    and state.households.row(player) is some(home)
+    and home.evenings >= 1
 }
 
 // ## Swaps
