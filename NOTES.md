@@ -1,6 +1,7 @@
 # Notes
 
 ## Open questions
+- **Should anything stop a scrap from being stitched to its own offcut without end?** The ticket gives no limit and adds no wear, so nothing does. Each offcut copies an ever longer story, and one player can fill the server's memory that way (README.md has the figures). A little wear for each stitch, as for unpicking, would end it.
 - **How much of the second scrap's past should a stitched scrap tell?** The ticket gives only the last line of its story. Rule 4 needs the wearers of both, so it gains those. The rest is told by `history` of the second number, which is all that the number is still good for.
 
 ## What must always hold

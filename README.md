@@ -17,6 +17,8 @@ Whoever runs a village should know its limits:
 - **A key can't be replaced,** whether it's lost or stolen. A newcomer who is cut off as they join, or meets a disk fault, may never see theirs, and that name is then used up.
 - **Cloth keeps coming.** Each newcomer brings three coats, and each autumn the pedlar gives one to a household that has fewer than three.
 - **No story or scrap is ever dropped,** so the village takes more memory and disk as it ages, and a season's end takes longer. One with thousands of years of stories needed 500 MB, and stalled for two seconds at each. `--shortest` sets how fast players can get there.
+- **One player can fill the server's memory by stitching.** A scrap can be stitched to its own offcut without end, and each offcut keeps a copy of an ever longer story. Doing that 600 times took 15 MB, and 4,320 times 430 MB, which is two hours of the shortest seasons. Twice the time takes four times as much, so give a village that's open to strangers a longer `--shortest`.
+- **Once anyone has stitched,** a build from before `stitch` can't open the village.
 
 ## Playing
 
@@ -40,16 +42,19 @@ If no coat will do, make one. `sew una s1 s2 s3 s4` takes four evenings, and mak
 
 Type each of a suggestion's commands on its own line.
 
+If your scraps are too small, put two together. `stitch s1 s2 end` takes one evening, and sews them end to end, so their lengths add up and the width is the smaller of the two. With `side`, their widths add up instead. Any overhang comes back as an offcut, and the result can't be over 120 cm either way. It keeps the first number and remembers the wearers of both. It's as worn as the more worn of the two, and counts as turned if either was. The second number is then good only for `history`. `suggest` never plans a stitch, so ask it again afterwards.
+
 Each reply ends with an empty line, and a refusal begins with `No:`. News arrives between replies, in lines that begin with `* `.
 
 ## What's proved
 
 These hold of the whole saved village, for every command, arrival and season's end. They take the store's word for how its tables behave.
 
-- **Sewing never makes or loses cloth.** No command changes the total area of the village's panels, patches and scraps. Cloth is only added as whole new coats, for a new household or as an autumn begins. How many come, and to whom the pedlar goes, are only tested.
+- **Sewing never makes or loses cloth.** No command changes the total area of the village's panels, patches and scraps, where a scrap that was stitched into another counts only as part of that one. Cloth is only added as whole new coats, for a new household or as an autumn begins. How many come, and to whom the pedlar goes, are only tested.
 - **A seam is let out only by what's folded into it.** `letout` and `takein` move just the seam that's named, by just that much, and no coat is ever bigger than its panels. The rules never refuse one if the coat is yours, the seam can move that far and you have an evening left.
 - **Every patch keeps its full list of earlier wearers.** A patch lists all who wore its scrap, in order, and then the child in the coat if they're new to it. Offcuts keep the whole list too. No piece ever leaves the village, or loses any of its story or its wearers. Finding a piece for `history`, and printing it, are only tested.
 - **A newly sewn coat fits its child, and is just the cloth of its four scraps.** After `sew`, the child is in a new coat of yours that fits in all three measurements and has no holes. No other scrap is touched, and the panels and offcuts have just the area of those four. Each lists all who wore its scrap, and only the panels add the child. The rules never refuse it if the child is yours, and you have a free peg, four evenings, and four different scraps in your bag that are big enough and not holed. That also supposes that the child isn't in a neighbour's coat, which is only tested. So are the coat's exact size and name, the pieces' shapes and wear, the offcuts' numbers and places, and the refusals.
+- **Stitching keeps all the cloth of both scraps, and makes none of it less worn.** The stitched scrap and its offcut have just the area of the two, and no other scrap or coat is touched. It stays in your bag, is at least as worn as each, is turned just if either was, and lists just those who wore either. An offcut has its own scrap's wear and wearers. The second scrap keeps its story, and no command can move or change it again. `stitch` is accepted just if you have an evening, and name two different scraps in your bag that come to at most 120 cm each way. The pieces' shapes, the stitched scrap's name and exact wear, the lines that its story gains, and the offcut's number and place are only tested.
 - **Nobody else can touch your things.** A neighbour's command or arrival can't change your key, children, evenings or bag, or make an offer in your name. It can't change your coats either, except by accepting your offer. It can end an offer that involves them or a coat of theirs. A season's end is outside this rule: a neighbour's `ready` can bring it on, and it makes your children grow and their coats wear. No other command moves the calendar.
 - **A neighbour can only add to your news.** A command or an arrival puts any new lines at the end, and rewords none. A line goes only if it's the oldest of its kind, and 40 newer ones of that kind remain. No command but `accept` touches the lines that aren't about offers, and nor does the lapse of an offer. That `accept` adds just one of those, what a season's end does to news, and how it's shown are only tested.
 - **No coat in an open offer gets a new hole,** even where a patch wears through. No command makes a hole in a coat, and a season's end calls off just the offers whose coats it holes. That a panel's top layer decides whether it's holed, and that both households are told, are only tested.
@@ -67,7 +72,7 @@ The rules about cloth, stories, news, offers and neighbours are also checked on 
 
 The rest is only tested:
 - reading a line as a command, and the wording of replies
-- that a fair command is accepted and takes effect, apart from `letout`, `takein` and `sew`
+- that a fair command is accepted and takes effect, apart from `letout`, `takein`, `sew` and `stitch`
 - how far a seam can be taken in, when a turn, a patch or a new panel is allowed, and what each job costs in evenings
 - that no child is left in a coat that they can't get into, and that a suggestion tells of a coat's holes
 - which households live through a season
@@ -75,7 +80,7 @@ The rest is only tested:
 - that a key is never shown to anyone else, logged or saved
 - that a confirmed change survives a crash, and that a crash never leaves one half made
 
-The tests include years of random play, and simulated races and disk faults. A script plays the built server up to 200 households and 2,400 coats, the most that a village can have. Measured by hand at about that size, with short stories, `suggest` took under 5 ms even with a full bag and 12 coats, `sew` about 1 ms, and the server under 50 MB. With 200 households, a season's end took 15 to 30 ms, or up to 60 ms when hundreds of offers lapsed. Another script ends a season in a village with 80 MB of stories, and another has 2,000 offers lapse.
+The tests include years of random play, and simulated races and disk faults. A script plays the built server up to 200 households and 2,400 coats, the most that a village can have. Measured by hand at about that size, with short stories, `suggest` took under 5 ms even with a full bag and 12 coats, `sew` about 1 ms, and the server under 50 MB. With 200 households, a season's end took 15 to 30 ms, or up to 60 ms when hundreds of offers lapsed. Another script ends a season in a village with 80 MB of stories, another has 2,000 offers lapse, and another stitches two scraps that have 50,000 wearers each.
 
 ## The code
 
