@@ -54,7 +54,7 @@ These hold of the whole saved village, for every command, arrival and season's e
 - **A seam is let out only by what's folded into it.** `letout` and `takein` move just the seam that's named, by just that much, and no coat is ever bigger than its panels. The rules never refuse one if the coat is yours, the seam can move that far and you have an evening left.
 - **Every patch keeps its full list of earlier wearers.** A patch lists all who wore its scrap, in order, and then the child in the coat if they're new to it. Offcuts keep the whole list too. No piece ever leaves the village, or loses any of its story or its wearers. Finding a piece for `history`, and printing it, are only tested.
 - **A newly sewn coat fits its child, and is just the cloth of its four scraps.** After `sew`, the child is in a new coat of yours that fits in all three measurements and has no holes. No other scrap is touched, and the panels and offcuts have just the area of those four. Each lists all who wore its scrap, and only the panels add the child. The rules never refuse it if the child is yours, and you have a free peg, four evenings, and four different scraps in your bag that are big enough and not holed. That also supposes that the child isn't in a neighbour's coat, which is only tested. So are the coat's exact size and name, the pieces' shapes and wear, the offcuts' numbers and places, and the refusals.
-- **Stitching keeps all the cloth of both scraps, and makes none of it less worn.** The stitched scrap and its offcut have just the area of the two, and no other scrap or coat is touched. It stays in your bag, is at least as worn as each, is turned just if either was, and lists just those who wore either. An offcut has its own scrap's wear and wearers. The second scrap keeps its story, and no command can move or change it again. `stitch` is accepted just if you have an evening, and name two different scraps in your bag that come to at most 120 cm each way. The pieces' shapes, the stitched scrap's name and exact wear, the lines that its story gains, and the offcut's number and place are only tested.
+- **Stitching keeps all the cloth of both scraps, and makes none of it less worn.** The stitched scrap and its offcut have just the area of the two, and no other scrap or coat is touched. It stays in your bag, is at least as worn as each, is turned just if either was, and lists just those who wore either. An offcut has its own scrap's wear and wearers. The second scrap keeps its story, and no command can move or change it again. The rules accept `stitch` just if you have an evening, and name two different scraps in your bag that come to at most 120 cm each way. The pieces' shapes, the stitched scrap's name and exact wear, the lines that its story gains, and the offcut's number and place are only tested.
 - **Nobody else can touch your things.** A neighbour's command or arrival can't change your key, children, evenings or bag, or make an offer in your name. It can't change your coats either, except by accepting your offer. It can end an offer that involves them or a coat of theirs. A season's end is outside this rule: a neighbour's `ready` can bring it on, and it makes your children grow and their coats wear. No other command moves the calendar.
 - **A neighbour can only add to your news.** A command or an arrival puts any new lines at the end, and rewords none. A line goes only if it's the oldest of its kind, and 40 newer ones of that kind remain. No command but `accept` touches the lines that aren't about offers, and nor does the lapse of an offer. That `accept` adds just one of those, what a season's end does to news, and how it's shown are only tested.
 - **No coat in an open offer gets a new hole,** even where a patch wears through. No command makes a hole in a coat, and a season's end calls off just the offers whose coats it holes. That a panel's top layer decides whether it's holed, and that both households are told, are only tested.
