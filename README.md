@@ -48,33 +48,49 @@ Each reply ends with an empty line, and a refusal begins with `No:`. News arrive
 
 ## What's proved
 
-These hold of the whole saved village, for every command, arrival and season's end. They take the store's word for how its tables behave.
+These hold of the whole saved village, for every command, arrival and season's end. They take the store's word for how its tables behave. A command that's "allowed" can still fail if it can't be saved.
 
-- **Sewing never makes or loses cloth.** No command changes the total area of the village's panels, patches and scraps, where a scrap that was stitched into another counts only as part of that one. Cloth is only added as whole new coats, for a new household or as an autumn begins. How many come, and to whom the pedlar goes, are only tested.
-- **A seam is let out only by what's folded into it.** `letout` and `takein` move just the seam that's named, by just that much, and no coat is ever bigger than its panels. The rules never refuse one if the coat is yours, the seam can move that far and you have an evening left.
-- **Every patch keeps its full list of earlier wearers.** A patch lists all who wore its scrap, in order, and then the child in the coat if they're new to it. Offcuts keep the whole list too. No piece ever leaves the village, or loses any of its story or its wearers. Finding a piece for `history`, and printing it, are only tested.
-- **A newly sewn coat fits its child, and is just the cloth of its four scraps.** After `sew`, the child is in a new coat of yours that fits in all three measurements and has no holes. No other scrap is touched, and the panels and offcuts have just the area of those four. Each lists all who wore its scrap, and only the panels add the child. The rules never refuse it if the child is yours, and you have a free peg, four evenings, and four different scraps in your bag that are big enough and not holed. That also supposes that the child isn't in a neighbour's coat, which is only tested. So are the coat's exact size and name, the pieces' shapes and wear, the offcuts' numbers and places, and the refusals.
-- **Stitching keeps all the cloth of both scraps, and makes none of it less worn.** The stitched scrap and its offcut have just the area of the two, and no other scrap or coat is touched. It stays in your bag, is at least as worn as each, is turned just if either was, and lists just those who wore either. An offcut has its own scrap's wear and wearers. The second scrap keeps its story, and no command can move or change it again. The rules accept `stitch` just if you have an evening, and name two different scraps in your bag that come to at most 120 cm each way. The pieces' shapes, the stitched scrap's name and exact wear, the lines that its story gains, and the offcut's number and place are only tested.
+- **Sewing never makes or loses cloth.** No command changes the total area of the village's panels, patches and scraps. Cloth is only added as whole new coats, for a new household or as an autumn begins.
+  - Only tested: how many coats come, and to whom the pedlar goes.
+- **A seam is let out only by what's folded into it.** `letout` and `takein` move just the seam that's named, by just that much, and no coat is ever bigger than its panels. They're always allowed if the coat is yours, the seam can move that far and you have an evening left.
+- **Every patch keeps its full list of earlier wearers.** A patch has its scrap's list, and then the child in the coat if they're new to it. What's left of the scrap keeps the list too. No piece ever leaves the village, or loses any of its story or its wearers.
+  - Only tested: finding a piece for `history`, and printing it.
+- **A newly sewn coat fits its child, and is just the cloth of its four scraps.** After `sew`, the child is snug in a new coat of yours. Its panels and offcuts have exactly the area of the four scraps, and no other scrap is touched. Each piece lists all who wore its scrap, and only the panels add the child. It's always allowed if the child is yours and isn't in a neighbour's coat, and you have fewer than 12 coats, four evenings, and four different scraps in your bag that are big enough and not holed.
+  - Only tested: the coat's exact size and name, its panels' wear, and when `sew` is refused.
+- **Stitching keeps all the cloth of both scraps.** The stitched scrap and its offcut have exactly the area of the two, and no other scrap or coat is touched. The stitched scrap stays in your bag, and lists just those who wore either. The second scrap keeps its story, and can never be used again. `stitch` is allowed exactly when you have an evening, and name two different scraps in your bag that come to at most 120 cm each way.
+  - Only tested: the stitched scrap's name, and the lines that its story gains.
+- **Stitching makes no cloth less worn,** which is only partly proved. The stitched scrap is at least as worn as each of the two, and is turned exactly when either was. An offcut has the wear and the wearers of one of the two.
+  - Only tested: that an offcut takes them from the scrap that it was really cut from, and so is no less worn and forgets nobody. Also the stitched scrap's exact wear.
 - **Nobody else can touch your things.** A neighbour's command or arrival can't change your key, children, evenings or bag, or make an offer in your name. It can't change your coats either, except by accepting your offer. It can end an offer that involves them or a coat of theirs. A season's end is outside this rule: a neighbour's `ready` can bring it on, and it makes your children grow and their coats wear. No other command moves the calendar.
-- **A neighbour can only add to your news.** A command or an arrival puts any new lines at the end, and rewords none. A line goes only if it's the oldest of its kind, and 40 newer ones of that kind remain. No command but `accept` touches the lines that aren't about offers, and nor does the lapse of an offer. That `accept` adds just one of those, what a season's end does to news, and how it's shown are only tested.
-- **No coat in an open offer gets a new hole,** even where a patch wears through. No command makes a hole in a coat, and a season's end calls off just the offers whose coats it holes. That a panel's top layer decides whether it's holed, and that both households are told, are only tested.
-- **A coat leaves only when both households agree.** It changes hands only when one of them accepts the other's open offer. Then every coat in that offer moves, unaltered, and the offer is used up. A season's end takes no coat away. That an offer has the terms that you typed, and that a fair one can be accepted, are only tested.
+- **A neighbour can only add to your news.** There are two kinds of news: lines about offers being made, called off or lapsing, and all the rest. A command or an arrival puts any new lines at the end, and rewords none. A line goes only if it's the oldest of its kind, and 40 newer ones of that kind remain. No command but `accept` touches the second kind, and nor does the lapse of an offer.
+  - Only tested: that `accept` adds just one line of the second kind, what a season's end does to news, and how it's shown.
+- **No coat in an open offer gets a new hole,** even where a patch wears through. No command makes a hole in a coat, and a season's end calls off just the offers whose coats it holes.
+  - Only tested: that a panel's top layer decides whether it's holed, and that both households are told.
+- **A coat changes hands only when both households agree,** which is when one accepts the other's open offer. Then every coat in that offer moves, and the offer is used up. A coat comes as it is at that moment, so it may have been worn, patched or altered since the offer was made.
+  - Only tested: that an offer has the terms that you typed, and that a fair one can be accepted.
 
 These hold of one function, for every input.
 
-- **A planned fitting works.** Its alterations are all allowed, and the coat then fits the child in all three measurements. If no plan is found, there's no way to move the three seams that would fit. Printing a plan as commands, and choosing which to show, are only tested, by typing back the rows of all three kinds of `suggest`.
-- **The scraps that are chosen for a plan to sew will do.** They're four different ones, of those that the search was given, and each is big enough for its part and not holed. The rest of a plan is only tested: what the bag would hold after a `cutup`, that there's a peg, which coats are spared, that the best plan is found whenever there's one, and how it's printed. That test compares it with a slow model that tries everything, and then types it in.
-- **Putting a coat on records the child in every panel and patch.** That `dress` does so for the right child is only tested.
-- **A season isn't due until its own clock shows the shortest time,** or `--season` if that's less, whoever is connected or ready. That the clock keeps time, and that a season ends just when it's due, are only tested.
-- **A household is entered only by its key, or by founding it,** and until then a connection can change nothing else. After that, a command is made in the name of the connection's household. Passing that name from the one step to the other is only tested.
+- **A planned fitting works.** The coat's seams can move as planned, and it then fits the child in all three measurements. If no plan is found, there's no way to move the three seams that would fit.
+  - Only tested: which plans `suggest` shows, and printing them as commands. The tests type back the rows of all three kinds of `suggest`.
+- **A plan to sew chooses scraps that will do.** They're four different ones from the cloth that was searched, and each is big enough for its part and not holed.
+  - Only tested: what the bag would hold after a `cutup`, that there's room for another coat, which coats are spared, that the best plan is found whenever there's one, and how it's printed. The test compares it with a slow model that tries everything, and then types it in.
+- **Putting a coat on records the child in every panel and patch.**
+  - Only tested: that `dress` does so for the right child.
+- **A season isn't due to end until its own clock shows the shortest time,** or `--season` if that's less, whoever is connected or ready.
+  - Only tested: that the clock keeps time, and that a season ends just when it's due.
+- **A household is entered only by its key, or by founding it,** and until then a connection can change nothing else. After that, a command is made in the name of the connection's household.
+  - Only tested: that the connection's household is the one that it entered.
 
-The rules about cloth, stories, news, offers and neighbours are also checked on every change as it's saved, by separate code, and nothing is saved if one is broken. That no child or piece is in two coats is only checked in that way. A proof says nothing of a command that panics, which saves nothing.
+Separate code also checks every change as it's saved, for the rules about the amount of cloth, stories, news, offers and neighbours. Nothing is saved if one is broken. That no child or piece is in two coats is only checked in that way. A proof says nothing of a command that panics, which saves nothing.
 
 The rest is only tested:
 - reading a line as a command, and the wording of replies
 - that a fair command is accepted and takes effect, apart from `letout`, `takein`, `sew` and `stitch`
+- that a refused command changes nothing
+- the shapes of the pieces that `sew` and `stitch` leave, their offcuts' numbers and places, and that an offcut of turned cloth stays turned
 - how far a seam can be taken in, when a turn, a patch or a new panel is allowed, and what each job costs in evenings
-- that no child is left in a coat that they can't get into, and that a suggestion tells of a coat's holes
+- that no child is left in a neighbour's coat or in one that they can't get into, and that a suggestion tells of a coat's holes
 - which households live through a season
 - growth, wear, the seasons' clock and the limits, including ten joins a day and 30 silent minutes
 - that a key is never shown to anyone else, logged or saved
