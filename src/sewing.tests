@@ -309,6 +309,23 @@ test "nothing is stitched without an evening, and two scraps in the bag that are
   expect_refusal(game, "stitch s1 s2 end", reason)
 }
 
+test "a scrap that's stitched to its own offcut, over and over, is soon too worn for more" {
+  var game = ash.after_cutting_up()
+  ash.put_scrap(edit game, 1, 68, 44, wear: 20)
+  ash.put_scrap(edit game, 3, 54, 24, wear: 20)
+  for done in 0..15 {
+    if game.state.household("ash").evenings == 0 { game.end_season(["ash"]) }
+    offcut = if done == 0 { 3 } else { 24 + done }
+    edge = if done % 2 == 0 { "side" } else { "end" }
+    expect game.play("ash", "stitch s1 s{offcut} {edge}").starts_with("You stitch")
+  }
+
+  expect sizes(game, [1, 39]) == "54 x 68, 14 x 44"
+  expect game.play("ash", "stitch s1 s39 end") == "No: s1 is too worn to stitch."
+  expect game.play("ash", "stitch s39 s1 end") == "No: s39 is too worn to stitch."
+  expect piece(game, 1).wear == 95 and piece(game, 39).wear == 95
+}
+
 test "a scrap isn't stitched to itself, to a coat's panel or to a number that's not in use" {
   (scrap, reason) = each(
     ("s1", "s1 is named twice, and can't be stitched to itself."),
