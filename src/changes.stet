@@ -37,8 +37,8 @@ pub fn apply(change: Change, edit state: State, edit tx: saved_state.Tx, edit rn
     conduct.sews_a_coat(old state, state, player, child, scraps)
   }
 
-  claim if succeeds and change is :command(player, :stitch(first, second, _)) {
-    conduct.stitches(old state, state, player, first, second)
+  claim if succeeds and change is :command(player, :stitch(first, second, edge)) {
+    conduct.stitches(old state, state, player, first, second, edge)
   }
 
   claim if succeeds { conduct.keeps_stories(old state, state) }

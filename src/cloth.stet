@@ -176,10 +176,13 @@ pub fn cut_patch(take scrap: Cloth, patch_id: ClothId, strip_id: ClothId, date: 
 
 pub data Trimming { kept: Cloth, offcuts: List<Cloth> }
 
-// It has the scrap's wear, its story and just its wearers, and says that it was cut from it.
 pub spec fn is_offcut_of(offcut: Cloth, scrap: Cloth) -> Bool {
+  was_cut_from(offcut, scrap) and offcut.wear == scrap.wear
+}
+
+// It has the scrap's story and just its wearers, and says that it was cut from it.
+spec fn was_cut_from(offcut: Cloth, scrap: Cloth) -> Bool {
   remembers(offcut, scrap)
-    and offcut.wear == scrap.wear
     and wearers_in(offcut.story) == wearers_in(scrap.story)
     and offcut.story.last()?.event == :cut_from(scrap.id)
 }
@@ -216,23 +219,39 @@ pub type Edge = end | side
 // `used_up` is only a record of the second scrap, whose cloth is now part of `whole`.
 pub data Stitching { whole: Cloth, used_up: Cloth, offcuts: List<Cloth> }
 
-// The two would make a scrap of at most 120 cm each way.
+// Neither is too worn, and the two would make a scrap of at most 120 cm each way.
 pub spec fn can_be_stitched(first: Cloth, second: Cloth, edge: Edge) -> Bool {
-  match edge {
+  first.wear < 95 and second.wear < 95 and match edge {
     :end => first.length + second.length <= 120 and (first.width <= 120 or second.width <= 120)
     :side => first.width + second.width <= 120 and (first.length <= 120 or second.length <= 120)
   }
 }
 
-// It's no less worn than either scrap, and can't be turned a second time to get round that. It
+// It's 5% more worn than the worse scrap, and can't be turned a second time to get round that. It
 // lists just those who wore one or the other.
 pub spec fn is_stitched_from(whole: Cloth, first: Cloth, second: Cloth) -> Bool {
   lives_on_as(first, whole)
-    and whole.wear >= first.wear
-    and whole.wear >= second.wear
+    and whole.wear == max(first.wear, second.wear) + 5
     and whole.is_turned == (first.is_turned or second.is_turned)
     and lists_wearers_of_both(whole.story, first, second)
 }
+
+// It was cut from the scrap that's bigger along the seam, and is 5% more worn than that was.
+pub spec fn is_overhang(offcut: Cloth, first: Cloth, second: Cloth, edge: Edge) -> Bool {
+  source = overhanging(first, second, edge)
+  was_cut_from(offcut, source)
+    and offcut.wear == source.wear + 5
+    and offcut.is_turned == source.is_turned
+}
+
+spec fn overhanging(first: Cloth, second: Cloth, edge: Edge) -> Cloth {
+  match edge {
+    :end => if first.width > second.width { first } else { second }
+    :side => if first.length > second.length { first } else { second }
+  }
+}
+
+spec fn is_frayed(later: Cloth, earlier: Cloth) -> Bool { earlier.wear < later.wear < 100 }
 
 spec fn lists_wearers_of_both(story: [Chapter], first: Cloth, second: Cloth) -> Bool {
   every wearer: Wearer {
@@ -258,9 +277,15 @@ pub fn stitch(
   claim if succeeds { is_stitched_from(result.whole, first, second) }
   claim if succeeds { lives_on_as(second, result.used_up) }
   claim if succeeds {
-    result.offcuts.size <= 1 and every offcut in result.offcuts {
-      is_offcut_of(offcut, first) or is_offcut_of(offcut, second)
-    }
+    result.offcuts.size <= 1
+      and every offcut in result.offcuts { is_overhang(offcut, first, second, edge) }
+  }
+
+  // All of the cloth gets more worn, so none can be stitched without end. But none is holed.
+  claim if succeeds {
+    is_frayed(result.whole, first)
+      and is_frayed(result.whole, second)
+      and every offcut in result.offcuts { is_frayed(offcut, overhanging(first, second, edge)) }
   }
 
   (length, width) = match edge {

@@ -47,8 +47,8 @@ pub fn act(edit state: State, player: Surname, action: Action) -> Text {
     succeeds == conduct.is_fair_stitching(old state, player, first, second, edge)
   }
 
-  claim if succeeds and action is :stitch(first, second, _) {
-    conduct.stitches(old state, state, player, first, second)
+  claim if succeeds and action is :stitch(first, second, edge) {
+    conduct.stitches(old state, state, player, first, second, edge)
   }
 
   claim if succeeds { conduct.keeps_stories(old state, state) }

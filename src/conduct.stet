@@ -329,13 +329,14 @@ pub spec fn child_named(state: State, player: Surname, name: Str) -> Child? {
 // ## Stitching
 
 // Two scraps from the player's bag are now one, and the second is used up. No other scrap is
-// touched, and a new one was cut from one of those two.
+// touched, and a new one is their overhang.
 pub spec fn stitches(
   before: State,
   after: State,
   player: Surname,
   first: ClothId,
   second: ClothId,
+  edge: Edge,
 ) -> Bool {
   (some(one), some(other)) = (before.scraps.row(first), before.scraps.row(second)) else return false
   one.place == :bag(player)
@@ -347,8 +348,7 @@ pub spec fn stitches(
     and identical(after.coats, before.coats)
     and every id: ClothId {
       match (before.scraps.row(id), after.scraps.row(id)) {
-        (none, some(offcut)) => cloth.is_offcut_of(offcut.cloth, one.cloth)
-          or cloth.is_offcut_of(offcut.cloth, other.cloth)
+        (none, some(offcut)) => cloth.is_overhang(offcut.cloth, one.cloth, other.cloth, edge)
         (was, now) => id == first or id == second or now == was
       }
     }

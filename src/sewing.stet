@@ -171,7 +171,10 @@ pub fn stitch(
   edge: Edge,
 ) -> Text {
   claim succeeds == conduct.is_fair_stitching(old state, player, first, second, edge)
-  claim if succeeds { conduct.stitches(old state, state, player, first, second) }
+  claim if succeeds {
+    conduct.stitches(old state, state, player, first, second, edge)
+  }
+
   claim if succeeds { conduct.keeps_stories(old state, state) }
   claim if succeeds { conduct.cloth_in(state) == conduct.cloth_in(old state) }
   claim if succeeds { conduct.minds_own_business(old state, state, player) }
