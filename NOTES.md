@@ -1,8 +1,7 @@
 # Notes
 
 ## Open questions
-- **Should anything stop a scrap from being stitched to its own offcut without end?** The ticket gives no limit and adds no wear, so nothing does. Each offcut copies an ever longer story, and one player can fill the server's memory that way (README.md has the figures). A little wear for each stitch, as for unpicking, would end it.
-- **How much of the second scrap's past should a stitched scrap tell?** The ticket gives only the last line of its story. Rule 4 needs the wearers of both, so it gains those. The rest is told by `history` of the second number, which is all that the number is still good for.
+None.
 
 ## What must always hold
 1. Sewing never makes cloth, and never loses any.
@@ -19,7 +18,7 @@
 12. Its panels and offcuts are exactly the cloth of its four scraps, and each lists all who wore its scrap.
 13. A suggested plan, typed as shown and with evenings enough, leaves that child snug.
 14. A stitched scrap and its offcut have exactly the area of the two scraps.
-15. Stitching never makes any cloth less worn.
+15. Every stitch leaves all of its cloth more worn than that cloth was, offcut included, and none of it holed.
 
 ## Other rules
 Fit
@@ -48,9 +47,9 @@ New coats
 - The coat is named for its cloth if all four scraps match, and otherwise "patchwork". The child puts it on, and hangs up any other.
 
 Stitching
-- `stitch` is refused for the first of these that applies: a scrap is named twice, one isn't in my bag, the result would be over 120 cm either way, or I have no evening left. A refusal uses up no number.
-- The overhang is cut off first, in one piece, so it has only its own scrap's cloth, wear, side and story. It takes the next number, and is put away once the second scrap has left the bag.
-- The stitched scrap is as worn as the more worn of the two, and turned if either was. It's named for their cloth if they match, and otherwise "patchwork".
+- `stitch` is refused for the first of these that applies: a scrap is named twice, one isn't in my bag, the result would be over 120 cm either way, one is at least 95% worn (the first is named if both are), or I have no evening left. A refusal uses up no number.
+- The overhang is cut off first, in one piece, so it has only its own scrap's cloth, side and story, and that scrap's wear plus 5%. It takes the next number, and is put away once the second scrap has left the bag.
+- The stitched scrap is named for the two scraps' cloth if they match, and otherwise "patchwork".
 - Its story is the first scrap's, then the "Worn by" lines of the second's other wearers, with their own dates, and then "Stitched to s2." Anything that's cut from it lists them all.
 - The second scrap's story ends with "Stitched to s1." `history` gives the size and condition that it had then, without its overhang.
 

@@ -17,7 +17,6 @@ Whoever runs a village should know its limits:
 - **A key can't be replaced,** whether it's lost or stolen. A newcomer who is cut off as they join, or meets a disk fault, may never see theirs, and that name is then used up.
 - **Cloth keeps coming.** Each newcomer brings three coats, and each autumn the pedlar gives one to a household that has fewer than three.
 - **No story or scrap is ever dropped,** so the village takes more memory and disk as it ages, and a season's end takes longer. One with thousands of years of stories needed 500 MB, and stalled for two seconds at each. `--shortest` sets how fast players can get there.
-- **One player can fill the server's memory by stitching.** A scrap can be stitched to its own offcut without end, and each offcut keeps a copy of an ever longer story. Doing that 600 times took 15 MB, and 4,320 times 430 MB, which is two hours of the shortest seasons. Twice the time takes four times as much, so give a village that's open to strangers a longer `--shortest`.
 - **Once anyone has stitched,** a build from before `stitch` can't open the village.
 
 ## Playing
@@ -42,7 +41,7 @@ If no coat will do, make one. `sew una s1 s2 s3 s4` takes four evenings, and mak
 
 Type each of a suggestion's commands on its own line.
 
-If your scraps are too small, put two together. `stitch s1 s2 end` takes one evening, and sews them end to end, so their lengths add up and the width is the smaller of the two. With `side`, their widths add up instead. Any overhang comes back as an offcut, and the result can't be over 120 cm either way. It keeps the first number and remembers the wearers of both. It's as worn as the more worn of the two, and counts as turned if either was. The second number is then good only for `history`. `suggest` never plans a stitch, so ask it again afterwards.
+If your scraps are too small, put two together. `stitch s1 s2 end` takes one evening, and sews them end to end, so their lengths add up and the width is the smaller of the two. With `side`, their widths add up instead. Any overhang comes back as an offcut, and the result can't be over 120 cm either way. It keeps the first number and remembers the wearers of both. The second number is then good only for `history`. Stitching frays cloth: the result is 5% more worn than the more worn of the two, and the offcut 5% more than its own scrap, so a scrap that's 95% worn or more is refused. The result counts as turned if either was. `suggest` never plans a stitch, so ask it again afterwards.
 
 Each reply ends with an empty line, and a refusal begins with `No:`. News arrives between replies, in lines that begin with `* `.
 
@@ -57,10 +56,9 @@ These hold of the whole saved village, for every command, arrival and season's e
   - Only tested: finding a piece for `history`, and printing it.
 - **A newly sewn coat fits its child, and is just the cloth of its four scraps.** After `sew`, the child is snug in a new coat of yours. Its panels and offcuts have exactly the area of the four scraps, and no other scrap is touched. Each piece lists all who wore its scrap, and only the panels add the child. It's always allowed if the child is yours and isn't in a neighbour's coat, and you have fewer than 12 coats, four evenings, and four different scraps in your bag that are big enough and not holed.
   - Only tested: the coat's exact size and name, its panels' wear, and when `sew` is refused.
-- **Stitching keeps all the cloth of both scraps.** The stitched scrap and its offcut have exactly the area of the two, and no other scrap or coat is touched. The stitched scrap stays in your bag, and lists just those who wore either. The second scrap keeps its story, and can never be used again. `stitch` is allowed exactly when you have an evening, and name two different scraps in your bag that come to at most 120 cm each way.
+- **Stitching keeps all the cloth of both scraps.** The stitched scrap and its offcut have exactly the area of the two, and no other scrap or coat is touched. The stitched scrap stays in your bag, and lists just those who wore either. The second scrap keeps its story, and can never be used again. `stitch` is allowed exactly when you have an evening, and name two different scraps in your bag that are under 95% worn and come to at most 120 cm each way.
   - Only tested: the stitched scrap's name, and the lines that its story gains.
-- **Stitching makes no cloth less worn,** which is only partly proved. The stitched scrap is at least as worn as each of the two, and is turned exactly when either was. An offcut has the wear and the wearers of one of the two.
-  - Only tested: that an offcut takes them from the scrap that it was really cut from, and so is no less worn and forgets nobody. Also the stitched scrap's exact wear.
+- **Every stitch leaves all of its cloth more worn, and none of it holed.** The stitched scrap has the greater wear of the two plus 5%, and is turned exactly when either was. An offcut has the wearers and the side of the scrap that overhung, and its wear plus 5%.
 - **Nobody else can touch your things.** A neighbour's command or arrival can't change your key, children, evenings or bag, or make an offer in your name. It can't change your coats either, except by accepting your offer. It can end an offer that involves them or a coat of theirs. A season's end is outside this rule: a neighbour's `ready` can bring it on, and it makes your children grow and their coats wear. No other command moves the calendar.
 - **A neighbour can only add to your news.** There are two kinds of news: lines about offers being made, called off or lapsing, and all the rest. A command or an arrival puts any new lines at the end, and rewords none. A line goes only if it's the oldest of its kind, and 40 newer ones of that kind remain. No command but `accept` touches the second kind, and nor does the lapse of an offer.
   - Only tested: that `accept` adds just one line of the second kind, what a season's end does to news, and how it's shown.
@@ -88,7 +86,7 @@ The rest is only tested:
 - reading a line as a command, and the wording of replies
 - that a fair command is accepted and takes effect, apart from `letout`, `takein`, `sew` and `stitch`
 - that a refused command changes nothing
-- the shapes of the pieces that `sew` and `stitch` leave, their offcuts' numbers and places, and that an offcut of turned cloth stays turned
+- the shapes of the pieces that `sew` and `stitch` leave, their offcuts' numbers and places, and that an offcut from `sew` stays turned if its scrap was
 - how far a seam can be taken in, when a turn, a patch or a new panel is allowed, and what each job costs in evenings
 - that no child is left in a neighbour's coat or in one that they can't get into, and that a suggestion tells of a coat's holes
 - which households live through a season
@@ -96,7 +94,7 @@ The rest is only tested:
 - that a key is never shown to anyone else, logged or saved
 - that a confirmed change survives a crash, and that a crash never leaves one half made
 
-The tests include years of random play, and simulated races and disk faults. A script plays the built server up to 200 households and 2,400 coats, the most that a village can have. Measured by hand at about that size, with short stories, `suggest` took under 5 ms even with a full bag and 12 coats, `sew` about 1 ms, and the server under 50 MB. With 200 households, a season's end took 15 to 30 ms, or up to 60 ms when hundreds of offers lapsed. Another script ends a season in a village with 80 MB of stories, another has 2,000 offers lapse, and another stitches two scraps that have 50,000 wearers each.
+The tests include years of random play, and simulated races and disk faults. A script plays the built server up to 200 households and 2,400 coats, the most that a village can have. Measured by hand at about that size, with short stories, `suggest` took under 5 ms even with a full bag and 12 coats, `sew` about 1 ms, and the server under 50 MB. With 200 households, a season's end took 15 to 30 ms, or up to 60 ms when hundreds of offers lapsed. Another script ends a season in a village with 80 MB of stories, another has 2,000 offers lapse, and another stitches two scraps that have 50,000 wearers each, and goes on until the cloth is too worn.
 
 ## The code
 

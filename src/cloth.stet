@@ -11,7 +11,7 @@ pub const worn_through = 100
 // The longest or widest that a stitched scrap may be.
 pub const max_stitched = 120
 
-// What unpicking its stitches costs a piece, so that it can't go from coat to coat without end.
+// What unpicking or stitching costs a piece, so that neither can lengthen its story without end.
 const fraying = 5
 
 pub type Cm = Int where 1 <= it <= 400
@@ -294,6 +294,8 @@ pub fn stitch(
   }
 
   if max(length, width) > max_stitched { fail Refusal.too_big_to_stitch(length, width) }
+  if first.wear + fraying >= worn_through { fail Refusal.too_worn_to_stitch(first.id) }
+  if second.wear + fraying >= worn_through { fail Refusal.too_worn_to_stitch(second.id) }
 
   one = trim(first, length, width, date, new_id)
   var other = trim(second, length, width, date, new_id)
@@ -302,14 +304,16 @@ pub fn stitch(
     fabric: if first.fabric == second.fabric { first.fabric } else { "patchwork" },
     length,
     width,
-    wear: max(first.wear, second.wear),
+    wear: max(first.wear, second.wear) + fraying,
     is_turned: first.is_turned or second.is_turned,
     story: story_of_both(first, second),
   }
 
   whole.record(date, :stitched_to(second.id))
   other.kept.record(date, :stitched_to(first.id))
-  Stitching { whole, used_up: other.kept, offcuts: one.offcuts + other.offcuts }
+  var offcuts = one.offcuts + other.offcuts
+  for edit offcut in offcuts { offcut.rub(fraying) }
+  Stitching { whole, used_up: other.kept, offcuts }
 }
 
 // The second adds only the wearers who are new to the first. If it added its whole story, that

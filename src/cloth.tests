@@ -94,7 +94,7 @@ expect stitched_sizes(50, 91, :side) fails :too_big_to_stitch(50, 121)
 expect stitched_sizes(400, 400, :end) fails :too_big_to_stitch(450, 30)
 expect stitched(piece(8, 121), other_piece(8, 121), :end) fails :too_big_to_stitch(16, 121)
 
-test "a stitched scrap has the worse of each scrap, and its offcut has only its own scrap's" {
+test "a stitched scrap frays from the worse scrap's wear, and its offcut from its own scrap's" {
   plain = Cloth { ..piece(50, 30), wear: each(20, 60), is_turned: each(false, true) }
   narrow = Cloth { ..other_piece(50, 20), fabric: "felt", wear: 40, is_turned: each(false, true) }
   made = if each(false, true) {
@@ -104,11 +104,11 @@ test "a stitched scrap has the worse of each scrap, and its offcut has only its 
   }
 
   expect made.whole.fabric == "patchwork"
-  expect made.whole.wear == if plain.wear == 20 { 40 } else { 60 }
+  expect made.whole.wear == if plain.wear == 20 { 45 } else { 65 }
   expect made.whole.is_turned == (plain.is_turned or narrow.is_turned)
 
   story = plain.story + [Chapter { date: today, event: :cut_from(plain.id) }]
-  expect made.offcuts == [Cloth { ..plain, id: ClothId(3), width: 10, story }]
+  expect made.offcuts == [Cloth { ..plain, id: ClothId(3), width: 10, wear: plain.wear + 5, story }]
 }
 
 test "a patch from a stitched scrap lists the wearers of both scraps, once each" {

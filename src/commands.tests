@@ -174,6 +174,7 @@ fn check_stitching(before: State, after: State, player: Surname, line: Str, repl
   is_fair = held.size == 2
     and held[0].id != held[1].id
     and across <= 120
+    and held.all(piece => piece.wear < 95)
     and before.household(player).evenings > 0
   expect reply.starts_with("You stitch") == is_fair
   if not is_fair { return }
@@ -183,10 +184,10 @@ fn check_stitching(before: State, after: State, player: Surname, line: Str, repl
   whole = after.piece(held[0].id) else panic("it's in the bag")
   expect laid_out(whole, line)
     == (across, min(laid_out(held[0], line).1, laid_out(held[1], line).1))
-  expect whole.wear == held.map(piece => piece.wear).max()
+  expect whole.wear == held.map(piece => piece.wear + 5).max()
   expect whole.is_turned == held.any(piece => piece.is_turned)
   for offcut, source in sources(before, after, line) {
-    expect after.piece(offcut)?.wear == before.piece(source)?.wear
+    expect after.piece(offcut)?.wear == before.piece(source).map(piece => piece.wear + 5)
   }
 }
 

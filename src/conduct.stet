@@ -354,7 +354,7 @@ pub spec fn stitches(
     }
 }
 
-// The player has an evening, and two different scraps in their bag that aren't too big together.
+// The player has an evening, and two different scraps in their bag that can be stitched together.
 pub spec fn is_fair_stitching(
   state: State,
   player: Surname,

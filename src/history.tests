@@ -35,7 +35,7 @@ test "a stitched scrap remembers the wearers of both, and the second's story can
   var game = ash.after_cutting_up()
   for line in ["undress elsie", "cutup c2", "stitch s4 s7 side"] { _ = game.play("ash", line) }
   expect game.play("birch", "history s4") == """
-    s4 is 50 x 48 cm of sound russet twill, in the Ash rag bag.
+    s4 is 50 x 48 cm of worn russet twill, in the Ash rag bag.
       Long ago          Woven, and made into the right sleeve of c1.
       Autumn of year 1  Worn by Flo Ash.
       Autumn of year 1  Unpicked from c1.

@@ -806,6 +806,19 @@ test "a stitched scrap is kept when the server is killed, and its second number 
   })
 }
 
+// s3 is 90% worn.
+test "a scrap that stitching has frayed is still too worn for more when the server is killed" {
+  with_scraps_to_sew(() => {
+    _ = send("ash", "stitch s1 s3 side")
+    kill()
+    start([])
+    _ = send("again", "enter ash key")
+    for line in ["stitch s1 s25 end", "stitch s25 s1 end"] {
+      expect send("again", line) == "No: s1 is too worn to stitch."
+    }
+  })
+}
+
 test "whatever fails, scraps are stitched whole or not at all, and a confirmed stitch is kept" {
   with_scraps_to_sew(() => {
     reply = send_through_faults("ash", "stitch s1 s3 side")

@@ -28,6 +28,7 @@ pub type Refusal =
   | named_twice(ClothId)
   | stitched_to_itself(ClothId)
   | too_big_to_stitch(length: Int, width: Int)
+  | too_worn_to_stitch(ClothId)
   | being_worn(by: Text)
   | not_in_bag(ClothId)
   | not_in_basket(ClothId)
@@ -70,6 +71,7 @@ pub fn Refusal.explain(self) -> Text {
     :named_twice(id) => "s{id} is named twice, and each panel needs its own scrap."
     :stitched_to_itself(id) => "s{id} is named twice, and can't be stitched to itself."
     :too_big_to_stitch(length, width) => "that would be {length} x {width} cm, and a scrap can't be over {cloth.max_stitched} cm either way."
+    :too_worn_to_stitch(id) => "s{id} is too worn to stitch."
     :being_worn(by) => "{by} is still in it."
     :not_in_bag(id) => "s{id} isn't in your bag."
     :not_in_basket(id) => "s{id} isn't in the village basket."

@@ -223,7 +223,7 @@ test "two scraps of one size are stitched with no offcut" {
   ash.put_scrap(edit game, 4, 54, 24, wear: 40)
   expect game.play("ash", "stitch s3 s4 {edge}")
     == "You stitch s4 to s3, which is now {size} cm. 4 evenings left."
-  expect game.play("ash", "bag").ends_with("\ns3     russet twill  {size} cm  40% worn")
+  expect game.play("ash", "bag").ends_with("\ns3     russet twill  {size} cm  45% worn")
   expect game.state.new_cloth_id() == ClothId(25)
 }
 
@@ -245,9 +245,9 @@ test "the second scrap's overhang is cut off, and has room even in a bag that wa
   ash.add_squares(edit game, each(0, 36))
   expect game.play("ash", "stitch s3 s1 end")
     == "You stitch s1 to s3, which is now 100 x 24 cm. To your bag: s25. 4 evenings left."
-  expect piece(game, 3).wear == 60 and piece(game, 3).is_turned
+  expect piece(game, 3).wear == 65 and piece(game, 3).is_turned
   expect sizes(game, [25]) == "70 x 23"
-  expect piece(game, 25).wear == 20 and not piece(game, 25).is_turned
+  expect piece(game, 25).wear == 25 and not piece(game, 25).is_turned
   expect last_chapter(edit game, 25) == "Cut from s1."
 }
 
@@ -255,8 +255,8 @@ test "the first scrap's overhang is cut off before the stitching" {
   var game = with_odd_scraps()
   _ = game.play("ash", "stitch s1 s3 side")
   expect sizes(game, [1, 25]) == "30 x 71, 40 x 47"
-  expect piece(game, 1).wear == 60 and piece(game, 1).is_turned
-  expect piece(game, 25).wear == 20 and not piece(game, 25).is_turned
+  expect piece(game, 1).wear == 65 and piece(game, 1).is_turned
+  expect piece(game, 25).wear == 25 and not piece(game, 25).is_turned
   expect last_chapter(edit game, 25) == "Cut from s1."
   expect not game.play("ash", "history s25").contains("Stitched")
 }
@@ -307,6 +307,28 @@ test "nothing is stitched without an evening, and two scraps in the bag that are
   }
 
   expect_refusal(game, "stitch s1 s2 end", reason)
+}
+
+test "a scrap that's 94% worn can still be stitched, and its offcut is still of use" {
+  var game = with_odd_scraps()
+  ash.put_scrap(edit game, 1, 70, 47, wear: 94)
+  expect game.play("ash", "stitch s3 s1 end").contains(" To your bag: s25. ")
+  bag = game.play("ash", "bag")
+  expect bag.contains("\ns3     russet twill  100 x 24 cm  99% threadbare, turned\n")
+  expect bag.ends_with("\ns25    russet twill  70 x 23 cm   99% threadbare")
+}
+
+test "a scrap that's 95% worn is refused, after the size is judged and before the evenings are" {
+  (first_wear, second_wear, named) =
+    each((60, 95, "s1"), (95, 20, "s3"), (95, 95, "s3"), (95, 99, "s3"))
+  var game = ash.after_cutting_up()
+  ash.put_scrap(edit game, 3, 30, 24, wear: first_wear)
+  ash.put_scrap(edit game, 1, 70, 47, wear: second_wear)
+  ash.set_evenings(edit game, each(0, 1))
+  expect_refusal(copy game, "stitch s3 s1 end", "{named} is too worn to stitch.")
+
+  ash.put_scrap(edit game, 3, 51, 24, wear: first_wear)
+  expect game.play("ash", "stitch s3 s1 end").starts_with("No: that would be 121 x 24 cm")
 }
 
 test "a scrap that's stitched to its own offcut, over and over, is soon too worn for more" {
