@@ -3,12 +3,12 @@
 // holes.
 import random { Rng }
 import sha256
-import ./children { Child }
+import ./children { Age, Child }
 import ./cloth { Cm, Wear }
 import ./coats { Coat, Panel }
 import ./households
 import ./measures { Measures }
-import ./names { ClothId, CoatId, Part }
+import ./names { ClothId, CoatId, Part, Surname }
 import ./playing { Game }
 import ./state { Household, Scrap, State }
 import ./wardrobe
@@ -20,7 +20,14 @@ pub const elsie = size(55, 37, 44)
 pub const una = size(42, 30, 33)
 
 // Coat n has the panels s(4n-3) to s(4n), with cloth enough for the size `cut`.
-pub fn add_coat(edit state: State, number: Int, sewn: Measures, cut: Measures, wear: [Wear; 4]) {
+pub fn add_coat(
+  edit state: State,
+  number: Int,
+  sewn: Measures,
+  cut: Measures,
+  wear: [Wear; 4],
+  owner: Surname = "ash",
+) {
   panels = Part.all.map(part => {
     (length, width) = coats.cloth_needed(cut, part)
     id = ClothId(4 * number - 3 + Int(part))
@@ -30,23 +37,25 @@ pub fn add_coat(edit state: State, number: Int, sewn: Measures, cut: Measures, w
   })
 
   coat = Coat(CoatId(number), "russet twill", sewn, [panels[0], panels[1], panels[2], panels[3]])
-  state.bring_coat("ash", coat)
+  state.bring_coat(owner, coat)
 }
 
-pub fn settle(edit state: State, edit rng: Rng) {
-  family = [("flo", 44, flo), ("elsie", 28, elsie), ("una", 12, una)].map(
-    ((name, age, measured)) => {
-      Child { id: state.new_child_id(), name, age, size: measured, habit: :reader }
-    }
-  )
+// Each child is given as a name, an age and a size.
+pub fn add_household(edit state: State, surname: Surname, cousins: [(Str, Age, Measures)]) {
+  family = cousins.map(((name, age, measured)) => {
+    Child { id: state.new_child_id(), name, age, size: measured, habit: :reader }
+  })
 
-  state.households.insert("ash", Household {
+  state.households.insert(surname, Household {
     key_hash: sha256.sha256("key"),
     children: family,
     evenings: 6,
     last_active: state.today,
   })
+}
 
+pub fn settle(edit state: State, edit rng: Rng) {
+  add_household(edit state, "ash", [("flo", 44, flo), ("elsie", 28, elsie), ("una", 12, una)])
   add_coat(edit state, 1, size(64, 44, 50), size(70, 47, 54), [35, 25, 85, 15])
   add_coat(edit state, 2, size(58, 39, 46), size(63, 42, 50), [45, 100, 30, 20])
   add_coat(edit state, 3, size(50, 34, 39), size(54, 36, 44), [100, 100, 20, 100])

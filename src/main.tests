@@ -7,7 +7,10 @@ import server/rules
 import server/scenarios { close, kill, power_loss, start, wait, write_bytes }
 import ./ash
 import ./calendar { Season }
-import ./names { capitalized }
+import ./names { capitalized, CoatId }
+import ./refusal { Refusal }
+import ./state { State }
+import ./wardrobe
 
 with scenarios
 
@@ -705,20 +708,27 @@ test "whatever fails, a season ends for a household once or not at all" {
   })
 }
 
-fn save_village_of_ash() {
+fn save_village(settle: fn(edit State, edit Rng) fails Refusal) {
   with saved_state.Store = database.open_in("data") {
     database.change(rules.no_caller(), (state, _) => {
       var rng = random.new(1)
-      ash.settle(edit state, edit rng)
+      settle(edit state, edit rng)
     })
   }
 }
 
-// Saves Ash's village before the server starts, and then has Ash cut up c1.
-fn with_scraps_to_sew(scenario: fn()) {
+// Saves a village before the server starts.
+fn with_village(settle: fn(edit State, edit Rng) fails Refusal, scenario: fn()) {
   scenarios.run(main, autostart: false, settings: ["--listen", "127.0.0.1:8090"], () => {
-    scenarios.main_host().run_function(() => save_village_of_ash() catch _ { panic("not saved") })
+    scenarios.main_host().run_function(() => save_village(settle) catch _ { panic("not saved") })
     start([])
+    scenario()
+  })
+}
+
+// Ash has cut up c1.
+fn with_scraps_to_sew(scenario: fn()) {
+  with_village(ash.settle, () => {
     for line in ["enter ash key", "undress flo", "cutup c1"] { _ = send("ash", line) }
     scenario()
   })
@@ -842,5 +852,80 @@ test "when three connections stitch or donate the same scrap at once, only one g
       simulate(only: [], () => tasks.map(jobs, ((connection, line)) => send(connection, line)))
     expect replies.count(reply => not reply.starts_with("No:")) == 1
     expect replies.count(reply => reply == "No: s4 isn't in your bag.") == 2
+  })
+}
+
+// ## Households that are away
+
+// Four of Birch's coats fit Flo as they are, and Cedar's c7 would after two alterations. Ash's c3
+// fits Wren as it is, and would fit Kit after one.
+fn settle_neighbours(edit state: State, edit _rng: Rng) {
+  small = ash.size(50, 34, 39)
+  ash.add_household(edit state, "ash", [("flo", 44, ash.flo)])
+  ash.add_household(edit state, "birch", [("wren", 20, small)])
+  ash.add_household(edit state, "cedar", [("kit", 24, ash.size(53, 34, 39))])
+  ash.add_coat(edit state, 3, small, ash.size(54, 36, 44), [0; 4])
+  ash.add_coat(edit state, 7, ash.size(70, 44, 53), ash.flo, [0; 4], "cedar")
+  for number in 10..14 {
+    ash.add_coat(edit state, number, ash.flo, ash.flo, [0; 4], "birch")
+  }
+
+  _ = wardrobe.dress(edit state, "cedar", "kit", CoatId(7))
+}
+
+test "`suggest` lists a household's coats last once it has quit, until it's back" {
+  with_village(settle_neighbours, () => {
+    for name in ["ash", "birch", "cedar"] { _ = send(name, "enter {name} key") }
+    _ = send("birch", "quit")
+    best = """
+      Flo could wear:
+        c7   Cedar's, on Kit Cedar  after: letout c7 hem 2; letout c7 sides 1
+        c10  Birch's (away), spare  fits as it is
+        c11  Birch's (away), spare  fits as it is
+      """
+    expect send("ash", "suggest flo") == """
+      {best}
+        c12  Birch's (away), spare  fits as it is
+        c13  Birch's (away), spare  fits as it is
+      """
+    expect send("ash", "suggest").starts_with("{best}\n  and 2 more\n")
+
+    all_here = """
+      Flo could wear:
+        c10  Birch's, spare         fits as it is
+        c11  Birch's, spare         fits as it is
+        c12  Birch's, spare         fits as it is
+        c13  Birch's, spare         fits as it is
+        c7   Cedar's, on Kit Cedar  after: letout c7 hem 2; letout c7 sides 1
+      """
+    _ = send("again", "enter birch key")
+    expect send("ash", "suggest flo") == all_here
+    _ = send("second", "enter birch key")
+    close(each("again", "second"))
+    expect send("ash", "suggest flo") == all_here
+  })
+}
+
+test "`suggest` lists a household's children last once it's cut off, and it still gets offers" {
+  with_village(settle_neighbours, () => {
+    for name in ["ash", "birch", "cedar"] { _ = send(name, "enter {name} key") }
+    close("birch")
+    takers = """
+      c3 (russet twill) could fit:
+        Kit Cedar          not snug  after: letout c3 hem 4
+        Wren Birch (away)  not snug  fits as it is
+      """
+    expect send("ash", "suggest c3") == takers
+    expect send("ash", "suggest").ends_with(takers)
+    expect send("ash", "give c3 birch") == "Offer 1: Ash would give c3 to Birch."
+
+    kill()
+    start([])
+    _ = send("again", "enter ash key")
+    expect send("again", each("suggest c3", "suggest")).ends_with("""
+      c3 (russet twill) could fit:
+        Wren Birch (away)  not snug  fits as it is
+        Kit Cedar (away)   not snug  after: letout c3 hem 4
+      """)
   })
 }
