@@ -7,9 +7,11 @@ import server/rules
 import server/scenarios { close, kill, power_loss, start, wait, write_bytes }
 import ./ash
 import ./calendar { Season }
-import ./names { capitalized, CoatId }
+import ./fitting
+import ./households
+import ./names { capitalized, CoatId, Surname }
 import ./refusal { Refusal }
-import ./state { State }
+import ./state { Kept, State }
 import ./wardrobe
 
 with scenarios
@@ -927,5 +929,93 @@ test "`suggest` lists a household's children last once it's cut off, and it stil
         Wren Birch (away)  not snug  fits as it is
         Kit Cedar (away)   not snug  after: letout c3 hem 4
       """)
+  })
+}
+
+fn settle_crowd(edit state: State, edit rng: Rng) {
+  for letter in "abcdefghijklmnopqrstuvw".chars {
+    households.found(edit state, Surname("new{letter}"), "key", edit rng)
+  }
+}
+
+fn coat_named(state: State, word: Str) -> Kept? {
+  state.coats.get(CoatId(try word.strip_prefix("c")?.to_int()))
+}
+
+// The household of each coat or child that belongs under a heading, whether it's shown or not.
+fn matches(state: State, heading: Str, is_overview: Bool) -> List<Surname> {
+  subject = heading.cut(' ').0
+  var found = List<Surname>()
+  for name, home in state.households.all().to_map() {
+    count = if coat_named(state, subject) is some(kept) {
+      home.children.count(child => {
+        fitting.plan(kept.coat, child.size) is not none
+          and not (is_overview and (name == "newa" or state.is_snug(child)))
+      })
+    } else {
+      child = state.child("newa", subject.lower_ascii()) catch _ { panic("no child in: {heading}") }
+      state.coats_of(name).count(coat => fitting.plan(coat, child.size) is not none)
+    }
+
+    found.grow_by(count, name)
+  }
+
+  found
+}
+
+// Checks each list in a reply to Newa. Returns how many were cut short, and had rows of both kinds
+// to choose from.
+fn check_lists(state: State, here: Set<Text>, line: Str, reply: Str) -> Int {
+  var contested = 0
+  for list in reply.replace("\n  ", "|").lines() {
+    cells = list.split('|').list()
+    if not cells[0].ends_with(":") { continue }
+    found = matches(state, cells[0], is_overview: line == "suggest")
+    found_here = found.count(name => here.has(name))
+    rows = cells[1..].filter(row => not row.starts_with("and "))
+    expect rows.size == min(found.size, if line == "suggest" { 3 } else { 12 })
+    for at, row in rows {
+      words = row.words().list()
+      household = coat_named(state, words[0])?.owner else Surname(words[1].lower_ascii())
+      expect here.has(household) == (at < found_here)
+      expect here.has(household) != row.contains(" (away)")
+    }
+
+    if rows.size < found.size and 0 < found_here < found.size { contested += 1 }
+  }
+
+  contested
+}
+
+test "however households come and go, every list in `suggest` has all who are here before the rest" {
+  var state = State.new(), rng = random.new(1)
+  settle_crowd(edit state, edit rng)  // This is the village that the server has.
+  rng = random.new(each(0..3))
+  neighbours = state.households.all().keys().filter(name => name != "newa")
+  lines: List<Text> = ["suggest"]
+    + state.household("newa").children.map(child => "suggest {child.name}")
+    + List.filled_by(6, i => "suggest c{i + 1}")
+
+  with_village(settle_crowd, () => {
+    var open = Set<(Text, Int)>(), contested = 0
+    _ = send("newa", "enter newa key")
+    for _ in 0..40 {
+      name: Text = rng.choice(neighbours) else panic("there are 22")
+      seat = rng.below(2)
+      if open.add((name, seat)) {
+        _ = send("{name}-{seat}", "enter {name} key")
+      } else {
+        if rng.chance(0.5) { _ = send("{name}-{seat}", "quit") }
+        close("{name}-{seat}")
+        _ = open.swap_remove((name, seat))
+      }
+
+      here = Set.of(open.map(((household, _)) => copy household) + ["newa"])
+      for line in lines {
+        contested += check_lists(state, here, line, send("newa", line))
+      }
+    }
+
+    expect contested >= 100
   })
 }
