@@ -19,6 +19,7 @@ None.
 13. A suggested plan, typed as shown and with evenings enough, leaves that child snug.
 14. A stitched scrap and its offcut have exactly the area of the two scraps.
 15. Every stitch leaves all of its cloth more worn than that cloth was, offcut included, and none of it holed.
+16. In `suggest`, a household that's away never crowds out one that's here.
 
 ## Other rules
 Fit

@@ -35,6 +35,8 @@ Whoever runs a village should know its limits:
 
 A child is **snug** in a coat that fits and has no holes, and `village` counts each household's snug winters. You have six evenings of sewing a season. `give`, `ask` and `swap` make offers to neighbours, who can't `accept` them in winter. `help` lists every command, and NOTES.md has the finer rules.
 
+A household with no connection is away. Every list in `suggest` puts its coats and children last, and marks them "(away)". You can still make it an offer.
+
 If no coat will do, make one. `sew una s1 s2 s3 s4` takes four evenings, and makes four scraps from your bag into the front, back, left sleeve and right sleeve of a coat that fits Una. The front and back each need her length by her chest, and each sleeve her sleeve by 24 cm. What's left over comes back as offcuts. For each child who isn't snug, `suggest` gives a plan if there is one, so you know what will work before you cut anything up:
 
     To sew Una a coat: cutup c1; sew una s1 s2 s3 s4
@@ -71,6 +73,8 @@ These hold of one function, for every input.
 
 - **A planned fitting works.** The coat's seams can move as planned, and it then fits the child in all three measurements. If no plan is found, there's no way to move the three seams that would fit.
   - Only tested: which plans `suggest` shows, and printing them as commands. The tests type back the rows of all three kinds of `suggest`.
+- **A household that's away never crowds out one that's here.** A list in `suggest` has as many rows as it has room for, and has one that's away only if it has every row that isn't.
+  - Only tested: knowing who is away, marking their rows, and the order of the rows that are shown.
 - **A plan to sew chooses scraps that will do.** They're four different ones from the cloth that was searched, and each is big enough for its part and not holed.
   - Only tested: what the bag would hold after a `cutup`, that there's room for another coat, which coats are spared, that the best plan is found whenever there's one, and how it's printed. The test compares it with a slow model that tries everything, and then types it in.
 - **Putting a coat on records the child in every panel and patch.**

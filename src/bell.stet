@@ -69,6 +69,10 @@ fn leave(name: Surname) {
   })
 }
 
+pub fn who_is_present() -> Set<Surname> {
+  shared_state.read(Green, green => Set.of(green.present.keys()))
+}
+
 // Returns the reply.
 pub fn mark_ready(visit: Visit) -> Text {
   today = database.state().today

@@ -13,7 +13,8 @@ import ./swaps
 import ./views
 import ./wardrobe
 
-pub fn answer(state: State, player: Surname, query: Query) -> Text {
+// `present` is the households that are connected.
+pub fn answer(state: State, player: Surname, query: Query, present: Set<Surname>) -> Text {
   match query {
     :look(name) => views.household(state, name else player)
     :coat(id) => views.coat(state, id)
@@ -23,7 +24,7 @@ pub fn answer(state: State, player: Surname, query: Query) -> Text {
     :village => views.village(state)
     :news => news.recent(state, player)
     :offers => swaps.list(state, player)
-    :suggest(subject) => suggest.suggest(state, player, subject)
+    :suggest(subject) => suggest.suggest(state, player, subject, present)
   }
 }
 

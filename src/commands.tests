@@ -152,7 +152,7 @@ fn check_wearers(state: State) {
 fn check_new_coat(after: State, player: Surname, line: Str, reply: Str) {
   if not reply.starts_with("You sew c") { return }
   name = line.words().list()[1]
-  row = answer(after, player, :look(none))
+  row = answer(after, player, :look(none), Set())
     .lines()
     .map(row => row.lower_ascii())
     .first_where(row => row.starts_with("{name} "))
@@ -250,7 +250,7 @@ fn check_offers(before: State, after: State) {
 // A household's lines about offers being made, called off or lapsing, and then its other lines.
 fn news_by_kind(state: State, name: Surname) -> (List<Text>, List<Text>) {
   var of_offers = List<Text>(), others = List<Text>()
-  for line in answer(state, name, :news).trim_prefix("There's no news yet.").lines() {
+  for line in answer(state, name, :news, Set()).trim_prefix("There's no news yet.").lines() {
     if ["Type `accept", "has called off", " is off, as "].any(words => line.contains(words)) {
       of_offers.push(line)
     } else {

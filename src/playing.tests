@@ -21,14 +21,14 @@ pub fn Game.join(edit self, name: Surname, key: Str) {
   _ = @change(:arrival(name, key)) catch refusal { panic("{refusal.explain()}") }
 }
 
-// Runs a line as the server would, and returns the reply.
+// Runs a line as the server would with every household connected, and returns the reply.
 pub fn Game.play(edit self, player: Str, line: Str) -> Text {
   @try_line(Surname(player), line) catch refusal { "No: {refusal.explain()}" }
 }
 
 fn Game.try_line(edit self, player: Surname, line: Str) -> Text {
   match protocol.parse(line) else panic("not a command: {line}") {
-    :query(query) => commands.answer(@state, player, query)
+    :query(query) => commands.answer(@state, player, query, Set.of(@state.households.all().keys()))
     :action(action) => @change(:command(player, action))
     else => panic("this needs a connection: {line}")
   }

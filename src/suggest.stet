@@ -13,28 +13,29 @@ const rows_in_overview = 3
 const rows_for_one = 12
 
 // A child of some household, and whether they already have a coat that suits them.
-data Cousin { household: Surname, child: Child, is_snug: Bool }
+data Cousin { household: Surname, child: Child, is_snug: Bool, is_away: Bool }
 
-// The rows with the least `trouble` are shown first.
-data Row { trouble: Int, cells: List<Text> }
+// Rows about households that are away come last. Otherwise, the least `trouble` comes first.
+data Row { is_away: Bool, trouble: Int, cells: List<Text> }
 
-pub fn suggest(state: State, player: Surname, subject: Subject) -> Text {
+// A household is away unless it's `present`.
+pub fn suggest(state: State, player: Surname, subject: Subject, present: Set<Surname>) -> Text {
   match subject {
-    :household => overview(state, player)
+    :household => overview(state, player, present)
     :child(name) => {
       child = state.child(player, name)
-      coats_for(child, player, state.coats.all().values(), rows_for_one)
+      coats_for(child, player, state.coats.all().values(), present, rows_for_one)
         + new_coat_for(state, player, child)
     }
-    :coat(id) => children_for(state.kept(id), all_cousins(state), rows_for_one)
+    :coat(id) => children_for(state.kept(id), all_cousins(state, present), rows_for_one)
   }
 }
 
 // Finds coats for the player's children who need one, and takers for the coats that are spare or
 // outgrown for good.
-fn overview(state: State, player: Surname) -> Text {
+fn overview(state: State, player: Surname, present: Set<Surname>) -> Text {
   all_coats = state.coats.all().values()
-  cousins = all_cousins(state)
+  cousins = all_cousins(state, present)
   family = cousins.filter(cousin => cousin.household == player)
   in_need = cousins.filter(cousin => not cousin.is_snug and cousin.household != player)
 
@@ -42,7 +43,7 @@ fn overview(state: State, player: Surname) -> Text {
   for cousin in family {
     if not cousin.is_snug {
       sections.push(
-        coats_for(cousin.child, player, all_coats, rows_in_overview)
+        coats_for(cousin.child, player, all_coats, present, rows_in_overview)
           + new_coat_for(state, player, cousin.child)
       )
     }
@@ -59,23 +60,32 @@ fn overview(state: State, player: Surname) -> Text {
   sections.join("\n")
 }
 
-fn all_cousins(state: State) -> List<Cousin> {
+fn all_cousins(state: State, present: Set<Surname>) -> List<Cousin> {
   state.households.all().to_list().flat_map(((household, home)) => {
-    home.children.map(child => Cousin { household, child, is_snug: state.is_snug(child) })
+    is_away = not present.has(household)
+    home.children.map(child => Cousin { household, child, is_snug: state.is_snug(child), is_away })
   })
 }
 
-fn coats_for(child: Child, player: Surname, all_coats: [Kept], max_rows: Size) -> Text {
+fn coats_for(
+  child: Child,
+  player: Surname,
+  all_coats: [Kept],
+  present: Set<Surname>,
+  max_rows: Size,
+) -> Text {
   var rows = List<Row>()
   for kept in all_coats {
     coat = kept.coat
     plan = fitting.plan(coat, child.size) else continue
     is_own = kept.owner == player
     is_taken = coat.wearer is not none and not coat.is_on(child.id)
-    whose = if is_own { "yours" } else { "{capitalized(kept.owner)}'s" }
+    is_away = not present.has(kept.owner)
+    whose = if is_own { "yours" } else { marked("{capitalized(kept.owner)}'s", is_away) }
     wearing = coat.wearer.map(wearer => "on {wearer.name}") else "spare"
     holes = views.holes(coat).map(count => ", {count}") else ""
     rows.push(Row {
+      is_away,
       trouble: trouble(plan, is_own, is_provided_for: is_taken) + 2 * coat.holes(),
       cells: ["  c{coat.id}", "{whose}, {wearing}{holes}", as_commands(coat, plan)],
     })
@@ -104,9 +114,10 @@ fn children_for(kept: Kept, cousins: [Cousin], max_rows: Size) -> Text {
     need = if cousin.is_snug { "snug already" } else { "not snug" }
     is_own = cousin.household == kept.owner
     rows.push(Row {
+      is_away: cousin.is_away,
       trouble: trouble(plan, is_own, is_provided_for: cousin.is_snug),
       cells: [
-        "  {cousin.child.as_wearer(cousin.household).name}",
+        "  {marked(cousin.child.as_wearer(cousin.household).name, cousin.is_away)}",
         need,
         as_commands(kept.coat, plan),
       ],
@@ -122,6 +133,10 @@ fn children_for(kept: Kept, cousins: [Cousin], max_rows: Size) -> Text {
   "{title}{holes} could fit:\n{best_of(rows, max_rows)}"
 }
 
+fn marked(name: Str, is_away: Bool) -> Text {
+  if is_away { "{name} (away)" } else { name }
+}
+
 // Roughly in evenings. It's more trouble to ask a neighbour, and more still if the coat or the
 // child is already provided for.
 fn trouble(plan: Plan, is_own: Bool, is_provided_for: Bool) -> Int {
@@ -129,9 +144,20 @@ fn trouble(plan: Plan, is_own: Bool, is_provided_for: Bool) -> Int {
 }
 
 fn best_of(rows: [Row], max_rows: Size) -> Text {
-  shown =
-    views.columns(rows.sorted_by(row => row.trouble).first_items(max_rows).map(row => row.cells))
+  shown = views.columns(best_rows(rows, max_rows).map(row => row.cells))
   if rows.size > max_rows { "{shown}\n  and {rows.size - max_rows} more" } else { shown }
+}
+
+fn best_rows(rows: [Row], max_rows: Size) -> List<Row> {
+  // A household that's away never crowds out one that's here.
+  claim result.size == min(rows.size, max_rows)
+  claim if result.any(row => row.is_away) {
+    every row in rows { row.is_away or result.has(row) }
+  }
+
+  var best = rows.sorted_by(row => (row.is_away, row.trouble))
+  best.truncate(max_rows)
+  best
 }
 
 fn as_commands(coat: Coat, plan: Plan) -> Text {

@@ -182,7 +182,7 @@ fn respond(visit: Visit, line: Str) -> Text? {
     :quit => none
     :ready => bell.mark_ready(visit)
     :time => bell.forecast(database.state().today)
-    :query(query) => commands.answer(database.state(), player, query)
+    :query(query) => commands.answer(database.state(), player, query, bell.who_is_present())
     :action(action) => changes.save(:command(player, action))
     :join(_) | :enter(_, _) => "No: you already have a household."
   }
