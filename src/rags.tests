@@ -1,5 +1,6 @@
+import ./ash
 import ./names { CoatId }
-import ./playing
+import ./playing { Game }
 
 test "a scrap passes between households only through the basket" {
   var game = playing.new(1, ["bramble", "thistle"])
@@ -38,4 +39,25 @@ test "the basket shows its forty highest numbers, and the rest can still be pick
   expect rows[1].starts_with("s181 ") and rows[40].starts_with("s142 ")
   expect rows[41..] == ["There are 2 more underneath."]
   expect game.play("thistle", "pick s140") == "s140 is in your bag."
+}
+
+fn donate_square(edit game: Game, number: Int) {
+  ash.put_scrap(edit game, number, 8, 8)
+  expect game.play("ash", "donate s{number}").starts_with("s{number} is in the village basket")
+}
+
+test "a donated scrap that's under 44 higher numbers is on the basket's second page" {
+  var game = ash.after_cutting_up()
+  for number in 100..144 { donate_square(edit game, number) }
+  _ = game.play("ash", "donate s1")
+  expect game.play("birch", "basket 2") == """
+    Scrap  Cloth         Size        Wear
+    s103   russet twill  8 x 8 cm    0% sound
+    s102   russet twill  8 x 8 cm    0% sound
+    s101   russet twill  8 x 8 cm    0% sound
+    s100   russet twill  8 x 8 cm    0% sound
+    s1     russet twill  70 x 47 cm  40% worn
+    """
+  expect game.play("birch", "basket").ends_with("\nThere are 5 more underneath. Type `basket 2`.")
+  expect game.play("birch", "basket 3") == "No: the basket has no page 3."
 }
