@@ -61,3 +61,30 @@ test "a donated scrap that's under 44 higher numbers is on the basket's second p
   expect game.play("birch", "basket").ends_with("\nThere are 5 more underneath. Type `basket 2`.")
   expect game.play("birch", "basket 3") == "No: the basket has no page 3."
 }
+
+test "the basket's pages lead to each of its scraps just once, from the highest number down" {
+  count = each(0, 1, 39, 40, 41, 45, 79, 80, 81, 120, 121)
+  var game = ash.after_cutting_up(), numbers = List.filled_by(300, i => 100 + i)
+  game.rng.shuffle(edit numbers)
+  for number in numbers[..count] { donate_square(edit game, number) }
+  for number in numbers[count..count + 30] { ash.put_scrap(edit game, number, 8, 8) }
+
+  var unseen = numbers[..count].sorted().reversed(), page = 1, reply = game.play("birch", "basket")
+  expect game.play("birch", "basket 1") == reply
+  expect (reply == "The village basket is empty.") == (count == 0)
+  loop {
+    rest = unseen.split_off(min(unseen.size, 40))
+    var rows = reply.lines()[1..].map(row => copy row)
+    page += 1
+    if not rest.is_empty() {
+      expect rows.pop() == "There are {rest.size} more underneath. Type `basket {page}`."
+    }
+
+    expect rows.map(row => copy row.cut(' ').0) == unseen.map(number => "s{number}")
+    reply = game.play("birch", "basket {page}")
+    if rest.is_empty() { break }
+    unseen = rest
+  }
+
+  expect reply == "No: the basket has no page {page}."
+}
