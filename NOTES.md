@@ -35,7 +35,7 @@ Mending
 - A replacement panel is sewn in whole, with its excess folded in. A sleeve needs cloth 24 cm wide.
 - Unpicking a piece adds 5% wear. A coat can't be cut up while a child is in it.
 - A loose piece that's holed, or too small for a patch, goes into the village quilt for good, and still has its history.
-- A bag holds 40 scraps, and more spill into the village basket, which shows its 40 highest numbers.
+- A bag holds 40 scraps, and more spill into the village basket, which shows 40 to a page, from the highest number down. A page beyond the last is refused, but an empty basket has a page 1.
 - A child becomes a wearer on putting a coat on, or when a piece is sewn into the coat that they're in, and is listed once.
 
 New coats
@@ -82,4 +82,5 @@ News
 Connections
 - The village has 200 households. An Internet address, or an IPv6 /48, may try to found 10 a day, and a restart forgets the count. A local address has no limit.
 - Commands ignore case, and a line holds just one. A line may have 256 bytes, and a longer one closes the connection. So do 30 silent minutes, a wrong key, and a line that isn't a command from someone who hasn't joined or entered.
+- In any command, a number of 2^63 or more gets the usual hint.
 - Anyone in the village may look at any household, coat or history.

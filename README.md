@@ -45,6 +45,8 @@ Type each of a suggestion's commands on its own line.
 
 If your scraps are too small, put two together. `stitch s1 s2 end` takes one evening, and sews them end to end, so their lengths add up and the width is the smaller of the two. With `side`, their widths add up instead. Any overhang comes back as an offcut, and the result can't be over 120 cm either way. It keeps the first number and remembers the wearers of both. The second number is then good only for `history`. Stitching frays cloth: the result is 5% more worn than the more worn of the two, and the offcut 5% more than its own scrap, so a scrap that's 95% worn or more is refused. The result counts as turned if either was. `suggest` never plans a stitch, so ask it again afterwards.
 
+Scraps pass between households by `donate` and `pick`. `basket` shows the 40 highest numbers that anyone may have, `basket 2` the next 40, and so on.
+
 Each reply ends with an empty line, and a refusal begins with `No:`. News arrives between replies, in lines that begin with `* `.
 
 ## What's proved
@@ -93,6 +95,7 @@ The rest is only tested:
 - the shapes of the pieces that `sew` and `stitch` leave, their offcuts' numbers and places, and that an offcut from `sew` stays turned if its scrap was
 - how far a seam can be taken in, when a turn, a patch or a new panel is allowed, and what each job costs in evenings
 - that no child is left in a neighbour's coat or in one that they can't get into, and that a suggestion tells of a coat's holes
+- that the basket's pages show each of its scraps once
 - which households live through a season
 - growth, wear, the seasons' clock and the limits, including ten joins a day and 30 silent minutes
 - that a key is never shown to anyone else, logged or saved

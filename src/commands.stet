@@ -19,7 +19,7 @@ pub fn answer(state: State, player: Surname, query: Query, present: Set<Surname>
     :look(name) => views.household(state, name else player)
     :coat(id) => views.coat(state, id)
     :bag => views.bag(state, player)
-    :basket => views.basket(state)
+    :basket(page) => views.basket(state, page)
     :history(id) => history.tell(state, id)
     :village => views.village(state)
     :news => news.recent(state, player)

@@ -86,6 +86,7 @@ test "a newcomer is told how to begin" {
     expect send("new", "help").contains("\nletout c1 SEAM CM")
     expect send("new", "help").contains("\nsew CHILD s1 s2 s3 s4  make a coat")
     expect send("new", "help").contains("\nstitch s1 s2 EDGE      make two scraps into one")
+    expect send("new", "help").contains("\nbasket [PAGE]          see the scraps")
     expect send("new", "join bramble").contains("Begin with `look` and `suggest`")
   })
 }

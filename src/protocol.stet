@@ -7,13 +7,14 @@ import ./refusal { Refusal }
 import ./sewing { Job }
 import ./suggest { Subject }
 import ./swaps { Proposal }
+import ./views { Page }
 
 // A query only reads the village.
 pub type Query =
   | look(Surname?)
   | coat(CoatId)
   | bag
-  | basket
+  | basket(Page)
   | history(ClothId)
   | village
   | news
@@ -62,7 +63,7 @@ pub table Verb | form: Str               | purpose: Str {
   sew          | "sew CHILD s1 s2 s3 s4" | "make a coat from a front, back, left and right (4 evenings)"
   stitch       | "stitch s1 s2 EDGE"     | "make two scraps into one, at the end or side (1 evening)"
   bag          | "bag"                   | "see your scraps"
-  basket       | "basket"                | "see the scraps that anyone may have"
+  basket       | "basket [PAGE]"         | "see the scraps that anyone may have, 40 to a page"
   donate       | "donate s1"             | "put a scrap in the village basket"
   pick         | "pick s1"               | "take a scrap from the village basket"
   history      | "history s1"            | "hear the story of any panel, patch or scrap"
@@ -113,7 +114,8 @@ fn parse_arguments(verb: Verb, words: [Str]) -> Request? {
     (:stitch, [first, second, edge]) =>
       :action(:stitch(try parse_scrap(first), try parse_scrap(second), try Edge.from_name(edge)))
     (:bag, []) => :query(:bag)
-    (:basket, []) => :query(:basket)
+    (:basket, []) => :query(:basket(1))
+    (:basket, [page]) => :query(:basket(try Page.of(try parse_number(page))))
     (:donate, [scrap]) => :action(:donate(try parse_scrap(scrap)))
     (:pick, [scrap]) => :action(:pick(try parse_scrap(scrap)))
     (:history, [scrap]) => :query(:history(try parse_scrap(scrap)))

@@ -37,7 +37,7 @@ test "the basket shows its forty highest numbers, and the rest can still be pick
   _ = stow_all(edit game.state, "bramble", pieces)
   rows = game.play("thistle", "basket").lines().map(row => copy row)
   expect rows[1].starts_with("s181 ") and rows[40].starts_with("s142 ")
-  expect rows[41..] == ["There are 2 more underneath."]
+  expect rows[41..] == ["There are 2 more underneath. Type `basket 2`."]
   expect game.play("thistle", "pick s140") == "s140 is in your bag."
 }
 
@@ -87,4 +87,12 @@ test "the basket's pages lead to each of its scraps just once, from the highest 
   }
 
   expect reply == "No: the basket has no page {page}."
+}
+
+test "a page of the basket is a number from 1 up" {
+  var game = playing.new(1, ["bramble"])
+  expect game.play("bramble", "basket {each("0", "x", "-1", "1.5", "c1", "1 2")}")
+    == "No: type `basket [PAGE]` to see the scraps that anyone may have, 40 to a page."
+  expect game.play("bramble", "basket {Int.max_value()}")
+    == "No: the basket has no page {Int.max_value()}."
 }

@@ -32,6 +32,7 @@ pub type Refusal =
   | being_worn(by: Text)
   | not_in_bag(ClothId)
   | not_in_basket(ClothId)
+  | no_such_page(Int)
   | bag_full
   | offer_to_self
   | already_offered
@@ -75,6 +76,7 @@ pub fn Refusal.explain(self) -> Text {
     :being_worn(by) => "{by} is still in it."
     :not_in_bag(id) => "s{id} isn't in your bag."
     :not_in_basket(id) => "s{id} isn't in the village basket."
+    :no_such_page(page) => "the basket has no page {page}."
     :bag_full => "your bag is full. Donate something first."
     :offer_to_self => "you can't trade with yourself."
     :already_offered => "you've already made that offer."

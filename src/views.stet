@@ -9,7 +9,9 @@ import ./names { capitalized, CoatId, Part, Surname }
 import ./refusal { Refusal }
 import ./state { Household, Scrap, State }
 
-const max_basket_rows = 40
+const max_basket_rows = 40  // on one page
+
+pub type Page = Int where it >= 1
 
 pub fn columns(rows: [List<Text>]) -> Text { unicode.format_table(rows, []).trim_end() }
 
@@ -124,11 +126,20 @@ pub fn bag(state: State, player: Surname) -> Text {
   if scraps.is_empty() { "Your rag bag is empty." } else { scrap_table(scraps) }
 }
 
-pub fn basket(state: State) -> Text {
-  scraps = state.scraps.all_by(it => it.basket).reversed().limit(max_basket_rows).values()
-  if scraps.is_empty() { return "The village basket is empty." }
-  hidden = state.scraps.all_by(it => it.basket).count() - scraps.size
-  scrap_table(scraps) + if hidden > 0 { "\nThere are {hidden} more underneath." } else { "" }
+pub fn basket(state: State, page: Page) -> Text {
+  count = state.scraps.all_by(it => it.basket).count()
+  if count == 0 and page == 1 { return "The village basket is empty." }
+  if page > count.ceil_div(max_basket_rows) { fail Refusal.no_such_page(page) }
+
+  ids = state.scraps.all_by(it => it.basket).reversed().limit(page * max_basket_rows).keys()
+  scraps = state.scraps.get_all(ids[(page - 1) * max_basket_rows..]).map(((_, scrap)) => scrap)
+  hidden = count - ids.size
+  scrap_table(scraps)
+    + if hidden > 0 {
+      "\nThere are {hidden} more underneath. Type `basket {page + 1}`."
+    } else {
+      ""
+    }
 }
 
 fn scrap_table(scraps: [Scrap]) -> Text {
