@@ -13,6 +13,7 @@ import ./names { capitalized, CoatId, Surname }
 import ./refusal { Refusal }
 import ./state { Kept, State }
 import ./wardrobe
+import ./cloth
 
 with scenarios
 
@@ -855,6 +856,89 @@ test "when three connections stitch or donate the same scrap at once, only one g
       simulate(only: [], () => tasks.map(jobs, ((connection, line)) => send(connection, line)))
     expect replies.count(reply => not reply.starts_with("No:")) == 1
     expect replies.count(reply => reply == "No: s4 isn't in your bag.") == 2
+  })
+}
+
+// ## Coats that are let out while they're on offer
+
+// Birch's c5 is 54 cm long, with that much folded into the hem. Ash has c1, and Cedar has no coat.
+fn with_folded_hem(folded: cloth.Cm, scenario: fn()) {
+  with_village(
+    (state, _) => {
+      for name in ["ash", "birch", "cedar"] {
+        ash.add_household(edit state, Surname(name), [("flo", 44, ash.flo)])
+      }
+
+      ash.add_coat(edit state, 1, ash.flo, ash.flo, [0; 4])
+      ash.add_coat(
+        edit state,
+        5,
+        ash.size(54, 36, 44),
+        ash.size(54 + folded, 36, 44),
+        [0; 4],
+        "birch",
+      )
+    },
+    () => {
+      for name in ["ash", "birch", "cedar"] { _ = send(name, "enter {name} key") }
+      scenario()
+    },
+  )
+}
+
+test "every offer of a coat lapses when it's let out for good" {
+  (maker, offer) = each(("ash", "swap c1 c5"), ("birch", "give c5 ash"), ("birch", "swap c5 c1"))
+  with_folded_hem(9, () => {
+    _ = send(maker, offer)
+    _ = send("cedar", "ask c5")
+    for name in ["ash", "birch"] { _ = receive(name) }
+    [first, second] = [1, 2].map(id => "* Offer {id} is off, as c5 has been let out for good.\n")
+      else panic("there are two offers")
+    expect send("birch", "letout c5 hem 2") + "\n"
+      == "The length of c5 is now 56 cm, with 7 cm folded in. 5 evenings left.\n\n{first}{second}"
+    expect receive("ash") == first and receive("cedar") == second
+
+    taker = if maker == "ash" { "birch" } else { "ash" }
+    expect send(taker, "accept 1") == "No: offer 1 isn't open."
+    kill()
+    start([])
+    _ = send("again", "enter {taker} key")
+    expect send("again", "accept 1") == "No: offer 1 isn't open."
+  })
+}
+
+test "a `letout` that's refused leaves an offer open" {
+  with_folded_hem(9, () => {
+    _ = send("ash", "swap c1 c5")
+    for _ in 0..6 { _ = send("birch", "takein c5 cuffs 1") }
+    _ = receive("birch")
+    expect send("birch", "letout c5 hem 10") == "No: there's only 9 cm folded into the hem."
+    expect send("birch", "letout c5 hem 2") == "No: you have no evenings left this season."
+    expect send("birch", "accept 1").starts_with("Offer 1 is accepted.")
+  })
+}
+
+test "a `letout` that can be undone leaves an offer open" {
+  with_folded_hem(8, () => {
+    _ = send("ash", "swap c1 c5")
+    _ = receive("birch")
+    expect send("birch", "letout c5 hem 2").ends_with("5 evenings left.")
+    expect receive("ash") == ""
+    expect send("birch", "accept 1").starts_with("Offer 1 is accepted.")
+    _ = receive("ash")
+    expect send("ash", "takein c5 hem 2").starts_with("The length of c5 is now 54 cm")
+  })
+}
+
+test "when a coat is accepted and let out for good at once, only one of those happens" {
+  with_folded_hem(9, () => {
+    _ = send("birch", "give c5 ash")
+    _ = receive("ash")
+    jobs = [("ash", "accept 1"), ("birch", "letout c5 hem 2")]
+    _ = simulate(only: [], () => tasks.map(jobs, ((connection, line)) => send(connection, line)))
+    seen = send("cedar", "coat c5")
+    length = if seen.contains("is the Ash household's") { 54 } else { 56 }
+    expect seen.contains("length  {length} cm")
   })
 }
 
