@@ -50,6 +50,7 @@ pub fn apply(change: Change, edit state: State, edit tx: saved_state.Tx, edit rn
   }
 
   claim if succeeds { conduct.keeps_offers_fresh(old state, state) }
+  claim if succeeds { conduct.keeps_offered_sizes(old state, state) }
 
   // A command or an arrival only adds to anyone's news, and only `accept` adds to the lines that
   // aren't about offers.

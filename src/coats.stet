@@ -97,6 +97,24 @@ pub fn Coat.alter(edit self, seam: Seam, cm: Int) {
   @size = @size.changed(seam, @size.at(seam) + cm)
 }
 
+// These are just the sizes that `alter` allows at that seam.
+spec fn Coat.can_be_altered_to(self, seam: Seam, cm: Int) -> Bool {
+  -@foldable(seam) <= cm - @size.at(seam) <= @folded(seam)
+}
+
+// It can be altered to any size that it could then, which includes the size that it had.
+pub spec fn Coat.keeps_sizes_of(self, earlier: Coat) -> Bool {
+  every seam: Seam {
+    @can_be_altered_to(seam, earlier.size.at(seam) - earlier.foldable(seam))
+      and @can_be_altered_to(seam, earlier.size.at(seam) + earlier.folded(seam))
+  }
+}
+
+// It's the same size as it was then, with as much folded in.
+pub spec fn Coat.has_seams_of(self, earlier: Coat) -> Bool {
+  @size == earlier.size and every seam: Seam { @folded(seam) == earlier.folded(seam) }
+}
+
 // ## Wearing
 
 // Only the top layer takes any wear, so it decides a panel's condition.

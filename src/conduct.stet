@@ -99,6 +99,24 @@ spec fn is_holed(state: State, id: CoatId, part: Part) -> Bool {
   state.coats.row(id) is some(kept) and kept.coat.is_holed(part)
 }
 
+// ## Sizes
+
+// No coat in an offer that's still open has lost a size that it could be altered to. So however
+// many changes follow an offer, its coats can be altered back to the sizes that they had.
+pub spec fn keeps_offered_sizes(before: State, after: State) -> Bool {
+  every coat: CoatId {
+    if loses_a_size(coat, before, after) {
+      every id: OfferId { not is_about(after.offers.row(id), coat) }
+    }
+  }
+}
+
+spec fn loses_a_size(id: CoatId, before: State, after: State) -> Bool {
+  before.coats.row(id) is some(was)
+    and after.coats.row(id) is some(now)
+    and not now.coat.keeps_sizes_of(was.coat)
+}
+
 // ## News
 
 // Each household's news is what it was, with any new lines at the end. A line is gone only if it
@@ -147,6 +165,7 @@ pub spec fn minds_own_business(before: State, after: State, player: Surname) -> 
     and edits_own_scraps(before, after, player)
     and edits_own_offers(before, after, player)
     and makes_no_hole(before, after)
+    and keeps_offered_sizes(before, after)
 }
 
 pub spec fn edits_own_household(before: State, after: State, player: Surname) -> Bool {
@@ -447,6 +466,7 @@ pub spec fn only_wears_coats(before: State, after: State, is_pedlar_due: Bool) -
       (some(was), some(now)) => now.owner == was.owner
         and now.coat.area() == was.coat.area()
         and now.coat.holds_all_of(was.coat)
+        and now.coat.has_seams_of(was.coat)
     }
   }
 }

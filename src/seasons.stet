@@ -150,7 +150,7 @@ fn wear_out(
   child: Child,
   season: Season,
 ) -> Bool {
-  claim coat.holds_all_of(old coat)
+  claim coat.holds_all_of(old coat) and coat.has_seams_of(old coat)
   claim coat.id == old coat.id and coat.area() == (old coat).area()
   claim result != coat.has_no_new_hole(old coat)
   claim (old coat).has_no_new_hole(coat)  // No hole is mended.
