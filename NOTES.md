@@ -20,6 +20,7 @@ None.
 14. A stitched scrap and its offcut have exactly the area of the two scraps.
 15. Every stitch leaves all of its cloth more worn than that cloth was, offcut included, and none of it holed.
 16. In `suggest`, a household that's away never crowds out one that's here.
+17. A coat that my offer brings me can always be altered back to the size that it had when I made the offer.
 
 ## Other rules
 Fit
@@ -70,9 +71,9 @@ Seasons
 - A season's clock runs only while someone is connected. A restart of the server starts it again, and a household that comes back, after that or after leaving, has to say `ready` again.
 
 Offers
-- An offer stays open until it's accepted or either side declines it. It lapses if one of its coats changes hands, is cut up, has a panel replaced or gets a new hole, also where a patch wears through. Both households are told once, even if they're away.
-- Lesser wear, old holes, turning, patching and moving a seam leave an offer open.
-- In a village saved before offers lapsed at a hole, the holes that it had then count as old, so its offers stay open.
+- An offer stays open until it's accepted or either side declines it. It lapses if one of its coats changes hands, is cut up, has a panel replaced, is let out further than `takein` could wholly undo, or gets a new hole, also where a patch wears through. Both households are told once, even if they're away.
+- Lesser wear, old holes, turning, patching and any other move of a seam leave an offer open.
+- In a village saved before offers lapsed at a hole, the holes that it had then count as old, so its offers stay open. So does an offer whose coat was let out for good before that made offers lapse, since nothing records its earlier size.
 - A household may have 10 offers of its own open, and 12 coats. A coat that's handed over comes off its wearer.
 
 News

@@ -68,6 +68,8 @@ These hold of the whole saved village, for every command, arrival and season's e
   - Only tested: that `accept` adds just one line of the second kind, what a season's end does to news, and how it's shown.
 - **No coat in an open offer gets a new hole,** even where a patch wears through. No command makes a hole in a coat, and a season's end calls off just the offers whose coats it holes.
   - Only tested: that a panel's top layer decides whether it's holed, and that both households are told.
+- **A coat in an open offer can always be altered back to the size that it had when the offer was made.** No change takes away a size that it could be altered to. A `letout` that `takein` couldn't wholly undo calls off every offer of that coat, and any other move of a seam calls off none. An older build's `letout` is outside this rule.
+  - Only tested: that both households are told.
 - **A coat changes hands only when both households agree,** which is when one accepts the other's open offer. Then every coat in that offer moves, and the offer is used up. A coat comes as it is at that moment, so it may have been worn, patched or altered since the offer was made.
   - Only tested: that an offer has the terms that you typed, and that a fair one can be accepted.
 
@@ -86,7 +88,7 @@ These hold of one function, for every input.
 - **A household is entered only by its key, or by founding it,** and until then a connection can change nothing else. After that, a command is made in the name of the connection's household.
   - Only tested: that the connection's household is the one that it entered.
 
-Separate code also checks every change as it's saved, for the rules about the amount of cloth, stories, news, offers and neighbours. Nothing is saved if one is broken. That no child or piece is in two coats is only checked in that way. A proof says nothing of a command that panics, which saves nothing.
+Separate code also checks every change as it's saved, for the rules about the amount of cloth, stories, news, holes, agreement and neighbours. Nothing is saved if one is broken. That no child or piece is in two coats is only checked in that way. A proof says nothing of a command that panics, which saves nothing.
 
 The rest is only tested:
 - reading a line as a command, and the wording of replies

@@ -98,7 +98,7 @@ pub fn Coat.alter(edit self, seam: Seam, cm: Int) {
 }
 
 // These are just the sizes that `alter` allows at that seam.
-spec fn Coat.can_be_altered_to(self, seam: Seam, cm: Int) -> Bool {
+pub spec fn Coat.can_be_altered_to(self, seam: Seam, cm: Int) -> Bool {
   -@foldable(seam) <= cm - @size.at(seam) <= @folded(seam)
 }
 

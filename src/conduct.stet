@@ -227,8 +227,15 @@ spec fn owns(state: State, player: Surname, id: CoatId) -> Bool {
 pub spec fn does_the_job(before: State, after: State, id: CoatId, job: Job) -> Bool {
   (some(was), some(now)) = (before.coats.row(id), after.coats.row(id)) else return false
   match job {
-    :let_out(seam, cm) => cm <= was.coat.folded(seam) and moves_seam(was.coat, now.coat, seam, cm)
-    :take_in(seam, cm) => moves_seam(was.coat, now.coat, seam, -cm)
+    :let_out(seam, cm) => cm <= was.coat.folded(seam)
+      and moves_seam(was.coat, now.coat, seam, cm)
+      and if now.coat.can_be_altered_to(seam, was.coat.size.at(seam)) {
+        identical(after.offers, before.offers)
+      } else {
+        ends_offers_of(before, after, id)
+      }
+    :take_in(seam, cm) =>
+      moves_seam(was.coat, now.coat, seam, -cm) and identical(after.offers, before.offers)
     :patch(part, source) => before.scraps.row(source) is some(scrap)
       and now.coat.panel(part).patches.last() is some(patch)
       and cloth.remembers(patch, scrap.cloth)

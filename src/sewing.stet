@@ -35,8 +35,16 @@ pub fn work(edit state: State, player: Surname, id: CoatId, job: Job) -> Text {
   claim if succeeds { conduct.only_adds_offer_news(old state, state) }
 
   var coat = state.own_coat(player, id)
+  spec earlier = coat
   done = match job {
-    :let_out(seam, cm) => alter(edit coat, seam, cm)
+    :let_out(seam, cm) => {
+      altered = alter(edit coat, seam, cm)
+      if coat.foldable(seam) < cm {
+        swaps.drop_offers_of(edit state, id, "has been let out for good")
+      }
+
+      altered
+    }
     :take_in(seam, cm) => alter(edit coat, seam, -cm)
     :turn(part) => {
       coat.turn(part, state.today)
@@ -60,6 +68,14 @@ pub fn work(edit state: State, player: Surname, id: CoatId, job: Job) -> Text {
   }
 
   fit = try_on(state, player, edit coat)
+
+  // The proof is steadier if it follows the cloth between this coat and the loose scraps.
+  prove every piece: Cloth {
+    if earlier.holds(piece) or conduct.is_loose(piece, old state) {
+      coat.holds(piece) or conduct.is_loose(piece, state)
+    }
+  }
+
   state.put_coat(coat)
   "{done}{fit} {spend_evenings(edit state, player, job.evenings())}"
 }
@@ -83,6 +99,10 @@ pub fn cut_up(edit state: State, player: Surname, id: CoatId) -> Text {
   }
 
   stowed = rags.stow_all(edit state, player, pieces)
+  prove every piece: Cloth {
+    if coat.holds(piece) { conduct.is_loose(piece, state) }
+  }
+
   "You cut up {views.coat_title(coat)}.{stowed} {spend_evenings(edit state, player, 1)}"
 }
 

@@ -1,3 +1,4 @@
+import ./ash
 import ./names { Part }
 import ./playing { Game }
 
@@ -108,6 +109,18 @@ test "old holes and a moved seam leave an offer open" {
   for _ in 0..4 { game.end_season(["ash", "birch"]) }
   expect game.play("birch", "letout c6 hem 1").starts_with("The length of c6 is now")
   expect game.play("birch", "accept 1") == "Offer 1 is accepted. c3 goes to Birch. c6 goes to Ash."
+}
+
+test "at any seam and fold, a `letout` ends an offer just when `takein` can't undo it" {
+  (seam, folded) = (each("hem", "sides", "cuffs"), each(1..=18))
+  cm = each(1, folded)
+  var game = ash.village()
+  cut = ash.size(54 + folded, 36 + folded, 44 + folded)
+  ash.add_coat(edit game.state, 100, ash.size(54, 36, 44), cut, [0; 4])
+  _ = game.play("birch", "ask c100")
+  expect game.play("ash", "letout c100 {seam} {cm}").starts_with("The ")
+  is_open = game.play("birch", "offers") == "Offer 1: Birch asks Ash for c100."
+  expect game.play("ash", "takein c100 {seam} {cm}").starts_with("The ") == is_open
 }
 
 test "an offer waits out the winter" {

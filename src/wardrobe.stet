@@ -25,7 +25,9 @@ pub fn dress(edit state: State, player: Surname, name: Str, id: CoatId) -> Text 
     else => ""
   }
 
+  prove conduct.keeps_stories(old state, state)
   coat.put_on(child.as_wearer(player), state.today)
+  prove state.coats.row(id) is some(kept) and coat.holds_all_of(kept.coat)
   state.put_coat(coat)
   "{child.title()} is wearing c{id}: {views.how_it_sits(coat, child)}.{displaced}"
 }
