@@ -56,3 +56,30 @@ test "a stitched scrap remembers the wearers of both, and the second's story can
   expect game.play("ash", "patch c3 back s4").starts_with("You patch the back of c3 with s26")
   expect game.play("birch", "history s26").ends_with("It remembers Flo Ash, Elsie Ash.")
 }
+
+// With these seeds, c1 was worn by Uncle Frankie and Jory, and c2 by a Frankie and Robin.
+test "a stitched scrap lists an elder once, if both scraps were worn by one of that full name" {
+  (seed, wearers) = each(
+    (13516793, "Uncle Frankie Ash, Jory Ash, Robin Ash"),
+    (995244, "Uncle Frankie Ash, Jory Ash, Aunt Frankie Ash, Robin Ash"),
+  )
+  var game = playing.new(seed, ["ash"])
+  for line in ["undress jory", "undress robin", "cutup c1", "cutup c2", "stitch s1 s8 side"] {
+    expect not game.play("ash", line).starts_with("No:")
+  }
+
+  told = game.play("ash", "history s1")
+  expect told.count("Worn by Uncle Frankie Ash.") == 1
+  expect told.ends_with("\nIt remembers {wearers}.")
+}
+
+test "two children who share a name are two wearers" {
+  var game = ash.after_cutting_up()
+  _ = game.state.households.update("ash", home => home.children[0].id = names.ChildId(99))
+  ash.add_coats_for_flo(edit game, 1)
+  for line in ["dress flo c100", "undress flo", "cutup c100", "stitch s1 s400 side"] {
+    _ = game.play("ash", line)
+  }
+
+  expect game.play("ash", "history s1").ends_with("\nIt remembers Flo Ash, Flo Ash.")
+}
