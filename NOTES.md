@@ -37,7 +37,8 @@ Mending
 - Unpicking a piece adds 5% wear. A coat can't be cut up while a child is in it.
 - A loose piece that's holed, or too small for a patch, goes into the village quilt for good, and still has its history.
 - A bag holds 40 scraps, and more spill into the village basket, which shows 40 to a page, from the highest number down. A page beyond the last is refused, but an empty basket has a page 1.
-- A child becomes a wearer on putting a coat on, or when a piece is sewn into the coat that they're in, and is listed once.
+- A child becomes a wearer on putting a coat on, or when a piece is sewn into the coat that they're in, and is listed once. Two children who share a name are two wearers.
+- Elders with the same full name are one wearer, also on the pedlar's coats. Cloth that an older build brought to the village may still list one twice.
 
 New coats
 - `sew` is refused for the first of these that applies: the child isn't mine, a scrap is named twice, one isn't in my bag, one is too small, I have 12 coats, or I have fewer than 4 evenings. A refusal uses up no number.

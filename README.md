@@ -98,6 +98,7 @@ The rest is only tested:
 - how far a seam can be taken in, when a turn, a patch or a new panel is allowed, and what each job costs in evenings
 - that no child is left in a neighbour's coat or in one that they can't get into, and that a suggestion tells of a coat's holes
 - that the basket's pages show each of its scraps once
+- that elders with the same full name are listed once
 - which households live through a season
 - growth, wear, the seasons' clock and the limits, including ten joins a day and 30 silent minutes
 - that a key is never shown to anyone else, logged or saved

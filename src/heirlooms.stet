@@ -6,13 +6,16 @@ import ./cloth { Wear, Wearer }
 import ./coats { Coat, Panel }
 import ./conduct
 import ./measures { Measures, Seam }
-import ./names { capitalized, CoatId, Part, Surname }
+import ./names { capitalized, ChildId, CoatId, Part, Surname }
 import ./state { State }
 
 const colours = ["russet", "moss", "slate", "plum", "mustard", "indigo", "oatmeal", "scarlet"]
 const weaves = ["wool", "tweed", "felt", "corduroy", "serge", "twill"]
 const elders = ["Aunt", "Uncle", "Granny", "Grandad", "Great-aunt", "Old"]
 const elders_names = ["Alder", "Bobbin", "Clem", "Frankie", "Hilary", "Jess", "Merle", "Sid"]
+
+// Children are numbered from 1. Every elder has this number, so only their names tell them apart.
+const elder_id = ChildId(0)
 
 fn pick(words: [Str], edit rng: Rng) -> Str { words[rng.below(words.size)] }
 
@@ -48,7 +51,7 @@ fn bring(
 
   var coat = Coat(id, fabric, size, [panels[0], panels[1], panels[2], panels[3]])
   name = "{pick(elders, edit rng)} {pick(elders_names, edit rng)} {capitalized(owner)}"
-  coat.put_on(Wearer { child: state.new_child_id(), name }, calendar.long_ago)
+  coat.put_on(Wearer { child: elder_id, name }, calendar.long_ago)
   coat.take_off()
   state.bring_coat(owner, coat)
   id
