@@ -935,10 +935,17 @@ test "when a coat is accepted and let out for good at once, only one of those ha
     _ = send("birch", "give c5 ash")
     _ = receive("ash")
     jobs = [("ash", "accept 1"), ("birch", "letout c5 hem 2")]
-    _ = simulate(only: [], () => tasks.map(jobs, ((connection, line)) => send(connection, line)))
+
+    // Tasks that resume late can make a save take longer than `send` waits.
+    replies = simulate(only: [], () => tasks.map(jobs, ((connection, line)) => {
+      write_bytes(connection, "{line}\n", 1m).bytes().utf8_lossy()
+    }))
+
+    is_accepted = replies[0].contains("Offer 1 is accepted.")
+    expect replies[1].contains("The length of c5 is now 56 cm") != is_accepted
+    (owner, length) = if is_accepted { ("Ash", 54) } else { ("Birch", 56) }
     seen = send("cedar", "coat c5")
-    length = if seen.contains("is the Ash household's") { 54 } else { 56 }
-    expect seen.contains("length  {length} cm")
+    expect seen.contains("is the {owner} household's") and seen.contains("length  {length} cm")
   })
 }
 
