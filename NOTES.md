@@ -1,7 +1,7 @@
 # Notes
 
 ## Open questions
-None.
+- **Should offers that an older build left open be called off?** One of their coats may already have been let out for good, against rule 17, and nothing records its earlier size. They stay open, as they did when holes began to end offers, and lapse at any such `letout` from now on.
 
 ## What must always hold
 1. Sewing never makes cloth, and never loses any.
@@ -74,7 +74,7 @@ Seasons
 Offers
 - An offer stays open until it's accepted or either side declines it. It lapses if one of its coats changes hands, is cut up, has a panel replaced, is let out further than `takein` could wholly undo, or gets a new hole, also where a patch wears through. Both households are told once, even if they're away.
 - Lesser wear, old holes, turning, patching and any other move of a seam leave an offer open.
-- In a village saved before offers lapsed at a hole, the holes that it had then count as old, so its offers stay open. So does an offer whose coat was let out for good before that made offers lapse, since nothing records its earlier size.
+- In a village saved before offers lapsed at a hole, the holes that it had then count as old, so its offers stay open.
 - A household may have 10 offers of its own open, and 12 coats. A coat that's handed over comes off its wearer.
 
 News

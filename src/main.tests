@@ -862,23 +862,18 @@ test "when three connections stitch or donate the same scrap at once, only one g
 // ## Coats that are let out while they're on offer
 
 // Birch's c5 is 54 cm long, with that much folded into the hem. Ash has c1, and Cedar has no coat.
+fn settle_with_fold(edit state: State, folded: cloth.Cm) {
+  for name in ["ash", "birch", "cedar"] {
+    ash.add_household(edit state, Surname(name), [("flo", 44, ash.flo)])
+  }
+
+  ash.add_coat(edit state, 1, ash.flo, ash.flo, [0; 4])
+  ash.add_coat(edit state, 5, ash.size(54, 36, 44), ash.size(54 + folded, 36, 44), [0; 4], "birch")
+}
+
 fn with_folded_hem(folded: cloth.Cm, scenario: fn()) {
   with_village(
-    (state, _) => {
-      for name in ["ash", "birch", "cedar"] {
-        ash.add_household(edit state, Surname(name), [("flo", 44, ash.flo)])
-      }
-
-      ash.add_coat(edit state, 1, ash.flo, ash.flo, [0; 4])
-      ash.add_coat(
-        edit state,
-        5,
-        ash.size(54, 36, 44),
-        ash.size(54 + folded, 36, 44),
-        [0; 4],
-        "birch",
-      )
-    },
+    (state, _) => settle_with_fold(edit state, folded),
     () => {
       for name in ["ash", "birch", "cedar"] { _ = send(name, "enter {name} key") }
       scenario()

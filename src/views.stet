@@ -134,12 +134,8 @@ pub fn basket(state: State, page: Page) -> Text {
   ids = state.scraps.all_by(it => it.basket).reversed().limit(page * max_basket_rows).keys()
   scraps = state.scraps.get_all(ids[(page - 1) * max_basket_rows..]).map(((_, scrap)) => scrap)
   hidden = count - ids.size
-  scrap_table(scraps)
-    + if hidden > 0 {
-      "\nThere are {hidden} more underneath. Type `basket {page + 1}`."
-    } else {
-      ""
-    }
+  if hidden == 0 { return scrap_table(scraps) }
+  "{scrap_table(scraps)}\nThere are {hidden} more underneath. Type `basket {page + 1}`."
 }
 
 fn scrap_table(scraps: [Scrap]) -> Text {
