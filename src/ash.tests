@@ -27,16 +27,17 @@ pub fn add_coat(
   cut: Measures,
   wear: [Wear; 4],
   owner: Surname = "ash",
+  fabric: Str = "russet twill",
 ) {
   panels = Part.all.map(part => {
     (length, width) = coats.cloth_needed(cut, part)
     id = ClothId(4 * number - 3 + Int(part))
-    var piece = cloth.weave(id, "russet twill", length, width, CoatId(number), part)
+    var piece = cloth.weave(id, fabric, length, width, CoatId(number), part)
     piece.rub(wear[Int(part)])
     Panel { cloth: piece }
   })
 
-  coat = Coat(CoatId(number), "russet twill", sewn, [panels[0], panels[1], panels[2], panels[3]])
+  coat = Coat(CoatId(number), fabric, sewn, [panels[0], panels[1], panels[2], panels[3]])
   state.bring_coat(owner, coat)
 }
 
@@ -52,6 +53,15 @@ pub fn add_household(edit state: State, surname: Surname, cousins: [(Str, Age, M
     evenings: 6,
     last_active: state.today,
   })
+}
+
+// Another village, where Ash is alone with these children and has no coats yet. The next scrap's
+// number is s13, which leaves room for c1 to c3.
+pub fn alone_with(cousins: [(Str, Age, Measures)]) -> Game {
+  var game = playing.new(1, [])
+  add_household(edit game.state, "ash", cousins)
+  for _ in 0..12 { _ = game.state.new_cloth_id() }
+  game
 }
 
 pub fn settle(edit state: State, edit rng: Rng) {

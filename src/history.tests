@@ -29,6 +29,9 @@ test "a piece can be found wherever it is" {
   expect game.play("bramble", "history s9").contains("at rest in the village quilt.")
   expect game.play("bramble", "history s11").contains("in the Bramble rag bag.")
   expect game.play("bramble", "history s13") == "No: there's no scrap s13."
+
+  for line in ["undress lottie", "cutup c1", "donate s2"] { _ = game.play("bramble", line) }
+  expect game.play("bramble", "history s2").cut('\n').0.ends_with(", in the village basket.")
 }
 
 test "a stitched scrap remembers the wearers of both, and the second's story can still be told" {

@@ -155,6 +155,24 @@ test "a stranger's bad line closes the connection, and a player's doesn't" {
   })
 }
 
+test "a blank line gets no reply, and a line may have 256 bytes" {
+  with_server(() => {
+    _ = join("ash")
+    for line in ["", "   "] { expect write_bytes("ash", "{line}\n", 2s).bytes().is_empty() }
+    expect send("ash", "bag{" ".repeat(253)}") == "Your rag bag is empty."
+  })
+}
+
+test "when the server is told to stop, it says goodbye and exits with 0" {
+  with_server(() => {
+    _ = join("ash")
+    since = scenarios.checkpoint()
+    scenarios.send_sigterm()
+    expect receive("ash") == "The village is closing for a while. Goodbye.\n\n"
+    expect since.exit_codes() == [0]
+  })
+}
+
 test "a season ends when everyone is ready, and they all hear of it" {
   with_server(() => {
     for name in ["bramble", "thistle"] { _ = join(name) }

@@ -86,6 +86,21 @@ test "a coat that's taken in until its child can't get into it comes off" {
   expect game.play("bramble", "undress peg") == "No: Peg isn't wearing a coat."
 }
 
+test "a refusal says why a panel can't be turned or patched, or a seam taken in" {
+  var game = ash.alone_with([("flo", 44, ash.flo)])
+  ash.add_coat(edit game.state, 1, ash.size(64, 45, 53), ash.flo, [0; 4])
+  ash.add_coat(edit game.state, 2, ash.elsie, ash.elsie, [45, 30, 20, 100])
+  ash.add_coat(edit game.state, 3, ash.una, ash.una, [100, 20, 100, 100])
+  _ = game.play("ash", "cutup c3")
+  expect game.play("ash", "turn c2 right")
+    == "No: a hole shows from both sides. The right sleeve needs a patch."
+  expect game.play("ash", "patch c2 right s10").starts_with("You patch the right sleeve of c2")
+  expect game.play("ash", "turn c2 right")
+    == "No: the right sleeve is patched, so it can't be turned."
+  expect game.play("ash", "patch c2 right s10") == "No: s10 is no sounder than the right sleeve."
+  expect game.play("ash", "takein c1 hem 1") == "No: the hem can't be taken in any further."
+}
+
 // ## New coats
 
 fn piece(game: Game, number: Int) -> Cloth {
@@ -187,6 +202,14 @@ test "a coat isn't sewn for a neighbour's child, from their scrap, or from one s
     "sew una {each("s1 s1 s3 s4", "s1 s2 s3 s01")}",
     "s1 is named twice, and each panel needs its own scrap.",
   )
+}
+
+test "`sew` looks for the child first, then for a scrap that's named twice, and then in the bag" {
+  (child, reason) = each(
+    ("nobody", "none of your children has that name."),
+    ("una", "s99 is named twice, and each panel needs its own scrap."),
+  )
+  expect_refusal(ash.village(), "sew {child} s99 s99 s1 s2", reason)
 }
 
 test "a refusal at the last moment leaves the old coat on, and the offcuts' numbers unused" {
@@ -355,6 +378,14 @@ test "a scrap isn't stitched to itself, to a coat's panel or to a number that's 
     ("s25", "s25 isn't in your bag."),
   )
   expect_refusal(with_longest_scraps(), "stitch s1 {scrap} {each("end", "side")}", reason)
+}
+
+test "`stitch` looks for a scrap that's named twice, and then for the first one in the bag" {
+  (scraps, reason) = each(
+    ("s99 s99", "s99 is named twice, and can't be stitched to itself."),
+    ("s98 s99", "s98 isn't in your bag."),
+  )
+  expect_refusal(ash.village(), "stitch {scraps} end", reason)
 }
 
 test "`stitch` needs two scraps and an edge, on a line of its own" {

@@ -1,3 +1,4 @@
+import ./ash
 import ./measures { Seam }
 import ./playing { Game }
 
@@ -36,6 +37,36 @@ test "a coat that's suggested for children is said to have holes" {
   var game = playing.new(1, surnames)
   expect game.play("thistle", "suggest c3")
     .starts_with("c3 (plum corduroy), with 3 holes, could fit:\n")
+}
+
+test "a household that has cut up the village's last coat is told that there's none" {
+  var game = playing.new(1, ["ash"])
+  _ = game.state.households.update("ash", home => home.children[0].name = "otto")
+  for line in ["undress otto", "undress ida", "cutup c1", "cutup c2", "cutup c3"] {
+    expect not game.play("ash", line).starts_with("No:")
+  }
+
+  expect game.play("ash", "look").ends_with("\nThere isn't a coat in the house.")
+  expect game.play("ash", "suggest otto")
+    .starts_with("No coat in the village can be made to fit Otto.")
+}
+
+test "snug children need no suggestion, and a spare coat may fit nobody" {
+  var game = ash.alone_with([("jem", 44, ash.flo), ("elsie", 28, ash.elsie), ("una", 12, ash.una)])
+  ash.add_household(edit game.state, "birch", [("wren", 12, ash.una)])
+  for (number, child) in [(1, "jem"), (2, "elsie"), (4, "una")] {
+    size = game.state.child("ash", child).size
+    ash.add_coat(edit game.state, number, size, size, [0; 4])
+    expect game.play("ash", "dress {child} c{number}").ends_with(": snug.")
+  }
+
+  huge = ash.size(95, 60, 70)
+  ash.add_coat(edit game.state, 3, huge, huge, [0; 4], fabric: "indigo tweed")
+  expect game.play("ash", "suggest") == "All of your children are snug."
+  expect game.play("ash", "suggest c1")
+    == "c1 (russet twill) could fit:\n  Jem Ash  snug already  fits as it is"
+  expect game.play("ash", "suggest c3")
+    == "c3 (indigo tweed) can't be made to fit any child in the village."
 }
 
 // One printed row, read back from the text alone.

@@ -41,6 +41,25 @@ test "either side can call an offer off, and nobody else" {
   expect game.play("thistle", "offers") == "You have no offers open."
 }
 
+test "`offers` lists those that were received, and then those that were made" {
+  var game = playing.new(1, ["cedar", "ash", "birch"])
+  for (player, line) in [
+    ("ash", "give c4 cedar"),
+    ("cedar", "ask c7"),
+    ("birch", "swap c8 c2"),
+    ("cedar", "give c3 ash"),
+  ] {
+    _ = game.play(player, line)
+  }
+
+  expect game.play("cedar", "offers") == """
+    Offer 1: Ash would give c4 to Cedar.
+    Offer 3: Birch would swap c8 for Cedar's c2.
+    Offer 2: Cedar asks Birch for c7.
+    Offer 4: Cedar would give c3 to Ash.
+    """
+}
+
 test "an offer lapses if its coat goes elsewhere, is cut up or loses a panel" {
   var game = new_game()
   for line in ["undress lottie", "cutup c1", "swap c3 c4"] { _ = game.play("bramble", line) }
