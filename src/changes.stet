@@ -29,7 +29,7 @@ pub fn save(change: Change) -> Text {
 
 // Returns a command's reply. The other changes have none.
 pub fn apply(change: Change, edit state: State, edit tx: saved_state.Tx, edit rng: Rng) -> Text {
-  claim if succeeds and change is :command(_, :sew(id, job)) {
+  claim if succeeds and change is :command(_, :rework(id, job)) {
     conduct.does_the_job(old state, state, id, job)
   }
 

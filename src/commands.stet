@@ -30,11 +30,14 @@ pub fn answer(state: State, player: Surname, query: Query, present: Set<Surname>
 
 // `state` is a draft that's discarded on a refusal, so an action needn't undo its earlier edits.
 pub fn act(edit state: State, player: Surname, action: Action) -> Text {
-  claim if action is :sew(id, job) and conduct.is_fair_alteration(old state, player, id, job) {
+  claim if action is :rework(id, job) and conduct.is_fair_alteration(old state, player, id, job) {
     succeeds
   }
 
-  claim if succeeds and action is :sew(id, job) { conduct.does_the_job(old state, state, id, job) }
+  claim if succeeds and action is :rework(id, job) {
+    conduct.does_the_job(old state, state, id, job)
+  }
+
   claim if action is :sew_coat(child, scraps)
       and conduct.is_fair_sewing(old state, player, child, scraps) {
     succeeds
@@ -70,7 +73,7 @@ pub fn act(edit state: State, player: Surname, action: Action) -> Text {
   match action {
     :dress(child, coat) => wardrobe.dress(edit state, player, child, coat)
     :undress(child) => wardrobe.undress(edit state, player, child)
-    :sew(coat, job) => sewing.work(edit state, player, coat, job)
+    :rework(coat, job) => sewing.rework(edit state, player, coat, job)
     :cut_up(coat) => sewing.cut_up(edit state, player, coat)
     :sew_coat(child, scraps) => sewing.sew_coat(edit state, player, child, scraps)
     :stitch(first, second, edge) => sewing.stitch(edit state, player, first, second, edge)

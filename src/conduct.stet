@@ -221,7 +221,7 @@ spec fn owns(state: State, player: Surname, id: CoatId) -> Bool {
   state.coats.row(id) is some(kept) and kept.owner == player
 }
 
-// ## Sewing
+// ## Reworking a coat
 
 // Ties the rules for one coat to the coat and the scrap that a command names.
 pub spec fn does_the_job(before: State, after: State, id: CoatId, job: Job) -> Bool {
@@ -269,7 +269,7 @@ spec fn offcuts_remember(before: State, after: State, source: Cloth) -> Bool {
   }
 }
 
-// ## New coats
+// ## Sewing a new coat
 
 // This is `minds_own_business` for `sew`, which adds a coat and changes no other but to hang it up.
 pub spec fn only_gains_a_coat(before: State, after: State, player: Surname) -> Bool {

@@ -3,15 +3,15 @@ import ./coats { Coat }
 import ./measures { Measures, Seam }
 
 // How far to let out each seam, or to take it in if that's negative.
-pub data Plan { hem: Int, sides: Int, cuffs: Int }
+pub data SeamPlan { hem: Int, sides: Int, cuffs: Int }
 
-pub fn plan(coat: Coat, child: Measures) -> Plan? {
+pub fn plan(coat: Coat, child: Measures) -> SeamPlan? {
   claim if result is some(found) { makes_it_fit(found, coat, child) }
   claim if result is none {
-    every other: Plan { not makes_it_fit(other, coat, child) }
+    every other: SeamPlan { not makes_it_fit(other, coat, child) }
   }
 
-  Plan {
+  SeamPlan {
     hem: try change_at(coat, child, :hem),
     sides: try change_at(coat, child, :sides),
     cuffs: try change_at(coat, child, :cuffs),
@@ -28,7 +28,7 @@ fn change_at(coat: Coat, child: Measures, seam: Seam) -> Int? {
 }
 
 // For the claims. It makes the alterations just as a player's commands do.
-fn makes_it_fit(steps: Plan, coat: Coat, child: Measures) -> Bool {
+fn makes_it_fit(steps: SeamPlan, coat: Coat, child: Measures) -> Bool {
   var altered = copy coat
   altered.alter(:hem, steps.hem) catch _ { return false }
   altered.alter(:sides, steps.sides) catch _ { return false }
@@ -37,7 +37,7 @@ fn makes_it_fit(steps: Plan, coat: Coat, child: Measures) -> Bool {
 }
 
 // The seams that have to move.
-pub fn Plan.alterations(self) -> List<(Seam, Int)> {
+pub fn SeamPlan.alterations(self) -> List<(Seam, Int)> {
   claim every seam: Seam {
     result.sum(((moved, cm)) => if moved == seam { cm } else { 0 }) == match seam {
       :hem => @hem

@@ -25,7 +25,7 @@ pub type Query =
 pub type Action =
   | dress(child: Text, CoatId)
   | undress(child: Text)
-  | sew(CoatId, Job)
+  | rework(CoatId, Job)  // `letout`, `takein`, `turn`, `patch` or `replace`
   | cut_up(CoatId)
   | sew_coat(child: Text, scraps: [ClothId; 4])  // in the order of Part
   | stitch(first: ClothId, second: ClothId, Edge)
@@ -104,6 +104,8 @@ fn parse_arguments(verb: Verb, words: [Str]) -> Request? {
     (:coat, [coat]) => :query(:coat(try parse_coat(coat)))
     (:dress, [child, coat]) => :action(:dress(child, try parse_coat(coat)))
     (:undress, [child]) => :action(:undress(child))
+    (:letout | :takein | :turn | :patch | :replace, [coat, ..]) =>
+      :action(:rework(try parse_coat(coat), try parse_job(verb, words[1..])))
     (:cutup, [coat]) => :action(:cut_up(try parse_coat(coat)))
     (:sew, [child, front, back, left, right]) => :action(:sew_coat(child, [
       try parse_scrap(front),
@@ -131,11 +133,11 @@ fn parse_arguments(verb: Verb, words: [Str]) -> Request? {
     (:suggest, []) => :query(:suggest(:household))
     (:suggest, [word]) =>
       :query(:suggest(parse_coat(word).map(id => Subject.coat(id)) else :child(word)))
-    (_, [coat, ..]) => :action(:sew(try parse_coat(coat), try parse_job(verb, words[1..])))
     else => none
   }
 }
 
+// `words` are those after the coat.
 fn parse_job(verb: Verb, words: [Str]) -> Job? {
   match (verb, words) {
     (:letout, [seam, cm]) => :let_out(try Seam.from_name(seam), try Cm.of(try parse_number(cm)))

@@ -13,14 +13,14 @@ import ./tailoring
 // `scraps` are in the order of Part, and `wear` is their total.
 pub data Choice { wear: Int, scraps: [ClothId; 4] }
 
-pub data Plan { cut_up: CoatId?, choice: Choice }
+pub data SewingPlan { cut_up: CoatId?, choice: Choice }
 
 // Evenings aren't counted, since the next season brings more.
-pub fn plan(state: State, player: Surname, child: Measures) -> Plan? {
+pub fn plan(state: State, player: Surname, child: Measures) -> SewingPlan? {
   var bag = state.scraps.all_with_key(it => it.bag, player).values().map(scrap => scrap.cloth)
   own_coats = state.coats_of(player)
   if own_coats.size < swaps.max_coats and best_four(bag, child) is some(choice) {
-    return Plan { cut_up: none, choice }
+    return SewingPlan { cut_up: none, choice }
   }
 
   // Cutting a coat up frees its peg, so it can help even if none of its cloth is used.
@@ -38,7 +38,7 @@ pub fn plan(state: State, player: Surname, child: Measures) -> Plan? {
   }
 
   (id, choice) = try options.min_by(((coat, option)) => (option.wear, coat))
-  Plan { cut_up: id, choice }
+  SewingPlan { cut_up: id, choice }
 }
 
 fn can_be_spared(coat: Coat, family: [Child]) -> Bool {

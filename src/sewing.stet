@@ -12,6 +12,7 @@ import ./tailoring { Making }
 import ./views
 import ./wardrobe
 
+// The ways to rework a coat.
 pub type Job =
   | let_out(Seam, Cm)
   | take_in(Seam, Cm)
@@ -26,7 +27,7 @@ fn Job.evenings(self) -> Size {
   }
 }
 
-pub fn work(edit state: State, player: Surname, id: CoatId, job: Job) -> Text {
+pub fn rework(edit state: State, player: Surname, id: CoatId, job: Job) -> Text {
   claim if conduct.is_fair_alteration(old state, player, id, job) { succeeds }
   claim if succeeds { conduct.does_the_job(old state, state, id, job) }
   claim if succeeds { conduct.keeps_stories(old state, state) }

@@ -100,7 +100,8 @@ fn broken_by_new_coat(change: Change, seasons_ended: Int) -> Text? {
 test "a new coat comes only with a new household or the autumn" {
   expect broken_by_new_coat(playing.a_season(), 4) is none
   expect broken_by_new_coat(playing.a_season(), each(0..4)) == outside_rule
-  expect broken_by_new_coat(:command("bramble", :sew(CoatId(1), :turn(:front))), 4) == outside_rule
+  expect broken_by_new_coat(:command("bramble", :rework(CoatId(1), :turn(:front))), 4)
+    == outside_rule
   expect broken_by_new_coat(:arrival(each("bramble", "thistle"), "key"), 4) == outside_rule
 }
 
@@ -128,7 +129,7 @@ test "cloth that's added to an old coat can't be passed off as brought in" {
 
   for change in [
     playing.a_season(),
-    :command("bramble", :sew(CoatId(2), :patch(:back, scrap.id))),
+    :command("bramble", :rework(CoatId(2), :patch(:back, scrap.id))),
   ] {
     expect playing.broken_rule(change, before, after) == outside_rule
   }

@@ -1,7 +1,7 @@
 // Suggests who could fit what. Each suggestion lists its alterations as commands to type.
 import ./children { Child }
 import ./coats { Coat }
-import ./fitting { Plan }
+import ./fitting { SeamPlan }
 import ./names { capitalized, CoatId, Surname }
 import ./salvage
 import ./state { Kept, State }
@@ -139,7 +139,7 @@ fn marked(name: Str, is_away: Bool) -> Text {
 
 // Roughly in evenings. It's more trouble to ask a neighbour, and more still if the coat or the
 // child is already provided for.
-fn trouble(plan: Plan, is_own: Bool, is_provided_for: Bool) -> Int {
+fn trouble(plan: SeamPlan, is_own: Bool, is_provided_for: Bool) -> Int {
   plan.alterations().size + (if is_own { 0 } else { 2 }) + (if is_provided_for { 4 } else { 0 })
 }
 
@@ -160,7 +160,7 @@ fn best_rows(rows: [Row], max_rows: Size) -> List<Row> {
   best
 }
 
-fn as_commands(coat: Coat, plan: Plan) -> Text {
+fn as_commands(coat: Coat, plan: SeamPlan) -> Text {
   commands = plan.alterations().map(((seam, cm)) => {
     "{if cm > 0 { "letout" } else { "takein" }} c{coat.id} {seam.name} {cm.abs()}"
   })
