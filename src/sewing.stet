@@ -1,4 +1,5 @@
 // A household's work on its own coats and scraps. Each job takes some of the season's evenings.
+import ./calendar { Date }
 import ./cloth { Cloth, Cm, Edge, Stitching }
 import ./coats { Coat }
 import ./conduct
@@ -20,12 +21,7 @@ pub type Job =
   | patch(Part, ClothId)
   | replace(Part, ClothId)
 
-fn Job.evenings(self) -> Size {
-  match self {
-    :let_out(_, _) | :take_in(_, _) | :turn(_) | :patch(_, _) => 1
-    :replace(_, _) => 2
-  }
-}
+// ## Reworking a coat
 
 pub fn rework(edit state: State, player: Surname, id: CoatId, job: Job) -> Text {
   claim if conduct.is_fair_alteration(old state, player, id, job) { succeeds }
@@ -38,34 +34,11 @@ pub fn rework(edit state: State, player: Surname, id: CoatId, job: Job) -> Text 
   var coat = state.own_coat(player, id)
   spec earlier = coat
   done = match job {
-    :let_out(seam, cm) => {
-      altered = alter(edit coat, seam, cm)
-      if coat.foldable(seam) < cm {
-        swaps.drop_offers_of(edit state, id, "has been let out for good")
-      }
-
-      altered
-    }
-    :take_in(seam, cm) => alter(edit coat, seam, -cm)
-    :turn(part) => {
-      coat.turn(part, state.today)
-      "You turn the {part.title} of c{id}, and it's {coat.panel(part).wear()}% worn."
-    }
-    :patch(part, scrap_id) => {
-      scrap = rags.take_from_bag(edit state, player, scrap_id)
-      new_ids = (state.new_cloth_id(), state.new_cloth_id())
-      offcuts = coat.patch(part, scrap, new_ids, state.today)
-      patch = coat.panel(part).patches.last() else panic("it was just sewn on")
-      "You patch the {part.title} of c{id} with s{patch.id}, in {patch.fabric}."
-        + rags.stow_all(edit state, player, offcuts)
-    }
-    :replace(part, scrap_id) => {
-      scrap = rags.take_from_bag(edit state, player, scrap_id)
-      unpicked = coat.replace_panel(part, scrap, state.today)
-      swaps.drop_offers_of(edit state, id, "has had a panel replaced")
-      "You sew in s{scrap_id} as the {part.title} of c{id}."
-        + rags.stow_all(edit state, player, unpicked)
-    }
+    :let_out(seam, cm) => let_out(edit state, edit coat, seam, cm)
+    :take_in(seam, cm) => move_seam(edit coat, seam, -cm)
+    :turn(part) => turn(edit coat, part, state.today)
+    :patch(part, scrap) => patch(edit state, player, edit coat, part, scrap)
+    :replace(part, scrap) => replace_panel(edit state, player, edit coat, part, scrap)
   }
 
   fit = try_on(state, player, edit coat)
@@ -78,8 +51,67 @@ pub fn rework(edit state: State, player: Surname, id: CoatId, job: Job) -> Text 
   }
 
   state.put_coat(coat)
-  "{done}{fit} {spend_evenings(edit state, player, job.evenings())}"
+  "{done}{fit} {spend_evenings(edit state, player, :rework(job))}"
 }
+
+fn let_out(edit state: State, edit coat: Coat, seam: Seam, cm: Cm) -> Text {
+  done = move_seam(edit coat, seam, cm)
+  if is_let_out_for_good(coat, seam, cm) {
+    swaps.drop_offers_of(edit state, coat.id, "has been let out for good")
+  }
+
+  done
+}
+
+// The seam has just come out by `cm`. A big panel can give it more fold than `takein` would ever
+// make, and then the coat can't go back to the size that a neighbour agreed to.
+fn is_let_out_for_good(coat: Coat, seam: Seam, cm: Cm) -> Bool { coat.foldable(seam) < cm }
+
+fn move_seam(edit coat: Coat, seam: Seam, cm: Int) -> Text {
+  coat.alter(seam, cm)
+  "The {seam.measure} of c{coat.id} is now {coat.size.at(seam)} cm, with {coat.folded(seam)} cm folded in."
+}
+
+fn turn(edit coat: Coat, part: Part, today: Date) -> Text {
+  coat.turn(part, today)
+  "You turn the {part.title} of c{coat.id}, and it's {coat.panel(part).wear()}% worn."
+}
+
+fn patch(edit state: State, player: Surname, edit coat: Coat, part: Part, id: ClothId) -> Text {
+  scrap = rags.take_from_bag(edit state, player, id)
+  new_ids = (state.new_cloth_id(), state.new_cloth_id())
+  offcuts = coat.patch(part, scrap, new_ids, state.today)
+  sewn = coat.panel(part).patches.last() else panic("it was just sewn on")
+  "You patch the {part.title} of c{coat.id} with s{sewn.id}, in {sewn.fabric}."
+    + rags.stow_all(edit state, player, offcuts)
+}
+
+fn replace_panel(
+  edit state: State,
+  player: Surname,
+  edit coat: Coat,
+  part: Part,
+  id: ClothId,
+) -> Text {
+  scrap = rags.take_from_bag(edit state, player, id)
+  unpicked = coat.replace_panel(part, scrap, state.today)
+  swaps.drop_offers_of(edit state, coat.id, "has had a panel replaced")
+  "You sew in s{id} as the {part.title} of c{coat.id}."
+    + rags.stow_all(edit state, player, unpicked)
+}
+
+// Says how a coat now sits on its wearer, who takes it off if it has become far too small.
+fn try_on(state: State, player: Surname, edit coat: Coat) -> Text {
+  child = state.household(player).children.first_where(child => coat.is_on(child.id)) else return ""
+  if not measures.can_get_into(coat.size, child.size) {
+    coat.take_off()
+    return " {child.title()} can't get into c{coat.id} any more."
+  }
+
+  " On {child.title()}: {views.how_it_sits(coat, child)}."
+}
+
+// ## Cutting up, sewing a new coat and stitching
 
 pub fn cut_up(edit state: State, player: Surname, id: CoatId) -> Text {
   claim if succeeds { conduct.keeps_stories(old state, state) }
@@ -104,7 +136,7 @@ pub fn cut_up(edit state: State, player: Surname, id: CoatId) -> Text {
     if coat.holds(piece) { conduct.is_loose(piece, state) }
   }
 
-  "You cut up {views.coat_title(coat)}.{stowed} {spend_evenings(edit state, player, 1)}"
+  "You cut up {views.coat_title(coat)}.{stowed} {spend_evenings(edit state, player, :cut_up)}"
 }
 
 pub fn sew_coat(edit state: State, player: Surname, name: Str, ids: [ClothId; 4]) -> Text {
@@ -144,7 +176,7 @@ pub fn sew_coat(edit state: State, player: Surname, name: Str, ids: [ClothId; 4]
   prove conduct.child_named(old state, player, name) == child
   prove conduct.sews_a_coat(old state, state, player, name, ids)
   prove conduct.only_gains_a_coat(old state, state, player)
-  "You sew {title} for {child.title()}.{stowed} {spend_evenings(edit state, player, 4)}"
+  "You sew {title} for {child.title()}.{stowed} {spend_evenings(edit state, player, :sew_coat)}"
 }
 
 fn take_four(edit state: State, player: Surname, ids: [ClothId; 4]) -> [Cloth; 4] {
@@ -211,31 +243,32 @@ pub fn stitch(
   state.scraps.insert(first, Scrap { place: :bag(player), cloth: whole })
   state.scraps.insert(second, Scrap { place: :stitched_into(first), cloth: used_up })
   stowed = rags.stow_all(edit state, player, offcuts)
-  "{done}{stowed} {spend_evenings(edit state, player, 1)}"
+  "{done}{stowed} {spend_evenings(edit state, player, :stitch)}"
 }
 
-fn alter(edit coat: Coat, seam: Seam, cm: Int) -> Text {
-  coat.alter(seam, cm)
-  "The {seam.measure} of c{coat.id} is now {coat.size.at(seam)} cm, with {coat.folded(seam)} cm folded in."
-}
+// ## Evenings
 
-// Says how a coat now sits on its wearer, who takes it off if it has become far too small.
-fn try_on(state: State, player: Surname, edit coat: Coat) -> Text {
-  child = state.household(player).children.first_where(child => coat.is_on(child.id)) else return ""
-  if not measures.can_get_into(coat.size, child.size) {
-    coat.take_off()
-    return " {child.title()} can't get into c{coat.id} any more."
+type Work = rework(Job) | cut_up | sew_coat | stitch
+
+// `help` tells the player these too.
+fn Work.evenings(self) -> Size {
+  match self {
+    :rework(:let_out(_, _) | :take_in(_, _) | :turn(_) | :patch(_, _)) | :cut_up | :stitch => 1
+    :rework(:replace(_, _)) => 2
+    :sew_coat => 4
   }
-
-  " On {child.title()}: {views.how_it_sits(coat, child)}."
 }
 
 // Returns a sentence about how many are left.
-fn spend_evenings(edit state: State, player: Surname, count: Size) -> Text {
-  claim if (old state).households.row(player) is some(was) and was.evenings >= count { succeeds }
+fn spend_evenings(edit state: State, player: Surname, work: Work) -> Text {
+  claim if (old state).households.row(player) is some(was) and was.evenings >= work.evenings() {
+    succeeds
+  }
+
   claim state.households.has_same_origin(old state.households)
     and conduct.edits_own_household(old state, state, player)
 
+  count = work.evenings()
   var home = state.household(player)
   if count > home.evenings { fail Refusal.out_of_evenings(count, home.evenings) }
   home.evenings -= count
