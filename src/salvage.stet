@@ -7,8 +7,8 @@ import ./measures { Measures }
 import ./names { ClothId, CoatId, Part, Surname }
 import ./rags
 import ./state { State }
-import ./swaps
 import ./tailoring
+import ./wardrobe
 
 // `scraps` are in the order of Part, and `wear` is their total.
 pub data Choice { wear: Int, scraps: [ClothId; 4] }
@@ -18,8 +18,7 @@ pub data SewingPlan { cut_up: CoatId?, choice: Choice }
 // Evenings aren't counted, since the next season brings more.
 pub fn plan(state: State, player: Surname, child: Measures) -> SewingPlan? {
   var bag = state.scraps.all_with_key(it => it.bag, player).values().map(scrap => scrap.cloth)
-  own_coats = state.coats_of(player)
-  if own_coats.size < swaps.max_coats and best_four(bag, child) is some(choice) {
+  if wardrobe.has_free_peg(state, player) and best_four(bag, child) is some(choice) {
     return SewingPlan { cut_up: none, choice }
   }
 
@@ -27,7 +26,7 @@ pub fn plan(state: State, player: Surname, child: Measures) -> SewingPlan? {
   family = state.household(player).children
   held = bag.size
   var options = List<(CoatId, Choice)>()
-  for coat in own_coats {
+  for coat in state.coats_of(player) {
     if not can_be_spared(coat, family) { continue }
     for piece in coat.cut_up(state.today).flat_map(part => part) {
       if rags.place_for(piece, player, bag.size) is :bag(_) { bag.push(piece) }

@@ -2,6 +2,7 @@
 import random { Rng }
 import ./calendar { Date, Season }
 import ./children { Child }
+import ./cloth
 import ./coats { Coat }
 import ./conduct
 import ./heirlooms
@@ -12,7 +13,7 @@ import ./news
 import ./state { Household, State }
 import ./swaps
 import ./views
-import ./cloth
+import ./wardrobe
 
 // How hard each season is on a coat, where 2 is ordinary.
 table harshness(season: Season) -> Int {
@@ -179,12 +180,7 @@ fn see_off_the_grown(edit state: State, name: Surname, edit home: Household, edi
   claim conduct.ends_offers_at_holes(old state, state)
 
   for child in home.children.filter(child => child.age == children.grown_up) {
-    if state.coat_on(child) is some(worn) {
-      var coat = worn
-      coat.take_off()
-      state.put_coat(coat)
-    }
-
+    if state.coat_on(child) is some(coat) { wardrobe.take_off(edit state, coat) }
     cousin = households.new_cousin(edit state, home.children, children.youngest, edit rng)
     home.children.retain(other => other.id != child.id)
     home.children.push(cousin)

@@ -5,8 +5,8 @@ import ./names { capitalized, CoatId, OfferId, Surname }
 import ./news
 import ./refusal { Refusal }
 import ./state { Kept, Offer, State }
+import ./wardrobe
 
-pub const max_coats = 12        // in one household
 pub const max_open_offers = 10  // from one household
 
 pub type Proposal = give(CoatId, to: Surname) | ask(CoatId) | swap(mine: CoatId, theirs: CoatId)
@@ -86,7 +86,7 @@ pub fn accept(edit state: State, player: Surname, id: OfferId) -> Text {
   }
 
   for name in [offer.from, offer.to] {
-    if state.coats.count_by(it => it.owner, name) > max_coats { fail Refusal.no_free_peg(name) }
+    if wardrobe.has_too_many_coats(state, name) { fail Refusal.no_free_peg(name) }
   }
 
   prove conduct.only_adds_offer_news(old state, state)

@@ -1,4 +1,4 @@
-// Who wears which coat.
+// A household's coats: how many it has pegs for, and who wears which.
 import ./children { Child }
 import ./coats { Coat }
 import ./conduct
@@ -6,8 +6,25 @@ import ./measures
 import ./names { CoatId, Surname }
 import ./refusal { Refusal }
 import ./state { Kept, State }
-import ./swaps
 import ./views
+
+// ## Pegs
+
+// Every coat takes one, even while it's being worn.
+const pegs_per_household = 12
+
+fn free_pegs(state: State, name: Surname) -> Int {
+  pegs_per_household - state.coats.count_by(it => it.owner, name)
+}
+
+// Ask this before adding one coat.
+pub fn has_free_peg(state: State, name: Surname) -> Bool { free_pegs(state, name) > 0 }
+
+// Ask this once all of an offer's coats have moved. A swap needs no free peg, since the coat that
+// leaves makes room for the one that comes.
+pub fn has_too_many_coats(state: State, name: Surname) -> Bool { free_pegs(state, name) < 0 }
+
+// ## Wearing
 
 // A coat needn't fit to be worn, since a poor one is better than none.
 pub fn dress(edit state: State, player: Surname, name: Str, id: CoatId) -> Text {
@@ -19,7 +36,7 @@ pub fn dress(edit state: State, player: Surname, name: Str, id: CoatId) -> Text 
   var coat = state.own_coat(player, id)
   if not measures.can_get_into(coat.size, child.size) { fail Refusal.far_too_small(child.name) }
 
-  if state.coat_on(child) is some(previous) { take_off(edit state, player, previous.id) }
+  _ = hang_up_coat_of(edit state, player, child)
   displaced = match coat.wearer {
     some(wearer) if wearer.child != child.id => " {wearer.name} has no coat now."
     else => ""
@@ -38,9 +55,8 @@ pub fn undress(edit state: State, player: Surname, name: Str) -> Text {
   claim if succeeds { conduct.minds_own_business(old state, state, player) }
 
   child = state.child(player, name)
-  coat = state.coat_on(child) else fail Refusal.has_no_coat(child.name)
-  take_off(edit state, player, coat.id)
-  "{child.title()} hangs up c{coat.id}."
+  id = hang_up_coat_of(edit state, player, child) else fail Refusal.has_no_coat(child.name)
+  "{child.title()} hangs up c{id}."
 }
 
 // The coat has just been sewn and is on the child, who hangs up any other.
@@ -62,16 +78,19 @@ pub fn add_new_coat(edit state: State, player: Surname, child: Child, take coat:
       and identical(kept.coat, old coat)
   }
 
-  if state.coats.count_by(it => it.owner, player) >= swaps.max_coats {
-    fail Refusal.no_free_peg(player)
-  }
-
-  if state.coat_on(child) is some(previous) { take_off(edit state, player, previous.id) }
+  if not has_free_peg(state, player) { fail Refusal.no_free_peg(player) }
+  _ = hang_up_coat_of(edit state, player, child)
   state.coats.insert(coat.id, Kept { owner: player, coat })
 }
 
-fn take_off(edit state: State, player: Surname, id: CoatId) {
-  var coat = state.own_coat(player, id)
+// Returns the coat that the child was in, which a command may touch only if it's the player's.
+fn hang_up_coat_of(edit state: State, player: Surname, child: Child) -> CoatId? {
+  worn = try state.coat_on(child)
+  take_off(edit state, state.own_coat(player, worn.id))
+  worn.id
+}
+
+pub fn take_off(edit state: State, take coat: Coat) {
   coat.take_off()
   state.put_coat(coat)
 }
