@@ -3,39 +3,26 @@ import fake_net
 import net
 import random { Rng }
 import tasks
-import server/rules
 import server/scenarios { close, kill, power_loss, start, wait, write_bytes }
 import ./ash
 import ./calendar { Season }
 import ./fitting
 import ./households
 import ./names { capitalized, CoatId, Surname }
-import ./refusal { Refusal }
+import ./scenes/stage {
+  all_say_ready, first_in_bag, join, receive, return_after, send, send_through_faults, with_options,
+  with_scraps_to_sew, with_server, with_village,
+}
 import ./state { Kept, State }
 import ./wardrobe
 import ./cloth
 
 with scenarios
 
-fn with_options(options: Str, scenario: fn()) {
+// It's here because no other module can name `main`.
+pub fn run_main(options: Str, autostart: Bool, scenario: fn()) {
   arguments = "--listen 127.0.0.1:8090 {options}"
-  scenarios.run(main, settings: arguments.words().list(), scenario)
-}
-
-fn with_server(scenario: fn()) { with_options("--shortest 0s", scenario) }
-
-// Sends a line on the named connection, which stays open, and returns what arrives.
-fn send(connection: Str, line: Str) -> Text {
-  write_bytes(connection, "{line}\n", 2s).bytes().utf8_lossy().trim_end()
-}
-
-fn receive(connection: Str) -> Text { write_bytes(connection, "", 2s).bytes().utf8_lossy() }
-
-// Founds a household on a connection of the same name, and returns the line that re-enters it.
-fn join(name: Str) -> Text {
-  welcome = send(name, "join {name}")
-  line = welcome.cut_text("to come back: ").1 else panic("not welcomed: {welcome}")
-  line.cut('\n').0
+  scenarios.run(main, autostart: autostart, settings: arguments.words().list(), scenario)
 }
 
 test "a household opens only to its own key, even after a power failure" {
@@ -343,13 +330,6 @@ test "no season ends before its shortest time, whatever players do" {
   })
 }
 
-fn all_say_ready(seasons: Int) {
-  for _ in 0..seasons {
-    for name in ["ash", "birch"] { _ = send(name, "ready") }
-    _ = receive("ash")
-  }
-}
-
 // Such as "0 of 3".
 fn snug_winters(connection: Str, name: Str) -> Text {
   listing = send(connection, "village")
@@ -365,13 +345,7 @@ test "a household that says `ready` and leaves has its winter, and one that only
     way_back = join("birch")
     all_say_ready(1)
     for last in [line, "quit"] { _ = send("ash", last) }
-    if is_killed {
-      kill()
-      close("birch")
-      start([])
-      _ = send("birch", way_back)
-    }
-
+    if is_killed { return_after(kill, "birch", way_back) }
     _ = send("birch", "ready")
     expect snug_winters("birch", "Ash") == winters
     expect snug_winters("birch", "Birch") == "0 of 3"
@@ -578,16 +552,6 @@ test "however many offers lapse at once, a connected player hears all of the oth
   })
 }
 
-// A test that calls this runs many times, each with a different crash, power loss or disk fault.
-fn send_through_faults(connection: Str, line: Str) -> Text {
-  reply = simulate(() => send(connection, line))
-
-  // An unconfirmed change may still be on its way to a slow disk, and mustn't land between two
-  // looks.
-  wait(5s)
-  reply
-}
-
 test "whatever fails, a swap happens whole or not at all, and a confirmed one is kept" {
   with_server(() => {
     way_back = join("bramble")
@@ -609,13 +573,6 @@ fn everything_seen(connection: Str) -> List<Text> {
   (queries + List.filled_by(26, i => "history s{i + 1}")).map(line => send(connection, line))
 }
 
-// Returns the first word of the first row whose first word begins this way.
-fn first_listed(reply: Str, initial: Str) -> Text {
-  (reply.lines().first_where(row => row.starts_with(initial)) else panic("no row in: {reply}")).cut(
-    ' '
-  ).0
-}
-
 test "every kind of confirmed change is still there after a power failure" {
   with_server(() => {
     way_back = join("bramble")
@@ -624,7 +581,7 @@ test "every kind of confirmed change is still there after a power failure" {
     [eldest, middle] =
       send("bramble", "look").lines()[2..4].map(row => copy row.cut(' ').0) else panic("two rows")
     _ = send("bramble", "cutup c3")
-    scrap = first_listed(send("bramble", "bag"), "s")
+    scrap = first_in_bag("bramble")
     holed = send("bramble", "look").cut_text(" holed").0.cut_last(' ').1.map(part => copy part)
       else panic("c2 has a hole")
 
@@ -642,10 +599,7 @@ test "every kind of confirmed change is still there after a power failure" {
     ] {
       expect not send("bramble", line).starts_with("No:")
       seen = everything_seen("bramble")
-      power_loss()
-      close("bramble")
-      start([])
-      _ = send("bramble", way_back)
+      return_after(power_loss, "bramble", way_back)
       expect everything_seen("bramble") == seen
     }
 
@@ -688,7 +642,7 @@ test "a scrap in the basket goes to just one of the households that pick it at o
     names = ["bramble", "thistle", "nettle"]
     for name in names { _ = join(name) }
     _ = send("bramble", "cutup c3")
-    scrap = first_listed(send("bramble", "bag"), "s")
+    scrap = first_in_bag("bramble")
     _ = send("bramble", "donate {scrap}")
 
     replies = simulate(only: [], () => tasks.map(names, name => send(name, "pick {scrap}")))
@@ -730,59 +684,31 @@ test "whatever fails, a season ends for a household once or not at all" {
   })
 }
 
-fn save_village(settle: fn(edit State, edit Rng) fails Refusal) {
-  with saved_state.Store = database.open_in("data") {
-    database.change(rules.no_caller(), (state, _) => {
-      var rng = random.new(1)
-      settle(edit state, edit rng)
-    })
-  }
-}
-
-// Saves a village before the server starts.
-fn with_village(settle: fn(edit State, edit Rng) fails Refusal, scenario: fn()) {
-  scenarios.run(main, autostart: false, settings: ["--listen", "127.0.0.1:8090"], () => {
-    scenarios.main_host().run_function(() => save_village(settle) catch _ { panic("not saved") })
-    start([])
-    scenario()
-  })
-}
-
-// Ash has cut up c1.
-fn with_scraps_to_sew(scenario: fn()) {
-  with_village(ash.settle, () => {
-    for line in ["enter ash key", "undress flo", "cutup c1"] { _ = send("ash", line) }
-    scenario()
-  })
-}
-
 test "a new coat's panels and offcuts keep their stories and folds when the server is killed" {
   with_scraps_to_sew(() => {
     _ = send("ash", "sew una s1 s2 s3 s4")
-    kill()
-    start([])
-    _ = send("again", "enter ash key")
+    return_after(kill, "ash", "enter ash key")
 
     past = """
       Long ago          Woven, and made into the front of c1.
         Autumn of year 1  Worn by Flo Ash.
         Autumn of year 1  Unpicked from c1.
       """
-    expect send("again", "history s1") == """
+    expect send("ash", "history s1") == """
       s1 is 55 x 37 cm of worn russet twill, now the front of the Ash coat c7.
         {past}
         Autumn of year 1  Sewn in as the front of c7.
         Autumn of year 1  Worn by Una Ash.
       It remembers Flo Ash, Una Ash.
       """
-    expect send("again", "history s26") == """
+    expect send("ash", "history s26") == """
       s26 is 55 x 10 cm of worn russet twill, in the Ash rag bag.
         {past}
         Autumn of year 1  Cut from s1.
       It remembers Flo Ash.
       """
-    expect send("again", "letout c7 hem 9") == "No: there's only 8 cm folded into the hem."
-    expect send("again", "letout c7 hem 8").starts_with("The length of c7 is now 55 cm")
+    expect send("ash", "letout c7 hem 9") == "No: there's only 8 cm folded into the hem."
+    expect send("ash", "letout c7 hem 8").starts_with("The length of c7 is now 55 cm")
   })
 }
 
@@ -816,15 +742,13 @@ test "when two connections sew the same scraps at once, only one coat is made" {
 test "a stitched scrap is kept when the server is killed, and its second number stays used up" {
   with_scraps_to_sew(() => {
     _ = send("ash", "stitch s3 s4 side")
-    kill()
-    start([])
-    _ = send("again", "enter ash key")
+    return_after(kill, "ash", "enter ash key")
 
-    told = send("again", "history s3")
+    told = send("ash", "history s3")
     expect told.starts_with("s3 is 54 x 48 cm")
     expect told.ends_with("  Stitched to s4.\nIt remembers Flo Ash.")
-    expect send("again", "history s4").contains("until it became part of s3.")
-    expect send("again", "pick s4") == "No: s4 isn't in the village basket."
+    expect send("ash", "history s4").contains("until it became part of s3.")
+    expect send("ash", "pick s4") == "No: s4 isn't in the village basket."
     for line in [
       "donate s4",
       "stitch s1 s4 end",
@@ -833,7 +757,7 @@ test "a stitched scrap is kept when the server is killed, and its second number 
       "replace c2 left s4",
       "sew una s1 s2 s3 s4",
     ] {
-      expect send("again", line) == "No: s4 isn't in your bag."
+      expect send("ash", line) == "No: s4 isn't in your bag."
     }
   })
 }
@@ -842,11 +766,9 @@ test "a stitched scrap is kept when the server is killed, and its second number 
 test "a scrap that stitching has frayed is still too worn for more when the server is killed" {
   with_scraps_to_sew(() => {
     _ = send("ash", "stitch s1 s3 side")
-    kill()
-    start([])
-    _ = send("again", "enter ash key")
+    return_after(kill, "ash", "enter ash key")
     for line in ["stitch s1 s25 end", "stitch s25 s1 end"] {
-      expect send("again", line) == "No: s1 is too worn to stitch."
+      expect send("ash", line) == "No: s1 is too worn to stitch."
     }
   })
 }
@@ -892,10 +814,8 @@ fn settle_with_fold(edit state: State, folded: cloth.Cm) {
 fn with_folded_hem(folded: cloth.Cm, scenario: fn()) {
   with_village(
     (state, _) => settle_with_fold(edit state, folded),
-    () => {
-      for name in ["ash", "birch", "cedar"] { _ = send(name, "enter {name} key") }
-      scenario()
-    },
+    ["ash", "birch", "cedar"],
+    scenario,
   )
 }
 
@@ -913,10 +833,8 @@ test "every offer of a coat lapses when it's let out for good" {
 
     taker = if maker == "ash" { "birch" } else { "ash" }
     expect send(taker, "accept 1") == "No: offer 1 isn't open."
-    kill()
-    start([])
-    _ = send("again", "enter {taker} key")
-    expect send("again", "accept 1") == "No: offer 1 isn't open."
+    return_after(kill, taker, "enter {taker} key")
+    expect send(taker, "accept 1") == "No: offer 1 isn't open."
   })
 }
 
@@ -981,8 +899,7 @@ fn settle_neighbours(edit state: State, edit _rng: Rng) {
 }
 
 test "`suggest` lists a household's coats last once it has quit, until it's back" {
-  with_village(settle_neighbours, () => {
-    for name in ["ash", "birch", "cedar"] { _ = send(name, "enter {name} key") }
+  with_village(settle_neighbours, ["ash", "birch", "cedar"], () => {
     _ = send("birch", "quit")
     best = """
       Flo could wear:
@@ -1014,8 +931,7 @@ test "`suggest` lists a household's coats last once it has quit, until it's back
 }
 
 test "`suggest` lists a household's children last once it's cut off, and it still gets offers" {
-  with_village(settle_neighbours, () => {
-    for name in ["ash", "birch", "cedar"] { _ = send(name, "enter {name} key") }
+  with_village(settle_neighbours, ["ash", "birch", "cedar"], () => {
     close("birch")
     takers = """
       c3 (russet twill) could fit:
@@ -1026,10 +942,8 @@ test "`suggest` lists a household's children last once it's cut off, and it stil
     expect send("ash", "suggest").ends_with(takers)
     expect send("ash", "give c3 birch") == "Offer 1: Ash would give c3 to Birch."
 
-    kill()
-    start([])
-    _ = send("again", "enter ash key")
-    expect send("again", each("suggest c3", "suggest")).ends_with("""
+    return_after(kill, "ash", "enter ash key")
+    expect send("ash", each("suggest c3", "suggest")).ends_with("""
       c3 (russet twill) could fit:
         Wren Birch (away)  not snug  fits as it is
         Kit Cedar (away)   not snug  after: letout c3 hem 4
@@ -1101,9 +1015,8 @@ test "however households come and go, every list in `suggest` has all who are he
     + state.household("newa").children.map(child => "suggest {child.name}")
     + List.filled_by(6, i => "suggest c{i + 1}")
 
-  with_village(settle_crowd, () => {
+  with_village(settle_crowd, ["newa"], () => {
     var open = Set<(Text, Int)>(), contested = 0
-    _ = send("newa", "enter newa key")
     for _ in 0..40 {
       name: Text = rng.choice(neighbours) else panic("there are 22")
       seat = rng.below(2)
