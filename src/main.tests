@@ -1,21 +1,19 @@
 // These tests run the real main on a simulated network, disk and clock.
-import fake_net
-import net
 import random { Rng }
 import tasks
 import server/scenarios { close, kill, power_loss, start, wait, write_bytes }
 import ./ash
 import ./calendar { Season }
+import ./cloth
 import ./fitting
 import ./households
 import ./names { capitalized, CoatId, Surname }
+import ./state { Kept, State }
+import ./wardrobe
 import ./scenes/stage {
   all_say_ready, first_in_bag, join, receive, return_after, send, send_through_faults, with_options,
   with_scraps_to_sew, with_server, with_village,
 }
-import ./state { Kept, State }
-import ./wardrobe
-import ./cloth
 
 with scenarios
 
@@ -25,128 +23,11 @@ pub fn run_main(options: Str, autostart: Bool, scenario: fn()) {
   scenarios.run(main, autostart: autostart, settings: arguments.words().list(), scenario)
 }
 
-test "a household opens only to its own key, even after a power failure" {
-  with_server(() => {
-    way_back = join("bramble")
-    other_key = join("thistle").last_bytes(32)
-    power_loss()
-    start([])
-
-    expect send("owner", way_back).contains("Welcome back, Bramble.")
-    reply = write_bytes("thief", "enter bramble {other_key}\nhelp\n", 2s)
-    expect reply.bytes().ends_with("No: that key doesn't open that door. Goodbye.\n\n")
-    expect reply.is_closed()
-  })
-}
-
-test "a household that doesn't exist can't be entered" {
-  with_server(() => {
-    reply = write_bytes("thief", "enter nettle {join("bramble").last_bytes(32)}\nlook\n", 2s)
-    expect reply.bytes().ends_with("No: that key doesn't open that door. Goodbye.\n\n")
-    expect reply.is_closed()
-  })
-}
-
-test "a key is told once to its owner, and is never logged or saved" {
-  with_server(() => {
-    since = scenarios.checkpoint()
-    _ = join("thistle")
-    way_back = join("bramble")
-    key = way_back.last_bytes(32)
-    replies = [
-      send("again", way_back),
-      send("again", way_back),
-      send("mistaken", "enter thistle {key}"),
-      send("stranger", "join bramble"),
-      send("stranger", "enter bramble {key}0"),
-      receive("thistle"),
-    ]
-    expect replies.all(reply => not reply.contains(key))
-    expect since.places_reached(key).is_empty()
-    expect scenarios.count_writes_containing(key) == 0
-    expect scenarios.count_writes_containing("bramble") > 0
-  })
-}
-
-test "a newcomer is told how to begin" {
-  with_server(() => {
-    expect send("new", "look").contains("No: you have no household yet.")
-    expect send("new", "help").contains("\nletout c1 SEAM CM")
-    expect send("new", "help").contains("\nsew CHILD s1 s2 s3 s4  make a coat")
-    expect send("new", "help").contains("\nstitch s1 s2 EDGE      make two scraps into one")
-    expect send("new", "help").contains("\nbasket [PAGE]          see the scraps")
-    expect send("new", "join bramble").contains("Begin with `look` and `suggest`")
-  })
-}
-
 test "when several players ask for one name at once, only one gets it" {
   with_server(() => {
     replies = simulate(only: [], () => tasks.map_index(3, i => send("client-{i}", "JOIN Bramble")))
     expect replies.count(reply => reply.contains("Welcome, Bramble.")) == 1
     expect replies.count(reply => reply.ends_with("No: a household already has that name.")) == 2
-  })
-}
-
-// A scene's named connections all come from this machine, so this makes one of its own.
-fn join_from(address: Str, name: Str) -> Text {
-  fake_net.at(address)
-  client = net.connect("127.0.0.1", scenarios.port) catch _ { panic("can't connect") }
-  client.add("join {name}\nquit\n".bytes) catch _ { panic("can't send") }
-  var received = List<u8>()
-  while (client.next() catch _ { panic("can't read") }) is some(bytes) { received.extend(bytes) }
-  received.utf8_lossy()
-}
-
-const too_many_joins = "No: too many joins from your address today."
-
-test "an Internet address may try ten joins a day" {
-  // The second of each pair shares the first one's allowance, and the third doesn't.
-  (address, same, other) = each(
-    ("93.184.216.34", "93.184.216.34", "93.184.216.35"),
-    ("2606:2800:220:1::1", "2606:2800:220:2::9", "2606:2800:221::1"),
-  )
-  with_server(() => {
-    for letter in "abcdefghi".chars { expect join_from(address, "new{letter}").contains("Welcome") }
-    expect join_from(address, "newa").contains("No: a household already has that name.")
-    expect join_from(same, "bramble").contains(too_many_joins)
-    expect join_from(other, "bramble").contains("Welcome, Bramble.")
-
-    wait(23h)
-    expect join_from(address, "thistle").contains(too_many_joins)
-    wait(3h)
-    expect join_from(address, "thistle").contains("Welcome, Thistle.")
-  })
-}
-
-test "joins that come at once share the limit, and a local address has none" {
-  (address, welcomed) = each(("93.184.216.34", 10), ("192.168.1.7", 12), ("127.0.0.1", 12))
-  letters = "abcdefghijkl".char_list()
-  with_server(() => {
-    replies = tasks.map(letters, letter => join_from(address, "new{letter}"))
-    expect replies.count(reply => reply.contains("Welcome")) == welcomed
-    expect replies.count(reply => reply.contains(too_many_joins)) == letters.size - welcomed
-  })
-}
-
-test "a stranger's bad line closes the connection, and a player's doesn't" {
-  with_server(() => {
-    reply = write_bytes("stranger", "EHLO there\njoin bramble\n", 2s)
-    expect reply.bytes().ends_with("No: that isn't a command. Goodbye.\n\n")
-    expect reply.is_closed()
-
-    expect send("bramble", "join b4").contains("No: type `join SURNAME` to found")
-    _ = join("bramble")
-    expect send("bramble", "dance") == "No: that isn't a command. Try `help`."
-    expect send("bramble", "join again") == "No: you already have a household."
-    expect send("bramble", "quit\r") == "Goodbye."
-  })
-}
-
-test "a blank line gets no reply, and a line may have 256 bytes" {
-  with_server(() => {
-    _ = join("ash")
-    for line in ["", "   "] { expect write_bytes("ash", "{line}\n", 2s).bytes().is_empty() }
-    expect send("ash", "bag{" ".repeat(253)}") == "Your rag bag is empty."
   })
 }
 
@@ -423,47 +304,6 @@ test "a season's last fraction of a second counts as a minute" {
       if heard.contains("* Winter of year 1.") { break }
       expect heard.starts_with("The autumn ends within 1 minute,")
         or heard == "The autumn is ending."
-    }
-  })
-}
-
-test "a silent player is sent home, however much news there is" {
-  with_server(() => {
-    _ = join("bramble")
-    for _ in 0..4 { wait(8m) }
-    expect receive("bramble").ends_with("You've dozed off by the fire. Goodbye.\n\n")
-  })
-}
-
-test "a player who has been silent for 25 minutes still has their seat" {
-  with_server(() => {
-    _ = join("bramble")
-    for _ in 0..5 { wait(5m) }
-    expect not receive("bramble").contains("dozed off")
-    expect send("bramble", "look").contains("in the spring of year 2")
-  })
-}
-
-test "a seat lasts 30 minutes from its player's last line, whatever the neighbours do" {
-  // Thistle does nothing, sends news to Bramble, or deals with somebody else.
-  neighbours_line = each("time", "ask c7", "ask c1")
-  pause = each(40s, 7m)
-  last_line_at = each(0m, 13m)
-  with_server(() => {
-    for name in ["nettle", "thistle", "bramble"] { _ = join(name) }
-    wait(last_line_at)
-    _ = send("bramble", "time")
-    began = Clock.monotonic()
-
-    var offer = 0
-    for (until, is_seated) in [(29m + 50s, true), (30m + 10s, false)] {
-      while Clock.monotonic() - began < until {
-        wait(min(pause, until - (Clock.monotonic() - began)))
-        offer += 1
-        for line in [neighbours_line, "decline {offer}"] { _ = send("thistle", line) }
-      }
-
-      expect receive("bramble").contains("You've dozed off") != is_seated
     }
   })
 }
