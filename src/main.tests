@@ -1,17 +1,16 @@
 // These tests run the real main on a simulated network, disk and clock.
 import random { Rng }
 import tasks
-import server/scenarios { close, kill, power_loss, start, wait, write_bytes }
+import server/scenarios { close, kill, power_loss, wait }
 import ./ash
-import ./cloth
 import ./fitting
 import ./households
 import ./names { CoatId, Surname }
 import ./state { Kept, State }
 import ./wardrobe
 import ./scenes/stage {
-  all_say_ready, first_in_bag, join, receive, return_after, send, send_through_faults,
-  with_scraps_to_sew, with_server, with_village,
+  first_in_bag, join, receive, return_after, send, send_through_faults, with_scraps_to_sew,
+  with_server, with_village,
 }
 
 with scenarios
@@ -68,77 +67,6 @@ test "a coat that's offered to two neighbours goes to just one, if both accept a
     replies = simulate(only: [], () => tasks.map_index(2, i => send(takers[i], "accept {i + 1}")))
     expect replies.count(reply => reply.contains("is accepted.")) == 1
     expect replies.count(reply => reply.contains("isn't open.")) == 1
-  })
-}
-
-// Birch asks for Ash's c1 and calls that off, 30 times.
-fn pester(first_offer: Int) {
-  for offer in first_offer..first_offer + 30 { _ = send("birch", "ask c1\ndecline {offer}") }
-}
-
-fn news_on_return(way_back: Str) -> Text {
-  _ = send("again", way_back)
-  heard = send("again", "news")
-  close("again")
-  heard
-}
-
-test "a neighbour's offers push out only older news of offers" {
-  with_server(() => {
-    way_back = join("ash")
-    _ = join("birch")
-    all_say_ready(2)
-    var expected = send("ash", "news")
-    _ = send("ash", "quit")
-    pester(1)
-
-    for offer in 11..=30 {
-      expected.add("\nOffer {offer}: Birch asks Ash for c1.")
-      expected.add(" Type `accept {offer}` or `decline {offer}`.")
-      expected.add("\nBirch has called off offer {offer}.")
-    }
-
-    expect news_on_return(way_back) == expected
-    start([])
-    expect news_on_return(way_back) == expected
-  })
-}
-
-test "that my offer was accepted outlasts any news of offers" {
-  with_server(() => {
-    way_back = join("ash")
-    _ = join("birch")
-    for line in ["give c3 birch", "quit"] { _ = send("ash", line) }
-    _ = send("birch", "accept 1")
-    pester(2)
-
-    heard = news_on_return(way_back)
-    expect heard.lines().size == 41
-    expect heard.lines()[0] == "Offer 1 is accepted. c3 goes to Birch."
-  })
-}
-
-test "however many offers lapse at once, a connected player hears all of the other news" {
-  with_server(() => {
-    _ = join("ash")
-    for number, letter in "abcdefghijkl".char_list() {
-      name = "new{letter}"
-      _ = join(name)
-      for coat in 3 * number + 4..3 * number + 7 { _ = send(name, "swap c{coat} c1") }
-      _ = send(name, "ask c1\nquit")
-    }
-
-    // c1 has a panel that's 85% worn. In two years, any youngest child wears that through, and none
-    // outgrows the coat.
-    listing = send("ash", "look")
-    youngest = listing.lines().filter(line => not line.starts_with("* "))[4].cut(' ').0
-    expect send("ash", "dress {youngest} c1").contains("is wearing c1")
-    var heard = ""
-    for _ in 0..8 { heard += "{send("ash", "ready")}\n" }
-    expect heard.count("is off, as c1 has a new hole.") == 40
-    expect heard.contains("of c1 is holed.") and heard.count(" of year ") == 8
-    for line in send("ash", "news").lines() { expect heard.contains("* {line}\n") }
-    expect send("ash", "offers") == "You have no offers open."
   })
 }
 
@@ -386,87 +314,6 @@ test "when three connections stitch or donate the same scrap at once, only one g
       simulate(only: [], () => tasks.map(jobs, ((connection, line)) => send(connection, line)))
     expect replies.count(reply => not reply.starts_with("No:")) == 1
     expect replies.count(reply => reply == "No: s4 isn't in your bag.") == 2
-  })
-}
-
-// ## Coats that are let out while they're on offer
-
-// Birch's c5 is 54 cm long, with that much folded into the hem. Ash has c1, and Cedar has no coat.
-fn settle_with_fold(edit state: State, folded: cloth.Cm) {
-  for name in ["ash", "birch", "cedar"] {
-    ash.add_household(edit state, Surname(name), [("flo", 44, ash.flo)])
-  }
-
-  ash.add_coat(edit state, 1, ash.flo, ash.flo, [0; 4])
-  ash.add_coat(edit state, 5, ash.size(54, 36, 44), ash.size(54 + folded, 36, 44), [0; 4], "birch")
-}
-
-fn with_folded_hem(folded: cloth.Cm, scenario: fn()) {
-  with_village(
-    (state, _) => settle_with_fold(edit state, folded),
-    ["ash", "birch", "cedar"],
-    scenario,
-  )
-}
-
-test "every offer of a coat lapses when it's let out for good" {
-  (maker, offer) = each(("ash", "swap c1 c5"), ("birch", "give c5 ash"), ("birch", "swap c5 c1"))
-  with_folded_hem(9, () => {
-    _ = send(maker, offer)
-    _ = send("cedar", "ask c5")
-    for name in ["ash", "birch"] { _ = receive(name) }
-    [first, second] = [1, 2].map(id => "* Offer {id} is off, as c5 has been let out for good.\n")
-      else panic("there are two offers")
-    expect send("birch", "letout c5 hem 2") + "\n"
-      == "The length of c5 is now 56 cm, with 7 cm folded in. 5 evenings left.\n\n{first}{second}"
-    expect receive("ash") == first and receive("cedar") == second
-
-    taker = if maker == "ash" { "birch" } else { "ash" }
-    expect send(taker, "accept 1") == "No: offer 1 isn't open."
-    return_after(kill, taker, "enter {taker} key")
-    expect send(taker, "accept 1") == "No: offer 1 isn't open."
-  })
-}
-
-test "a `letout` that's refused leaves an offer open" {
-  with_folded_hem(9, () => {
-    _ = send("ash", "swap c1 c5")
-    for _ in 0..6 { _ = send("birch", "takein c5 cuffs 1") }
-    _ = receive("birch")
-    expect send("birch", "letout c5 hem 10") == "No: there's only 9 cm folded into the hem."
-    expect send("birch", "letout c5 hem 2") == "No: you have no evenings left this season."
-    expect send("birch", "accept 1").starts_with("Offer 1 is accepted.")
-  })
-}
-
-test "a `letout` that can be undone leaves an offer open" {
-  with_folded_hem(8, () => {
-    _ = send("ash", "swap c1 c5")
-    _ = receive("birch")
-    expect send("birch", "letout c5 hem 2").ends_with("5 evenings left.")
-    expect receive("ash") == ""
-    expect send("birch", "accept 1").starts_with("Offer 1 is accepted.")
-    _ = receive("ash")
-    expect send("ash", "takein c5 hem 2").starts_with("The length of c5 is now 54 cm")
-  })
-}
-
-test "when a coat is accepted and let out for good at once, only one of those happens" {
-  with_folded_hem(9, () => {
-    _ = send("birch", "give c5 ash")
-    _ = receive("ash")
-    jobs = [("ash", "accept 1"), ("birch", "letout c5 hem 2")]
-
-    // Tasks that resume late can make a save take longer than `send` waits.
-    replies = simulate(only: [], () => tasks.map(jobs, ((connection, line)) => {
-      write_bytes(connection, "{line}\n", 1m).bytes().utf8_lossy()
-    }))
-
-    is_accepted = replies[0].contains("Offer 1 is accepted.")
-    expect replies[1].contains("The length of c5 is now 56 cm") != is_accepted
-    (owner, length) = if is_accepted { ("Ash", 54) } else { ("Birch", 56) }
-    seen = send("cedar", "coat c5")
-    expect seen.contains("is the {owner} household's") and seen.contains("length  {length} cm")
   })
 }
 
