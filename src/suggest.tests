@@ -1,6 +1,7 @@
 import ./ash
 import ./measures { Seam }
 import ./playing { Game }
+import ./suggestions { Suggestion }
 
 const surnames = ["bramble", "thistle", "nettle", "sorrel"]
 
@@ -69,45 +70,6 @@ test "snug children need no suggestion, and a spare coat may fit nobody" {
     == "c3 (indigo tweed) can't be made to fit any child in the village."
 }
 
-// One printed row, read back from the text alone.
-data Suggestion { coat: CoatId, household: Surname, child: Child, commands: List<Text>, holes: Int }
-
-fn coat_named(word: Str) -> CoatId? { CoatId(try (try word.strip_prefix("c")).to_int()) }
-
-fn holes_in(line: Str) -> Int? {
-  (before, some(_)) = line.cut_text(" hole") else return none
-  before.cut_last(' ').1?.to_int()
-}
-
-// A heading names a coat and its rows name children, or the other way round.
-fn read_row(state: State, player: Surname, heading: Str, row: Str) -> Suggestion {
-  (subject, words) = (heading.cut(' ').0, row.words().list())
-  (coat, household, name) = match coat_named(subject) {
-    some(id) => (id, Surname(words[1].lower_ascii()), words[0])
-    none => (coat_named(words[0]) else panic("no coat in: {row}"), player, subject)
-  }
-
-  child = state.child(household, name.lower_ascii()) catch _ { panic("no child in: {row}") }
-  commands = row.cut_text("after: ").1.map(text => text.split(';').map(line => copy line)) else []
-  expect commands.is_empty() == row.ends_with("fits as it is")
-  holes = holes_in(heading) else holes_in(row) else 0
-  Suggestion { coat, household, child, commands, holes }
-}
-
-// Returns the rows under the headings that end in this way.
-fn read_rows(state: State, player: Surname, reply: Str, ending: Str) -> List<Suggestion> {
-  var heading = "", rows = List<Suggestion>()
-  for line in reply.lines() {
-    if not line.starts_with("  ") {
-      heading = line
-    } else if heading.ends_with(ending) and not line.starts_with("  and ") {
-      rows.push(read_row(state, player, heading, line))
-    }
-  }
-
-  rows
-}
-
 // The child's household gets the coat, types the commands and puts it on the child.
 fn follow(take game: Game, row: Suggestion) {
   owner = game.state.coats.get(row.coat)?.owner else panic("no such coat")
@@ -135,10 +97,12 @@ fn grown_village(seed: Int, seasons: Int) -> Game {
   game
 }
 
-// Returns how many rows it followed.
+// Follows the rows under the headings that end in this way, and returns how many there were.
 fn follow_all(edit game: Game, player: Surname, line: Str, ending: Str) -> Int {
   reply = game.play(player, line)
-  rows = read_rows(game.state, player, reply, ending)
+  rows = suggestions.read_lists(game.state, player, reply)
+    .filter(list => list.heading.ends_with(ending))
+    .flat_map(list => list.rows)
   for row in rows { follow(copy game, row) }
   rows.size
 }

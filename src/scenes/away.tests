@@ -6,6 +6,7 @@ import ../fitting
 import ../households
 import ../names { CoatId, Surname }
 import ../state { Kept, State }
+import ../suggestions { About }
 import ../wardrobe
 import ./stage { return_after, send, with_village }
 
@@ -86,23 +87,19 @@ fn settle_many(edit state: State, edit rng: Rng) {
   }
 }
 
-fn coat_named(state: State, word: Str) -> Kept? {
-  state.coats.get(CoatId(try word.strip_prefix("c")?.to_int()))
-}
+fn kept(state: State, id: CoatId) -> Kept { state.coats.get(id) else panic("there's no c{id}") }
 
-// The household of each coat or child that belongs under a heading, whether it's shown or not.
-fn matches(state: State, heading: Str, is_overview: Bool) -> List<Surname> {
-  subject = heading.cut(' ').0
+// The household of each coat or child that belongs in a list, whether it's shown or not.
+fn matches(state: State, about: About, is_overview: Bool) -> List<Surname> {
   var found = List<Surname>()
   for name, home in state.households.all().to_map() {
-    count = if coat_named(state, subject) is some(kept) {
-      home.children.count(child => {
-        fitting.plan(kept.coat, child.size) is not none
+    count = match about {
+      :coat(id) => home.children.count(child => {
+        fitting.plan(kept(state, id).coat, child.size) is not none
           and not (is_overview and (name == "newa" or state.is_snug(child)))
       })
-    } else {
-      child = state.child("newa", subject.lower_ascii()) catch _ { panic("no child in: {heading}") }
-      state.coats_of(name).count(coat => fitting.plan(coat, child.size) is not none)
+      :child(child) =>
+        state.coats_of(name).count(coat => fitting.plan(coat, child.size) is not none)
     }
 
     found.grow_by(count, name)
@@ -115,18 +112,15 @@ fn matches(state: State, heading: Str, is_overview: Bool) -> List<Surname> {
 // to choose from.
 fn check_lists(state: State, here: Set<Text>, line: Str, reply: Str) -> Int {
   var contested = 0
-  for list in reply.replace("\n  ", "|").lines() {
-    cells = list.split('|').list()
-    if not cells[0].ends_with(":") { continue }
-    found = matches(state, cells[0], is_overview: line == "suggest")
+  for list in suggestions.read_lists(state, "newa", reply) {
+    found = matches(state, list.about, is_overview: line == "suggest")
     found_here = found.count(name => here.has(name))
-    rows = cells[1..].filter(row => not row.starts_with("and "))
+    rows = list.rows
     expect rows.size == min(found.size, if line == "suggest" { 3 } else { 12 })
     for at, row in rows {
-      words = row.words().list()
-      household = coat_named(state, words[0])?.owner else Surname(words[1].lower_ascii())
+      household = if list.about is :coat(_) { row.household } else { kept(state, row.coat).owner }
       expect here.has(household) == (at < found_here)
-      expect here.has(household) != row.contains(" (away)")
+      expect here.has(household) != row.is_marked_away
     }
 
     if rows.size < found.size and 0 < found_here < found.size { contested += 1 }
