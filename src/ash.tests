@@ -1,8 +1,8 @@
-// A village whose sizes are known, for the tests of new coats. Ash and Birch have joined, so the
-// next numbers are c7 and s25. Flo is in c1, Elsie is in c2, Una has no coat, and c3 has three
-// holes.
+// Villages that are built by hand around the Ash household, for any test that needs to know its
+// children, coats and scraps exactly. `playing.new` deals them at random instead.
 import random { Rng }
 import sha256
+import ./calendar
 import ./children { Age, Child }
 import ./cloth { Cm, Wear }
 import ./coats { Coat, Panel }
@@ -18,6 +18,8 @@ pub fn size(length: Cm, chest: Cm, sleeve: Cm) -> Measures { Measures { length, 
 pub const flo = size(72, 45, 53)
 pub const elsie = size(55, 37, 44)
 pub const una = size(42, 30, 33)
+
+// ## Coats and households
 
 // Coat n has the panels s(4n-3) to s(4n), with cloth enough for the size `cut`.
 pub fn add_coat(
@@ -55,15 +57,10 @@ pub fn add_household(edit state: State, surname: Surname, cousins: [(Str, Age, M
   })
 }
 
-// Another village, where Ash is alone with these children and has no coats yet. The next scrap's
-// number is s13, which leaves room for c1 to c3.
-pub fn alone_with(cousins: [(Str, Age, Measures)]) -> Game {
-  var game = playing.new(1, [])
-  add_household(edit game.state, "ash", cousins)
-  for _ in 0..12 { _ = game.state.new_cloth_id() }
-  game
-}
+// ## Villages to start from
 
+// Ash and Birch have joined, so the next numbers are c7 and s25. Flo is in c1, Elsie is in c2, Una
+// has no coat, and c3 has three holes.
 pub fn settle(edit state: State, edit rng: Rng) {
   add_household(edit state, "ash", [("flo", 44, flo), ("elsie", 28, elsie), ("una", 12, una)])
   add_coat(edit state, 1, size(64, 44, 50), size(70, 47, 54), [35, 25, 85, 15])
@@ -89,6 +86,26 @@ pub fn after_cutting_up() -> Game {
   game
 }
 
+// s1 to s4 are just big enough for Una, and Ash has that many coats.
+pub fn with_exact_scraps(coat_count: Int) -> Game {
+  var game = after_cutting_up()
+  for number in [1, 2] { put_scrap(edit game, number, 42, 30) }
+  for number in [3, 4] { put_scrap(edit game, number, 33, 24) }
+  add_coats_for_flo(edit game, coat_count - 2)
+  game
+}
+
+// Another village, where Ash is alone with these children and has no coats yet. The next scrap's
+// number is s13, which leaves room for c1 to c3.
+pub fn alone_with(cousins: [(Str, Age, Measures)]) -> Game {
+  var game = playing.new(1, [])
+  add_household(edit game.state, "ash", cousins)
+  for _ in 0..12 { _ = game.state.new_cloth_id() }
+  game
+}
+
+// ## Changing what Ash has
+
 // Puts a scrap in the bag, in place of any loose one with that number.
 pub fn put_scrap(
   edit game: Game,
@@ -97,8 +114,10 @@ pub fn put_scrap(
   width: Cm,
   wear: Wear = 0,
   fabric: Str = "russet twill",
+  is_turned: Bool = false,
 ) {
   var piece = cloth.weave(ClothId(number), fabric, length, width, CoatId(1), :front)
+  if is_turned { piece.turn(calendar.long_ago) }
   piece.rub(wear)
   game.state.scraps.put(piece.id, Scrap { place: :bag("ash"), cloth: piece })
 }
@@ -115,13 +134,4 @@ pub fn add_coats_for_flo(edit game: Game, count: Int) {
 
 pub fn set_evenings(edit game: Game, count: Size) {
   _ = game.state.households.update("ash", home => home.evenings = count)
-}
-
-// s1 to s4 are just big enough for Una, and Ash has that many coats.
-pub fn with_exact_scraps(coat_count: Int) -> Game {
-  var game = after_cutting_up()
-  for number in [1, 2] { put_scrap(edit game, number, 42, 30) }
-  for number in [3, 4] { put_scrap(edit game, number, 33, 24) }
-  add_coats_for_flo(edit game, coat_count - 2)
-  game
 }

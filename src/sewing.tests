@@ -1,6 +1,5 @@
 import ./ash
 import ./playing { Game }
-import ./calendar
 
 // With this seed, Lottie wears c1 and Ida wears c2, and Peg has no coat.
 fn new_game() -> playing.Game { playing.new(1, ["bramble", "thistle"]) }
@@ -124,12 +123,7 @@ test "a big coat's panels make a small coat, and six offcuts" {
 
 test "odd scraps make a patchwork coat, and its child hangs up their other one" {
   var game = ash.after_cutting_up()
-  ash.put_scrap(edit game, 1, 57, 50, fabric: "moss wool")
-  _ = game.state.scraps.update(ClothId(1), scrap => {
-    scrap.cloth.turn(calendar.long_ago)
-    scrap.cloth.rub(60)
-  })
-
+  ash.put_scrap(edit game, 1, 57, 50, wear: 60, fabric: "moss wool", is_turned: true)
   ash.put_scrap(edit game, 2, 70, 38)
   ash.put_scrap(edit game, 3, 44, 24)
   ash.put_scrap(edit game, 4, 60, 40)
@@ -254,12 +248,7 @@ test "two scraps of one size are stitched with no offcut" {
 fn with_odd_scraps() -> Game {
   var game = ash.after_cutting_up()
   ash.put_scrap(edit game, 1, 70, 47, wear: 20)
-  ash.put_scrap(edit game, 3, 30, 24)
-  _ = game.state.scraps.update(ClothId(3), scrap => {
-    scrap.cloth.turn(calendar.long_ago)
-    scrap.cloth.rub(60)
-  })
-
+  ash.put_scrap(edit game, 3, 30, 24, wear: 60, is_turned: true)
   game
 }
 
