@@ -12,10 +12,7 @@ fn village() -> State {
 }
 
 fn broken_by(change: Change, make_edit: fn(edit State)) -> Text {
-  before = village()
-  var after = copy before
-  make_edit(edit after)
-  playing.broken_rule(change, before, after) else "nothing"
+  playing.broken_by_edit(change, village(), make_edit) else "nothing"
 }
 
 fn command_of(player: Surname) -> Change { :command(player, :undress("pip")) }

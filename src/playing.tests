@@ -60,3 +60,10 @@ pub fn broken_rule(change: Change, before: State, after: State) -> Text? {
   saved_state.run_rules(before, after, edit tx)
   "{(try tx.broken_rule).text()}"
 }
+
+// The same, for a change that edits a copy of `before` in this way.
+pub fn broken_by_edit(change: Change, before: State, make_edit: fn(edit State)) -> Text? {
+  var after = copy before
+  make_edit(edit after)
+  broken_rule(change, before, after)
+}
