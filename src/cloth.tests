@@ -1,32 +1,31 @@
-const today = calendar.first_autumn
-const pip = Wearer { child: ChildId(1), name: "Pip Bramble" }
-const wren = Wearer { child: ChildId(2), name: "Wren Thistle" }
+import ./samples { piece, pip, today, wren }
 
-fn piece(length: Cm, width: Cm) -> Cloth {
-  weave(ClothId(1), "russet wool", length, width, CoatId(1), :back)
+// Each piece's id, length and width.
+fn sizes_of(pieces: [Cloth]) -> List<(Int, Int, Int)> {
+  pieces.map(cloth => (Int(cloth.id), Int(cloth.length), Int(cloth.width)))
 }
 
-// Returns each piece's id, length and width, with the patch first.
+// The patch comes first.
 fn cut_sizes(length: Cm, width: Cm) -> List<(Int, Int, Int)> {
-  Cutting { patch, offcuts } = cut_patch(piece(length, width), ClothId(2), ClothId(3), today)
-  ([patch] + offcuts).map(cloth => (Int(cloth.id), Int(cloth.length), Int(cloth.width)))
+  Cutting { patch, offcuts } = cut_patch(piece(1, length, width), ClothId(2), ClothId(3), today)
+  sizes_of([patch] + offcuts)
 }
 
 expect cut_sizes(50, 30) == [(2, 8, 8), (1, 42, 30), (3, 8, 22)]
 expect cut_sizes(8, 30) == [(2, 8, 8), (1, 8, 22)]
 expect cut_sizes(9, 8) == [(2, 8, 8), (1, 1, 8)]
 expect cut_sizes(8, 8) == [(1, 8, 8)]
-expect not piece(7, 30).can_give_patch()
+expect not piece(1, 7, 30).can_give_patch()
 
 test "a patch of a patch still lists each wearer once, in order" {
-  var back = piece(50, 30)
+  var back = piece(1, 50, 30)
   for wearer in [pip, wren, pip] { back.meet(wearer, today) }
   strip = cut_patch(back, ClothId(2), ClothId(3), today).offcuts[1]
   expect cut_patch(strip, ClothId(4), ClothId(5), today).patch.wearers() == [pip, wren]
 }
 
 test "cloth wears to a hole, and turning it undoes most of the wear" {
-  var back = piece(50, 30)
+  var back = piece(1, 50, 30)
   back.rub(75)
   expect condition(back.wear) == :threadbare
   back.turn(today)
@@ -47,8 +46,7 @@ fn trimmed(scrap: Cloth, length: Cm, width: Cm) -> List<Cloth> {
 }
 
 fn trimmed_sizes(length: Cm, width: Cm) -> List<(Int, Int, Int)> {
-  trimmed(piece(50, 30), length, width)
-    .map(cloth => (Int(cloth.id), Int(cloth.length), Int(cloth.width)))
+  sizes_of(trimmed(piece(1, 50, 30), length, width))
 }
 
 expect trimmed_sizes(40, 24) == [(1, 40, 24), (2, 10, 30), (3, 40, 6)]
@@ -57,7 +55,7 @@ expect trimmed_sizes(60, 29) == [(1, 50, 29), (2, 50, 1)]
 expect trimmed_sizes(50, 31) == [(1, 50, 30)]
 
 test "an offcut has its scrap's wear, side and story, and gains only where it was cut from" {
-  var back = piece(50, 30)
+  var back = piece(1, 50, 30)
   back.meet(pip, today)
   back.rub(90)
   back.turn(today)
@@ -71,16 +69,14 @@ test "an offcut has its scrap's wear, side and story, and gains only where it wa
 
 // ## Stitching
 
-fn other_piece(length: Cm, width: Cm) -> Cloth { Cloth { ..piece(length, width), id: ClothId(2) } }
-
 fn stitched(first: Cloth, second: Cloth, edge: Edge) -> Stitching {
   stitch(first, second, edge, today, () => ClothId(3))
 }
 
 // Stitches a piece of that size to one of 50 x 30. The whole comes first, and then any offcut.
 fn stitched_sizes(length: Cm, width: Cm, edge: Edge) -> List<(Int, Int, Int)> {
-  made = stitched(piece(50, 30), other_piece(length, width), edge)
-  ([made.whole] + made.offcuts).map(cloth => (Int(cloth.id), Int(cloth.length), Int(cloth.width)))
+  made = stitched(piece(1, 50, 30), piece(2, length, width), edge)
+  sizes_of([made.whole] + made.offcuts)
 }
 
 expect stitched_sizes(70, 30, :end) == [(1, 120, 30)]
@@ -92,11 +88,11 @@ expect stitched_sizes(51, 10, :side) == [(1, 50, 40), (3, 1, 10)]
 expect stitched_sizes(71, 30, :end) fails :too_big_to_stitch(121, 30)
 expect stitched_sizes(50, 91, :side) fails :too_big_to_stitch(50, 121)
 expect stitched_sizes(400, 400, :end) fails :too_big_to_stitch(450, 30)
-expect stitched(piece(8, 121), other_piece(8, 121), :end) fails :too_big_to_stitch(16, 121)
+expect stitched(piece(1, 8, 121), piece(2, 8, 121), :end) fails :too_big_to_stitch(16, 121)
 
 test "a stitched scrap frays from the worse scrap's wear, and its offcut from its own scrap's" {
-  plain = Cloth { ..piece(50, 30), wear: each(20, 60), is_turned: each(false, true) }
-  narrow = Cloth { ..other_piece(50, 20), fabric: "felt", wear: 40, is_turned: each(false, true) }
+  plain = Cloth { ..piece(1, 50, 30), wear: each(20, 60), is_turned: each(false, true) }
+  narrow = Cloth { ..piece(2, 50, 20), fabric: "felt", wear: 40, is_turned: each(false, true) }
   made = if each(false, true) {
     stitched(plain, narrow, :end)
   } else {
@@ -112,7 +108,7 @@ test "a stitched scrap frays from the worse scrap's wear, and its offcut from it
 }
 
 test "a patch from a stitched scrap lists the wearers of both scraps, once each" {
-  var first = piece(50, 30), second = other_piece(50, 30)
+  var first = piece(1, 50, 30), second = piece(2, 50, 30)
   first.meet(wren, today)
   for wearer in [pip, wren] { second.meet(wearer, today) }
   whole = stitched(first, second, :end).whole
@@ -120,7 +116,7 @@ test "a patch from a stitched scrap lists the wearers of both scraps, once each"
 }
 
 test "a scrap that's stitched to its own offcut, over and over, gains one line each time" {
-  var whole = piece(20, 20), offcut = other_piece(10, 10)
+  var whole = piece(1, 20, 20), offcut = piece(2, 10, 10)
   whole.meet(pip, today)
   for count in 1..=12 {
     made = stitched(whole, offcut, Edge.all[count % 2])

@@ -1,12 +1,4 @@
-import ./names { ChildId, ClothId }
-
-const today = calendar.first_autumn
-const pip = Wearer { child: ChildId(1), name: "Pip Bramble" }
-const wren = Wearer { child: ChildId(2), name: "Wren Thistle" }
-
-fn piece(id: Int, length: Cm, width: Cm) -> Cloth {
-  cloth.weave(ClothId(id), "russet wool", length, width, CoatId(1), :back)
-}
+import ./samples { piece, pip, today, wren }
 
 // The two panels at each seam have different amounts to spare.
 fn sample() -> Coat {
