@@ -310,15 +310,26 @@ test "the rules hold through years of random play" {
 // Who has worn each piece, worked out from who is seen in which coat and not from any story.
 type Register { wearers: Map<ClothId, List<Wearer>> = Map(), gained_by_stitching: Int = 0 }
 
-fn Register.observe(edit self, before: State, state: State, line: Str) {
-  source_ids = sources(before, state, line)
-  for piece in all_pieces(state) {
-    source = copy @wearers.get(source_ids.get(piece.id) else continue) else []
-
-    // A coat arrives having been worn by one elder, whom nobody saw in it.
-    @wearers[piece.id] = if line.is_empty() { copy piece.wearers()[..1] } else { copy source }
+// After a line, each new piece has the wearers of the scrap that it was cut from.
+fn Register.observe_line(edit self, before: State, state: State, line: Str) {
+  for id, source in sources(before, state, line) {
+    @wearers[id] = copy @wearers.get(source) else []
   }
 
+  @see_who_is_in_each_coat(state)
+}
+
+// After arrivals or a season's end, each new piece is in a coat from outside. That was worn by one
+// elder, whom nobody saw in it.
+fn Register.observe_new_coats(edit self, before: State, state: State) {
+  for piece in all_pieces(state) {
+    if before.piece(piece.id) is none { @wearers[piece.id] = copy piece.wearers()[..1] }
+  }
+
+  @see_who_is_in_each_coat(state)
+}
+
+fn Register.see_who_is_in_each_coat(edit self, state: State) {
   for kept in state.coats.all().values() {
     wearer = kept.coat.wearer else continue
     for piece in kept.coat.pieces() { @wearers.get_or_insert(piece.id, []).push_unique(wearer) }
@@ -336,13 +347,13 @@ fn Register.stitch(edit self, first: ClothId, second: ClothId) {
 test "`history` names just the children who were seen in a piece's cloth, in order" {
   style = each(Style.all)
   var game = playing.new(each(0..4), surnames), register = Register {}
-  register.observe(State.new(), game.state, "")
+  register.observe_new_coats(State.new(), game.state)
   for turn in 1..=800 {
     player = Surname(surnames[turn % surnames.size])
     line = next_line(edit game, player, style)
     before = copy game.state
     reply = game.play(player, line)
-    register.observe(before, game.state, line)
+    register.observe_line(before, game.state, line)
     if reply.starts_with("You stitch") and scraps_named(line) is [first, second] {
       register.stitch(first, second)
     }
@@ -350,7 +361,7 @@ test "`history` names just the children who were seen in a piece's cloth, in ord
     if turn % 25 == 0 {
       last_evening = copy game.state
       game.end_season(surnames)
-      register.observe(last_evening, game.state, "")
+      register.observe_new_coats(last_evening, game.state)
     }
   }
 
