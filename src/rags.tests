@@ -20,24 +20,14 @@ test "a scrap passes between households only through the basket" {
 }
 
 test "a full bag spills into the basket" {
-  var game = playing.new(1, ["bramble"])
-  pieces =
-    List.filled_by(bag_size + 1, i => cloth.weave(ClothId(100 + i), "felt", 9, 9, CoatId(1), :back))
-  told = stow_all(edit game.state, "bramble", pieces)
-  expect told.ends_with("s139. To the village basket, as your bag is full: s140.")
-  expect game.play("bramble", "pick s140") == "No: your bag is full. Donate something first."
-}
-
-test "the basket shows its forty highest numbers, and the rest can still be picked" {
   var game = playing.new(1, ["bramble", "thistle"])
-  pieces = List.filled_by(
-    bag_size + 42,
-    i => cloth.weave(ClothId(100 + i), "felt", 9, 9, CoatId(1), :back),
-  )
-  _ = stow_all(edit game.state, "bramble", pieces)
-  rows = game.play("thistle", "basket").lines().map(row => copy row)
-  expect rows[1].starts_with("s181 ") and rows[40].starts_with("s142 ")
-  expect rows[41..] == ["There are 2 more underneath. Type `basket 2`."]
+  pieces =
+    List.filled_by(bag_size + 2, i => cloth.weave(ClothId(100 + i), "felt", 9, 9, CoatId(1), :back))
+  told = stow_all(edit game.state, "bramble", pieces)
+  expect told.ends_with("s139. To the village basket, as your bag is full: s140 s141.")
+  expect game.play("bramble", "pick s140") == "No: your bag is full. Donate something first."
+  expect game.play("thistle", "basket").lines()[1..].map(row => copy row.cut(' ').0)
+    == ["s141", "s140"]
   expect game.play("thistle", "pick s140") == "s140 is in your bag."
 }
 
@@ -60,6 +50,7 @@ test "a donated scrap that's under 44 higher numbers is on the basket's second p
     """
   expect game.play("birch", "basket").ends_with("\nThere are 5 more underneath. Type `basket 2`.")
   expect game.play("birch", "basket 3") == "No: the basket has no page 3."
+  expect game.play("birch", "pick s1") == "s1 is in your bag."
 }
 
 test "the basket's pages lead to each of its scraps just once, from the highest number down" {
