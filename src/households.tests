@@ -17,6 +17,21 @@ test "every new household has one coat to let down, one to patch and one child w
   expect game.state.coat_on(youngest) is none
 }
 
+// README.md shows these lines, and then tells the player how to patch c2.
+test "the first autumn in README.md goes as shown, whatever is dealt" (seed: Int) {
+  var game = playing.new(seed, ["bramble"])
+  expect game.play("bramble", "look").contains("c1: hem 3 cm too small\n")
+  expect game.play("bramble", "suggest").contains(" after: letout c1 hem ")
+  expect game.play("bramble", "letout c1 hem 3").contains(": snug. ")
+  expect game.play("bramble", "cutup c3").starts_with("You cut up c3 ")
+  [_, row] = game.play("bramble", "bag").lines().map(line => copy line) else panic("one scrap")
+  panels = game.play("bramble", "coat c2").lines().map(line => copy line)
+  expect game.play("bramble", "history s1").contains("\nIt remembers ")
+
+  holed = panels.first_where(line => line.ends_with("100% holed")) else panic("c2 has a hole")
+  expect game.play("bramble", "patch c2 {holed.cut(' ').0} {row.cut(' ').0}").contains(": snug. ")
+}
+
 test "anyone can look at a household or a coat" {
   var game = playing.new(1, ["bramble", "thistle"])
   expect game.play("thistle", "look bramble") == """
