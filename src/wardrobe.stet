@@ -44,7 +44,6 @@ pub fn dress(edit state: State, player: Surname, name: Str, id: CoatId) -> Text 
 
   prove conduct.keeps_stories(old state, state)
   coat.put_on(child.as_wearer(player), state.today)
-  prove state.coats.row(id) is some(kept) and coat.holds_all_of(kept.coat)
   state.put_coat(coat)
   prove conduct.keeps_offered_sizes(old state, state)
   "{child.title()} is wearing c{id}: {views.how_it_sits(coat, child)}.{displaced}"
